@@ -1,0 +1,3 @@
+# Shelter Repair Price Book
+
+An HTTP service on Postgres that checks crews' claims for bus shelter repairs against a price book.

@@ -1,0 +1,24 @@
+import keys
+import server/scenarios { anonymous }
+import ./scene { new_account, owner, with_server }
+
+with scenarios
+with Keys, keys.KeyChecks = scene.test_keys()
+
+test "only the owner adds accounts and hands out tokens" {
+  with_server(() => {
+    account = new_account("ann", each("crew", "supervisor"))
+    body = `{"name":"bo","role":"owner"}`
+    expect anonymous().post("/accounts", body).status() == 401
+    expect account.client.post("/accounts", body).status() == 403
+    expect account.client.post("/accounts/{account.id}/token", "").status() == 403
+  })
+}
+
+test "a new token ends the last one" {
+  with_server(() => {
+    partner = new_account("ann", "owner")
+    expect partner.client.post("/accounts/{partner.id}/token", "").status() == 201
+    expect partner.client.post("/accounts/{partner.id}/token", "").status() == 401
+  })
+}

@@ -1,0 +1,37 @@
+// What the tests of the routes share. They run the real server beside an empty database, on a
+// simulated network and a clock that starts on 2027-03-01.
+import json
+import keys { FakeKeys }
+import server/db { Schema }
+import server/scenarios { TestClient, as_user }
+import server/test_db
+import ./database
+import ./main as server_main
+
+const admin_token: Str = "the admin's token for tests"
+
+// The test database accepts any client, so its password is empty.
+pub fn test_keys() -> FakeKeys {
+  FakeKeys.with_keys([("DATABASE_URL", "".bytes), ("ADMIN_TOKEN", admin_token.bytes)])
+}
+
+pub fn with_server(scene: fn()) {
+  test_db.run(server_main.main, database.Migrations.steps, scene)
+}
+
+fn with_token(name: Str, token: Str) -> TestClient {
+  as_user(name).with_header("authorization", "Bearer {token}")
+}
+
+pub fn owner() -> TestClient { with_token("owner", admin_token) }
+
+pub data Account { id: Int, client: TestClient }
+
+pub fn new_account(name: Str, role: Str = "crew") -> Account {
+  body = json.object().put("name", name).put("role", role).finish()
+  id = owner().post("/accounts", body).int_at("id")
+  Account {
+    id,
+    client: with_token(name, owner().post("/accounts/{id}/token", "").text_at("token")),
+  }
+}
