@@ -1,0 +1,149 @@
+// A price book, and the checks that make sure that it gives one price for any set of tasks.
+import json { Json }
+
+pub type Money = Decimal(2)
+pub type Price = Money where 0 <= it <= 10_000_000
+
+const code_chars = ascii_set_where(c => c is 'a'..='z' | 'A'..='Z' | '0'..='9' | '-' | '_' | '.')
+
+pub type Code = Text
+  where 1 <= it.size <= 40 and it.bytes.all(byte => code_chars.has(byte)),
+    "must be 1 to 40 letters, digits, dots, hyphens or underscores"
+
+pub type Codes = List<Code> where it.size <= 50
+
+type Name = Text where 1 <= it.char_count() <= 200
+
+// Work that can be ordered and claimed. Its price also pays for the tasks that it includes, and for
+// all that those include. A task that any of that work excludes isn't paid beside it.
+pub data Task { code: Code, name: Name, price: Price, includes: Codes = [], excludes: Codes = [] }
+
+// A rate that replaces the prices of its tasks, once all of them are payable.
+pub data Combination { code: Code, name: Name, price: Price, tasks: Codes }
+
+type Tasks = List<Task> where 1 <= it.size <= 1000
+type Combinations = List<Combination> where it.size <= 200
+
+// A book as the owner wrote it.
+pub data Draft is Json { tasks: Tasks, combinations: Combinations = [] }
+
+pub type Flaw =
+  | repeated_code
+  | unknown_task
+  | repeated_task
+  | circular
+  | too_few_tasks
+  | clashing_tasks
+
+// Why a draft was refused, and the code of the task or combination that's at fault.
+pub data Refusal { code: Text, flaw: Flaw }
+
+pub type Book {
+  pub readonly tasks: List<Task>,
+  pub readonly combinations: List<Combination>,  // Of two that share a task, the first is used.
+}
+  // No task has the code of an earlier one, or includes or excludes it. So one pass can price them.
+  claim every later in 0..@tasks.size {
+    every earlier in 0..later { not @tasks[later].names(@tasks[earlier].code) }
+  }
+  claim every task in @tasks {
+    not task.includes.has(task.code) and not task.excludes.has(task.code)
+  }
+
+pub spec fn Task.names(self, code: Code) -> Bool {
+  @code == code or @includes.has(code) or @excludes.has(code)
+}
+
+pub fn Book.new(draft: Draft) -> Book {
+  check_codes(draft)
+  tasks = by_precedence(draft.tasks)
+  check_precedence(tasks)
+  book = Book { tasks, combinations: draft.combinations.sorted_by(entry => -entry.tasks.size) }
+  for combination in book.combinations { book.check_combination(combination) }
+  book
+}
+
+// Returns these tasks and all that they include, however indirectly.
+pub fn Book.work_in(self, codes: [Code]) -> Set<Code> {
+  var work = Set.of(codes)
+  for task in @tasks {
+    if work.has(task.code) { work.extend(task.includes) }
+  }
+
+  work
+}
+
+fn check_codes(draft: Draft) {
+  task_codes = draft.tasks.map(task => task.code)
+  if first_repeat(task_codes + draft.combinations.map(entry => entry.code)) is some(code) {
+    fail Refusal { code, flaw: :repeated_code }
+  }
+
+  known = Set.of(task_codes)
+  for task in draft.tasks { check_list(task.code, task.includes + task.excludes, known) }
+  for entry in draft.combinations { check_list(entry.code, entry.tasks, known) }
+}
+
+fn check_list(code: Str, listed: [Code], known: Set<Code>) {
+  if not listed.all(task => known.has(task)) { fail Refusal { code, flaw: :unknown_task } }
+  if first_repeat(listed) is not none { fail Refusal { code, flaw: :repeated_task } }
+}
+
+fn first_repeat(codes: [Code]) -> Code? {
+  var seen = Set<Code>()
+  for code in codes {
+    if seen.has(code) { return code }
+    seen.add(code)
+  }
+
+  none
+}
+
+// Puts each task before those that it includes or excludes, unless they form a circle.
+fn by_precedence(tasks: [Task]) -> List<Task> {
+  var waiting = Map.of(tasks, task => (task.code, task)), last_first = List<Task>()
+  for task in reverse tasks { place(task.code, edit waiting, edit last_first) }
+  last_first.reversed()
+}
+
+fn place(code: Code, edit waiting: Map<Code, Task>, edit last_first: List<Task>) {
+  task = waiting.swap_remove(code) else return
+  for other in reverse task.includes + task.excludes { place(other, edit waiting, edit last_first) }
+  last_first.push(task)
+}
+
+// In the order that by_precedence gives, a task can only name an earlier one by closing a circle.
+fn check_precedence(tasks: [Task]) {
+  var seen = Set<Code>()
+  for at, task in tasks {
+    invariant every earlier in 0..at { seen.has(tasks[earlier].code) }
+    invariant every later in 0..at {
+      every earlier in 0..later { not tasks[later].names(tasks[earlier].code) }
+    }
+
+    invariant every done in tasks[..at] {
+      not done.includes.has(done.code) and not done.excludes.has(done.code)
+    }
+
+    if seen.has(task.code) { fail Refusal { code: task.code, flaw: :repeated_code } }
+    seen.add(task.code)
+    if task.includes.any(code => seen.has(code)) or task.excludes.any(code => seen.has(code)) {
+      fail Refusal { code: task.code, flaw: :circular }
+    }
+  }
+}
+
+// A combination could never apply if one of its tasks kept another from being payable.
+fn Book.check_combination(self, combination: Combination) {
+  if combination.tasks.size < 2 {
+    fail Refusal { code: combination.code, flaw: :too_few_tasks }
+  }
+
+  (parts, work) = (Set.of(combination.tasks), @work_in(combination.tasks))
+  for task in @tasks {
+    if not work.has(task.code) { continue }
+    if task.includes.any(code => parts.has(code)) or task.excludes.any(code => parts.has(code)) {
+      fail Refusal { code: combination.code, flaw: :clashing_tasks }
+    }
+  }
+}

@@ -1,0 +1,33 @@
+// The price book that most tests use, and short ways to write others.
+import ./price_book { Book, Code, Codes, Combination, Draft, Price, Task }
+
+pub fn task(code: Code, price: Price, includes: Codes = [], excludes: Codes = []) -> Task {
+  Task { code, name: "The {code} job", price, includes, excludes }
+}
+
+pub fn combination(code: Code, price: Price, tasks: Codes) -> Combination {
+  Combination { code, name: "The {code} rate", price, tasks }
+}
+
+pub fn draft() -> Draft {
+  Draft {
+    tasks: [
+      task("sweep", 25),
+      task("seals", 40),
+      task("glass", 180, includes: ["sweep", "seals"], excludes: ["patch"]),
+      task("patch", 60, includes: ["tape"]),
+      task("tape", 5),
+      task("roof", 300, includes: ["sweep"]),
+      task("refit", 400, includes: ["glass", "roof"]),
+      task("wash", 30),
+      task("graffiti", 50),
+      task("paint", 90),
+    ],
+    combinations: [
+      combination("clean", 65, ["wash", "graffiti"]),
+      combination("makeover", 140, ["wash", "graffiti", "paint"]),
+    ],
+  }
+}
+
+pub fn book() -> Book { Book(draft()) }
