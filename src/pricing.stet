@@ -1,0 +1,137 @@
+// Prices all the work that has been claimed for one incident.
+import ./price_book { Book, Code, Combination, Money, Task }
+import ./verdicts { Verdicts, is_justified, is_respected, judge, payer_of }
+
+pub data Bill {
+  verdicts: Verdicts,
+  separate: List<Task>,             // These are paid at their own prices.
+  combinations: List<Combination>,  // These pay for the other payable tasks.
+}
+
+pub fn Bill.total(self) -> Money {
+  claim result >= 0
+
+  @separate.sum(task => task.price) + @combinations.sum(used => used.price)
+}
+
+pub fn price(book: Book, claimed: [Code]) -> Bill {
+  claim every task in book.tasks { is_respected(task, result.verdicts) }
+  claim every task in book.tasks {
+    if claimed.has(task.code) { result.verdicts.has(task.code) }
+  }
+
+  claim every code: Code {
+    is_justified(code, result.verdicts, book.tasks, Set.of(claimed))
+  }
+
+  claim result.pays_each_once(book) and result.misses_no_combination(book)
+
+  price_in_order(book, in_book_order(book, claimed))
+}
+
+// This forgets the order of the claims, and their repeats.
+fn in_book_order(book: Book, claimed: [Code]) -> List<Code> {
+  claim result == book.tasks.map(task => task.code).filter(code => claimed.has(code))
+
+  wanted = Set.of(claimed)
+  book.tasks.map(task => task.code).filter(code => wanted.has(code))
+}
+
+fn price_in_order(book: Book, claimed: [Code]) -> Bill {
+  combine(book, judge(book, Set.of(claimed)))
+}
+
+fn combine(book: Book, take judged: Verdicts) -> Bill {
+  claim identical(result.verdicts, old judged)
+  claim result.pays_each_once(book) and result.misses_no_combination(book)
+
+  var combined = Set<Code>(), combinations = List<Combination>()
+  for at, combination in book.combinations {
+    invariant every code: Code {
+      combinations.count(used => used.tasks.has(code)) == if combined.has(code) { 1 } else { 0 }
+    }
+
+    invariant every code: Code {
+      if combined.has(code) { judged.get(code) == :payable }
+    }
+
+    invariant every used in combinations { book.combinations.has(used) }
+    invariant every done in book.combinations[..at] {
+      done.tasks.is_empty() or any code in done.tasks { not is_free(code, judged, combined) }
+    }
+
+    if combination.tasks.all(code => is_free(code, judged, combined)) {
+      combined.extend(combination.tasks)
+      combinations.push(combination)
+    }
+  }
+
+  separate = book.tasks.filter(task => is_free(task.code, judged, combined))
+  Bill { verdicts: judged, separate, combinations }
+}
+
+fn is_free(code: Code, judged: Verdicts, combined: Set<Code>) -> Bool {
+  judged.get(code) == :payable and not combined.has(code)
+}
+
+// How many of the bill's amounts are for this task, alone or in a combination.
+pub spec fn Bill.times_charged(self, code: Code) -> Int {
+  @separate.count(task => task.code == code) + @combinations.count(used => used.tasks.has(code))
+}
+
+// Each payable task is charged once, at one of the book's rates, and no other task is charged.
+pub spec fn Bill.pays_each_once(self, book: Book) -> Bool {
+  (every task in book.tasks {
+    @times_charged(task.code) == if @verdicts.get(task.code) == :payable { 1 } else { 0 }
+  })
+    and (every task in @separate { book.tasks.has(task) })
+    and every used in @combinations { book.combinations.has(used) }
+}
+
+// No combination has all of its tasks paid at their own prices.
+pub spec fn Bill.misses_no_combination(self, book: Book) -> Bool {
+  every combination in book.combinations {
+    combination.tasks.is_empty() or any code in combination.tasks {
+      every task in @separate { task.code != code }
+    }
+  }
+}
+
+// Each task in `chain` includes the next. If the first is charged, then no task that any of them
+// includes or excludes is charged too.
+pub proof fn covered_work_is_never_charged(
+  book: Book,
+  claimed: [Code],
+  chain: [Task],
+  other: Task,
+) {
+  require chain.size > 0 and book.tasks.has(other)
+  require every task in chain { book.tasks.has(task) }
+  require every at in 1..chain.size { chain[at - 1].includes.has(chain[at].code) }
+  require any task in chain {
+    task.includes.has(other.code) or task.excludes.has(other.code)
+  }
+
+  claim if price(book, claimed) returns bill {
+    bill.times_charged(chain[0].code) == 0 or bill.times_charged(other.code) == 0
+  }
+
+  if price(book, claimed) returns bill { chain_is_paid_for(chain, bill.verdicts) }
+}
+
+proof fn chain_is_paid_for(chain: [Task], judged: Verdicts) {
+  require every task in chain { is_respected(task, judged) }
+  require every at in 1..chain.size { chain[at - 1].includes.has(chain[at].code) }
+
+  claim every task in chain {
+    if judged.get(chain[0].code) == :payable { payer_of(task.code, judged) is not none }
+  }
+
+  if chain.size > 1 { chain_is_paid_for(chain[..chain.size - 1], judged) }
+}
+
+pub proof fn same_work_has_the_same_price(book: Book, one_way: [Code], another: [Code]) {
+  require every code: Code { one_way.has(code) == another.has(code) }
+
+  claim price(book, one_way).total() == price(book, another).total()
+}
