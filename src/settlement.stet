@@ -1,0 +1,85 @@
+// Works out the payments that one more claim on an incident leads to.
+import ./price_book { Book, Code, Money }
+import ./pricing { price }
+
+type Paid = Money where it >= 0
+
+// What a crew has been paid for an incident, less what it has paid back.
+pub data Balance { crew_id: Int, amount: Paid }
+
+// An incident's earlier claims. The crew that was paid last comes first.
+pub data History { claimed: List<Code> = [], balances: List<Balance> = [] }
+
+// A negative amount is owed back by the crew.
+pub data Payment { crew_id: Int, amount: Money }
+
+pub fn settle(book: Book, earlier: History, claimant: Int, tasks: [Code]) -> List<Payment> {
+  // Only the difference from earlier payments is due.
+  claim earlier.balances.sum(balance => balance.amount) + result.sum(payment => payment.amount)
+    == price(book, earlier.claimed + tasks).total()
+  claim every payment in result {
+    payment.amount < 0 or payment.amount > 0 and payment.crew_id == claimant
+  }
+
+  claim every crew_id: Int { stays_in_credit(crew_id, earlier.balances, result) }
+
+  payable = price(book, earlier.claimed + tasks).total()
+  difference = payable - earlier.balances.sum(balance => balance.amount)
+  if difference > 0 { return [Payment { crew_id: claimant, amount: difference }] }
+
+  recover(-difference, earlier.balances.sorted_by(balance => balance.crew_id != claimant))
+}
+
+// Takes as much of the excess as it can from each crew in turn.
+fn recover(excess: Money, balances: [Balance]) -> List<Payment> {
+  proved require 0 <= excess <= balances.sum(balance => balance.amount)
+  claim result.sum(payment => payment.amount) == -excess
+  claim every payment in result { payment.amount < 0 }
+  claim every crew_id: Int { stays_in_credit(crew_id, balances, result) }
+
+  var refunds = List<Payment>(), left = excess
+  for at, balance in balances {
+    invariant 0 <= left <= balances[at..].sum(later => later.amount)
+    invariant refunds.sum(payment => payment.amount) == left - excess
+    invariant every crew_id: Int { stays_in_credit(crew_id, balances[..at], refunds) }
+
+    refund: Money = min(left, balance.amount)
+    if refund > 0 {
+      refunds.push(Payment { crew_id: balance.crew_id, amount: -refund })
+    }
+
+    left -= refund
+  }
+
+  refunds
+}
+
+// The crew pays back no more than it was paid.
+spec fn stays_in_credit(crew_id: Int, balances: [Balance], payments: [Payment]) -> Bool {
+  balances.sum(balance => if balance.crew_id == crew_id { balance.amount } else { 0 })
+      + payments.sum(payment => if payment.crew_id == crew_id { payment.amount } else { 0 })
+    >= 0
+}
+
+// Whatever claims came before, the last one brings the total to what a single claim would be paid.
+pub proof fn splitting_changes_nothing(
+  book: Book,
+  earlier: History,
+  claimant: Int,
+  last_part: [Code],
+  whole: [Code],
+) {
+  require every code: Code {
+    whole.has(code) == (earlier.claimed.has(code) or last_part.has(code))
+  }
+
+  require price(book, earlier.claimed + last_part) returns _, price(book, whole) returns _
+
+  claim if settle(book, earlier, claimant, last_part) returns in_parts
+      and settle(book, History {}, claimant, whole) returns at_once {
+    earlier.balances.sum(balance => balance.amount) + in_parts.sum(payment => payment.amount)
+      == at_once.sum(payment => payment.amount)
+  }
+
+  pricing.same_work_has_the_same_price(book, earlier.claimed + last_part, whole)
+}

@@ -1,0 +1,46 @@
+import ./price_book { Draft }
+import ./sample { task }
+
+// Returns each claim's payments, as the crew's id and the amount.
+fn payments_for(claims: [(Int, List<Code>)], book: Book = sample.book()) -> List<Text> {
+  var history = History {}, shown = List<Text>()
+  for (claimant, tasks) in claims {
+    payments = settle(book, history, claimant, tasks)
+    history.claimed.extend(tasks)
+    for Payment { crew_id, amount } in payments {
+      before = history.balances.filter(other => other.crew_id == crew_id).sum(own => own.amount)
+      history.balances.retain(other => other.crew_id != crew_id)
+      history.balances.insert(0, Balance { crew_id, amount: before + amount })
+    }
+
+    shown.push(payments.map(payment => "{payment.crew_id}: {payment.amount}").join(", "))
+  }
+
+  shown
+}
+
+test "a claim that completes a combination is due the difference" {
+  expect payments_for([(1, ["sweep"]), (1, ["seals"]), (2, ["glass"])])
+    == ["1: 25.00", "1: 40.00", "2: 115.00"]
+  expect payments_for([(1, ["wash"]), (1, ["graffiti"]), (1, ["paint"])])
+    == ["1: 30.00", "1: 35.00", "1: 75.00"]
+}
+
+test "nothing is due for work that has been paid for" {
+  expect payments_for([(1, ["glass"]), (2, [each("sweep", "glass", "patch")])]) == ["1: 180.00", ""]
+}
+
+test "the crew that claims is the first to pay back an excess" {
+  expect payments_for([(1, ["glass"]), (2, ["roof"]), (1, ["refit"])]).last() == "1: -80.00"
+}
+
+test "a crew that was paid nothing pays nothing back" {
+  expect payments_for([(1, ["glass"]), (2, ["roof"]), (3, ["refit"])]).last() == "2: -80.00"
+}
+
+test "an excess that one crew's pay doesn't cover is taken from the next" {
+  book =
+    Book(Draft { tasks: [task("a", 10), task("b", 50), task("both", 20, includes: ["a", "b"])] })
+  expect payments_for([(1, ["a"]), (2, ["b"]), (1, ["both"])], book).last()
+    == "1: -10.00, 2: -30.00"
+}
