@@ -50,3 +50,9 @@ pub type Accounts {}
 Accounts is tables.Shared { name = "account" }
 
 pub fn accounts(_: Owner) -> sql.Writable<Accounts, sql.Everyone> { Accounts.rows() }
+
+pub type Editions {}
+Editions is tables.Shared { name = "price_book" }
+
+pub fn editions() -> sql.Rows<Editions> { Editions.rows().read_only() }
+pub fn editions_to_publish(_: Owner) -> sql.Writable<Editions, sql.Everyone> { Editions.rows() }

@@ -1,5 +1,6 @@
 // The tables. `stet test` checks every statement in the program against them.
 import server/db
+import server/db_rules
 import server/idempotency_sql
 
 pub type Migrations {}
@@ -24,5 +25,15 @@ pub Migrations is db.Schema {
         insert into account (name, role) values ('admin', 'owner')
         """,
     ),
+    db.step(
+      "create_price_book",
+      """
+        create table price_book (
+          id bigserial primary key,
+          published_at timestamptz not null default now(),
+          contents jsonb not null)
+        """,
+    ),
+    db_rules.on_update("price_book_is_final", "price_book", "false"),
   ]
 }

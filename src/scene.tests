@@ -2,11 +2,14 @@
 // simulated network and a clock that starts on 2027-03-01.
 import json
 import keys { FakeKeys }
+import sql
 import server/db { Schema }
-import server/scenarios { TestClient, as_user }
+import server/scenarios { Reply, TestClient, as_user }
 import server/test_db
 import ./database
 import ./main as server_main
+import ./price_book { Draft }
+import ./sample
 
 const admin_token: Str = "the admin's token for tests"
 
@@ -34,4 +37,19 @@ pub fn new_account(name: Str, role: Str = "crew") -> Account {
     id,
     client: with_token(name, owner().post("/accounts/{id}/token", "").text_at("token")),
   }
+}
+
+// Sends a statement straight to the database, and says whether the named rule refused it.
+pub fn breaks_rule(rule: Str, statement: sql.Statement) -> Bool {
+  with db.Pool = db.new_pool(), db.Db = test_db.of_scene() {
+    db.transaction(tx => tx.execute(statement)) catch e {
+      return e.operator_message().contains(rule)
+    }
+  }
+
+  false
+}
+
+pub fn publish_book(draft: Draft = sample.draft()) -> Reply {
+  owner().post("/price-books", json.encode(draft))
 }

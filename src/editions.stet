@@ -1,0 +1,76 @@
+// The owner publishes the price book a whole edition at a time, and an edition never changes.
+import error
+import json { Json }
+import sql { Row }
+import server/db { Tx }
+import server/http { Created, SignedIn }
+import server/row
+import server/verbs { Verbs }
+import ./access { Owner }
+import ./price_book { Book, Combination, Draft, Flaw, Refusal, Task }
+
+pub fn add_routes(edit router: http.Router<Text>) {
+  router.with(http.Options { max_body: 2_000_000, cpu: 5s }, group => {
+    group.change("POST /price-books", publish)
+  })
+
+  router.query("GET /price-books/current", show_current)
+  router.query("GET /price-books/:id", show)
+}
+
+data Published is Json, Row { id: Int }
+
+fn publish(owner: Owner, edit tx: Tx, draft: Draft) -> Created<Published> {
+  _ = Book(draft) catch refusal { fail explain(refusal, draft) }
+  Created(row.required(tx.execute_one<Published>("""
+    insert into {access.editions_to_publish(owner)} (contents) values ({json.AsText(copy draft)})
+    returning id
+    """)))
+}
+
+fn explain(refusal: Refusal, draft: Draft) -> error.Error {
+  field = if draft.tasks.find_last_where(task => task.code == refusal.code) is some(at) {
+    "tasks[{at}]"
+  } else {
+    at = draft.combinations.find_last_where(combination => combination.code == refusal.code)
+      else panic("a refusal names a task or a combination")
+    "combinations[{at}]"
+  }
+
+  error.with_field(error.new(422, describe(refusal.flaw), code: "{refusal.flaw}"), field)
+}
+
+fn describe(flaw: Flaw) -> error.Sentence {
+  match flaw {
+    :repeated_code => "has the code of another task or combination"
+    :unknown_task => "lists a code that isn't a task of this book"
+    :repeated_task => "lists a task twice"
+    :circular => "includes or excludes itself, directly or through other tasks"
+    :too_few_tasks => "needs at least two tasks"
+    :clashing_tasks => "could never apply, as one of its tasks includes or excludes another"
+  }
+}
+
+data Stored is Row { id: Int, published_at: Moment, contents: json.AsText<Draft> }
+
+data Edition is Json {
+  id: Int,
+  published_at: Moment,
+  tasks: List<Task>,
+  combinations: List<Combination>,
+}
+
+fn show(_: SignedIn<Text>, edit tx: Tx, id: Int) -> Edition {
+  stored = error.found(tx.find<Stored>(access.editions(), id))
+  Draft { tasks, combinations } = stored.contents.value
+  Edition { id, published_at: stored.published_at, tasks, combinations }
+}
+
+fn show_current(caller: SignedIn<Text>, edit tx: Tx) -> Edition {
+  id = error.found(current_id(edit tx))
+  show(caller, edit tx, id)
+}
+
+pub fn current_id(edit tx: Tx) -> Int? {
+  tx.one<Int>("select id from {access.editions()} order by id desc limit 1")
+}
