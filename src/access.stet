@@ -56,3 +56,35 @@ Editions is tables.Shared { name = "price_book" }
 
 pub fn editions() -> sql.Rows<Editions> { Editions.rows().read_only() }
 pub fn editions_to_publish(_: Owner) -> sql.Writable<Editions, sql.Everyone> { Editions.rows() }
+
+pub type Incidents {}
+Incidents is tables.Shared { name = "incident" }
+
+// A crew is only shown those that its own work orders name.
+pub fn incidents() -> sql.Rows<Incidents> { Incidents.rows().read_only() }
+pub fn incidents_to_change(_: Owner) -> sql.Writable<Incidents, sql.Everyone> { Incidents.rows() }
+
+pub type WorkOrders {}
+WorkOrders is tables.Shared { name = "work_order" }
+
+pub fn work_orders(_: Owner) -> sql.Writable<WorkOrders, sql.Everyone> { WorkOrders.rows() }
+
+pub fn visible_work_orders(user: MaybeStaff<Text>) -> sql.Rows<WorkOrders> {
+  visible(WorkOrders.rows(), user)
+}
+
+// Supervisors and the owner see every crew's rows, and a crew only its own.
+fn visible<T: sql.Named>(
+  take rows: sql.Writable<T, sql.Everyone>,
+  user: MaybeStaff<Text>,
+) -> sql.Rows<T> {
+  if user.staff is none { own(rows, user.caller).read_only() } else { rows.read_only() }
+}
+
+fn own<T: sql.Named>(
+  take rows: sql.Writable<T, sql.Everyone>,
+  crew: SignedIn<Text>,
+) -> sql.Writable<T, sql.Everyone> {
+  id = crew.id.to_int() else panic("an account's id is a number")
+  rows.restrict_to("crew_id = {id}")
+}

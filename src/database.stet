@@ -35,5 +35,26 @@ pub Migrations is db.Schema {
         """,
     ),
     db_rules.on_update("price_book_is_final", "price_book", "false"),
+    db.step(
+      "create_work_order",
+      """
+        create table incident (
+          id bigserial primary key,
+          shelter text not null,
+          reference text not null,
+          price_book_id bigint not null references price_book,
+          unique (shelter, reference));
+        create index incident_by_reference on incident (reference, id);
+        create table work_order (
+          id bigserial primary key,
+          incident_id bigint not null references incident,
+          crew_id bigint not null references account,
+          tasks text[] not null,
+          ordered_at timestamptz not null default now(),
+          unique (incident_id, id, crew_id));
+        create index work_order_by_crew on work_order (crew_id, id)
+        """,
+    ),
+    db_rules.on_update("incident_is_final", "incident", "false"),
   ]
 }

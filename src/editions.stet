@@ -7,6 +7,7 @@ import server/http { Created, SignedIn }
 import server/row
 import server/verbs { Verbs }
 import ./access { Owner }
+import ./api { Added }
 import ./price_book { Book, Combination, Draft, Flaw, Refusal, Task }
 
 pub fn add_routes(edit router: http.Router<Text>) {
@@ -18,11 +19,9 @@ pub fn add_routes(edit router: http.Router<Text>) {
   router.query("GET /price-books/:id", show)
 }
 
-data Published is Json, Row { id: Int }
-
-fn publish(owner: Owner, edit tx: Tx, draft: Draft) -> Created<Published> {
+fn publish(owner: Owner, edit tx: Tx, draft: Draft) -> Created<Added> {
   _ = Book(draft) catch refusal { fail explain(refusal, draft) }
-  Created(row.required(tx.execute_one<Published>("""
+  Created(row.required(tx.execute_one<Added>("""
     insert into {access.editions_to_publish(owner)} (contents) values ({json.AsText(copy draft)})
     returning id
     """)))
@@ -37,7 +36,7 @@ fn explain(refusal: Refusal, draft: Draft) -> error.Error {
     "combinations[{at}]"
   }
 
-  error.with_field(error.new(422, describe(refusal.flaw), code: "{refusal.flaw}"), field)
+  api.refuse(field, describe(refusal.flaw), code: "{refusal.flaw}")
 }
 
 fn describe(flaw: Flaw) -> error.Sentence {
@@ -73,4 +72,9 @@ fn show_current(caller: SignedIn<Text>, edit tx: Tx) -> Edition {
 
 pub fn current_id(edit tx: Tx) -> Int? {
   tx.one<Int>("select id from {access.editions()} order by id desc limit 1")
+}
+
+pub fn load(edit tx: Tx, id: Int) -> Book {
+  stored = row.required(tx.find<Stored>(access.editions(), id))
+  Book(stored.contents.value) catch _ { panic("an edition is checked before it's published") }
 }

@@ -53,3 +53,16 @@ pub fn breaks_rule(rule: Str, statement: sql.Statement) -> Bool {
 pub fn publish_book(draft: Draft = sample.draft()) -> Reply {
   owner().post("/price-books", json.encode(draft))
 }
+
+// Starts a server that has the sample price book.
+pub fn with_book(scene: fn()) {
+  with_server(() => {
+    expect publish_book().status() == 201
+    scene()
+  })
+}
+
+pub fn order(crew: Account, tasks: [Text], shelter: Str = "S-1", incident: Str = "STORM") -> Reply {
+  place = json.object().put("shelter", shelter).put("incident", incident)
+  owner().post("/work-orders", place.put("crew_id", crew.id).put("tasks", tasks).finish())
+}

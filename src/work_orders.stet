@@ -1,0 +1,95 @@
+// The owner orders tasks from a crew. Orders that name the same shelter and incident are grouped.
+import error
+import json { Json }
+import sql { Row }
+import server/db { Page, Tx }
+import server/http { Created, MaybeStaff }
+import server/row
+import server/verbs { Verbs }
+import ./access { Owner, WorkOrders }
+import ./api { Added, Paging, Tasks }
+import ./editions
+import ./price_book { Code }
+
+pub fn add_routes(edit router: http.Router<Text>) {
+  router.change("POST /work-orders", add)
+  router.read("GET /work-orders", list)
+  router.query("GET /work-orders/:id", show)
+}
+
+data NewWorkOrder is Json { shelter: Code, incident: Code, crew_id: Int, tasks: Tasks }
+
+fn add(owner: Owner, edit tx: Tx, new: NewWorkOrder) -> Created<Added> {
+  if tx.find<Added>(access.accounts(owner).where("role = 'crew'"), new.crew_id) is none {
+    fail api.refuse("crew_id", "isn't a crew's account", code: "unknown_crew")
+  }
+
+  incident = find_or_open_incident(owner, edit tx, new)
+  book = editions.load(edit tx, incident.price_book_id)
+  if new.tasks.find_where(code => not book.tasks.any(task => task.code == code)) is some(at) {
+    fail api.refuse(
+      "tasks[{at}]",
+      "isn't a task of price book {incident.price_book_id}, which this incident uses",
+      code: "unknown_task",
+    )
+  }
+
+  Created(row.required(tx.execute_one<Added>("""
+    insert into {access.work_orders(owner)} (incident_id, crew_id, tasks)
+    values ({incident.id}, {new.crew_id}, {Set.of(new.tasks).keys()}::text[]) returning id
+    """)))
+}
+
+data Incident is Row { id: Int, price_book_id: Int }
+
+// An incident keeps the edition that it was opened with. Otherwise its total would depend on which
+// of its claims came after a change of prices.
+fn find_or_open_incident(owner: Owner, edit tx: Tx, order: NewWorkOrder) -> Incident {
+  (shelter, reference) = (order.shelter.upper_ascii(), order.incident.upper_ascii())
+  incidents = access.incidents_to_change(owner)
+  existing = tx.one<Incident>(
+    "select * from {incidents} where shelter = {shelter} and reference = {reference}"
+  )
+  if existing is some(incident) { return incident }
+
+  edition = editions.current_id(edit tx)
+    else fail error.conflict("publish a price book first", code: "no_price_book")
+  row.required(tx.execute_one<Incident>("""
+    insert into {incidents} (shelter, reference, price_book_id)
+    values ({shelter}, {reference}, {edition}) returning *
+    """))
+}
+
+pub data WorkOrder is Json, Row {
+  id: Int,
+  incident_id: Int,
+  shelter: Text,
+  incident: Text,
+  price_book_id: Int,
+  crew_id: Int,
+  tasks: List<Code>,
+  ordered_at: Moment,
+}
+
+fn with_incidents(orders: sql.Rows<WorkOrders>) -> sql.Rows<WorkOrder> {
+  """
+    select work_order.*, incident.shelter, incident.reference as incident, incident.price_book_id
+    from {orders} join {access.incidents()} on incident.id = work_order.incident_id
+    """
+}
+
+fn list(user: MaybeStaff<Text>, filter: api.Filter, paging: Paging) -> Page<WorkOrder> {
+  db.page<WorkOrder>(
+    filter.apply(with_incidents(access.visible_work_orders(user))),
+    "id",
+    paging.page(),
+  )
+}
+
+fn show(user: MaybeStaff<Text>, edit tx: Tx, id: Int) -> WorkOrder {
+  find(edit tx, access.visible_work_orders(user), id)
+}
+
+pub fn find(edit tx: Tx, among: sql.Rows<WorkOrders>, id: Int) -> WorkOrder {
+  error.found(tx.find<WorkOrder>(with_incidents(among), id))
+}

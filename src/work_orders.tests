@@ -1,0 +1,66 @@
+import keys
+import tasks
+import server/scenarios
+import server/test_db
+import ./price_book { Draft }
+import ./sample
+import ./scene { new_account, order, owner, publish_book, with_book, with_server }
+
+with scenarios
+with Keys, keys.KeyChecks = scene.test_keys()
+
+fn order_field(id: Int, field: Str) -> Int { owner().get("/work-orders/{id}").int_at(field) }
+
+test "orders are grouped by shelter and incident, whatever their case" {
+  with_book(() => {
+    ann = new_account("ann")
+    places = [("S-1", "storm"), ("s-1", "Storm"), ("S-2", "storm"), ("S-1", "crash")]
+    ids = places.map(((shelter, incident)) => order(ann, ["glass"], shelter, incident).int_at("id"))
+    expect ids.map(id => order_field(id, "incident_id")) == [1, 1, 2, 3]
+    expect owner().get("/work-orders?incident_id=1").int_at("items.size") == 2
+  })
+}
+
+test "orders that arrive at once open one incident" {
+  with_book(() => {
+    ann = new_account("ann")
+    ids = tasks.map_index(3, _ => order(ann, ["glass"]).int_at("id"))
+    expect Set.of(ids.map(id => order_field(id, "incident_id"))).size == 1
+  })
+}
+
+test "an incident keeps the edition that it was opened with" {
+  with_book(() => {
+    ann = new_account("ann")
+    _ = order(ann, ["glass"])
+    _ = publish_book(Draft { tasks: [sample.task("bench", 70)] })
+    expect order_field(order(ann, ["roof"]).int_at("id"), "price_book_id") == 1
+    expect order(ann, ["bench"]).text_at("code") == "unknown_task"
+    expect order_field(order(ann, ["bench"], incident: "later").int_at("id"), "price_book_id") == 2
+  })
+}
+
+test "an order needs a price book, a crew, and tasks of the book" {
+  with_server(() => {
+    ann = new_account("ann")
+    expect order(ann, ["glass"]).text_at("code") == "no_price_book"
+    _ = publish_book()
+    expect order(new_account("sue", "supervisor"), ["glass"]).text_at("code") == "unknown_crew"
+    expect order(ann, ["glass", "clean"]).text_at("field") == "tasks[1]"
+    expect order(ann, []).status() == 400
+    expect test_db.rows("select id from incident").is_empty()
+  })
+}
+
+test "supervisors see every order, and a crew only its own" {
+  with_book(() => {
+    (ann, bo, sue) = (new_account("ann"), new_account("bo"), new_account("sue", "supervisor"))
+    id = order(ann, ["glass"]).int_at("id")
+    expect [ann, bo, sue].map(who => who.client.get("/work-orders/{id}").status())
+      == [200, 404, 200]
+    expect [ann, bo, sue].map(
+      who => who.client.get("/work-orders?crew_id={ann.id}").int_at("items.size")
+    ) == [1, 0, 1]
+    expect sue.client.get("/work-orders?crew_id={bo.id}").int_at("items.size") == 0
+  })
+}
