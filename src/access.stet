@@ -73,6 +73,36 @@ pub fn visible_work_orders(user: MaybeStaff<Text>) -> sql.Rows<WorkOrders> {
   visible(WorkOrders.rows(), user)
 }
 
+pub fn own_work_orders(crew: SignedIn<Text>) -> sql.Rows<WorkOrders> {
+  own(WorkOrders.rows(), crew).read_only()
+}
+
+pub type Claims {}
+Claims is tables.Shared { name = "claim" }
+
+pub fn visible_claims(user: MaybeStaff<Text>) -> sql.Rows<Claims> { visible(Claims.rows(), user) }
+
+pub fn own_claims(crew: SignedIn<Text>) -> sql.Writable<Claims, sql.Everyone> {
+  own(Claims.rows(), crew)
+}
+
+// Every crew's, so package.stet lets only ledger.stet call this.
+pub fn claims_on(incident_id: Int) -> sql.Rows<Claims> {
+  Claims.rows().where("incident_id = {incident_id}").read_only()
+}
+
+pub type Payments {}
+Payments is tables.Shared { name = "payment" }
+
+pub fn visible_payments(user: MaybeStaff<Text>) -> sql.Rows<Payments> {
+  visible(Payments.rows(), user)
+}
+
+// Every crew's, so package.stet lets only ledger.stet call this.
+pub fn payments_on(incident_id: Int) -> sql.Writable<Payments, sql.Everyone> {
+  Payments.rows().restrict_to("incident_id = {incident_id}")
+}
+
 // Supervisors and the owner see every crew's rows, and a crew only its own.
 fn visible<T: sql.Named>(
   take rows: sql.Writable<T, sql.Everyone>,

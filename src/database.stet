@@ -56,5 +56,36 @@ pub Migrations is db.Schema {
         """,
     ),
     db_rules.on_update("incident_is_final", "incident", "false"),
+    db.step(
+      "create_claim",
+      """
+        create table claim (
+          id bigserial primary key,
+          incident_id bigint not null,
+          work_order_id bigint not null,
+          crew_id bigint not null,
+          tasks text[] not null,
+          due numeric(15, 2) not null,
+          claimed_at timestamptz not null default now(),
+          unique (incident_id, id),
+          foreign key (incident_id, work_order_id, crew_id)
+            references work_order (incident_id, id, crew_id));
+        create index claim_by_work_order on claim (work_order_id);
+        create index claim_by_crew on claim (crew_id, id);
+        create table payment (
+          id bigserial primary key,
+          incident_id bigint not null,
+          claim_id bigint not null,
+          crew_id bigint not null references account,
+          amount numeric(15, 2) not null,
+          unique (incident_id, claim_id, crew_id),
+          foreign key (incident_id, claim_id) references claim (incident_id, id));
+        create index payment_by_crew on payment (crew_id, id)
+        """,
+    ),
+    db_rules.on_update("claim_is_final", "claim", "false"),
+    db_rules.on_delete("claim_is_kept", "claim", "false"),
+    db_rules.on_update("payment_is_final", "payment", "false"),
+    db_rules.on_delete("payment_is_kept", "payment", "false"),
   ]
 }

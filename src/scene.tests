@@ -39,14 +39,15 @@ pub fn new_account(name: Str, role: Str = "crew") -> Account {
   }
 }
 
-// Sends a statement straight to the database, and says whether the named rule refused it.
-pub fn breaks_rule(rule: Str, statement: sql.Statement) -> Bool {
+// Sends a statement straight to the database.
+pub fn execute(statement: sql.Statement) {
   with db.Pool = db.new_pool(), db.Db = test_db.of_scene() {
-    db.transaction(tx => tx.execute(statement)) catch e {
-      return e.operator_message().contains(rule)
-    }
+    db.transaction(tx => tx.execute(statement))
   }
+}
 
+pub fn breaks_rule(rule: Str, statement: sql.Statement) -> Bool {
+  execute(statement) catch e { return e.operator_message().contains(rule) }
   false
 }
 
@@ -66,3 +67,20 @@ pub fn order(crew: Account, tasks: [Text], shelter: Str = "S-1", incident: Str =
   place = json.object().put("shelter", shelter).put("incident", incident)
   owner().post("/work-orders", place.put("crew_id", crew.id).put("tasks", tasks).finish())
 }
+
+// A crew and one of its work orders.
+pub data Job { crew: Account, order_id: Int }
+
+pub fn new_job(name: Str, tasks: [Text], incident: Str = "STORM") -> Job {
+  crew = new_account(name)
+  Job { order_id: order(crew, tasks, incident: incident).int_at("id"), crew }
+}
+
+pub fn Job.submit(self, tasks: [Text]) -> Reply {
+  @crew.client.post(
+    "/claims",
+    json.object().put("work_order_id", @order_id).put("tasks", tasks).finish(),
+  )
+}
+
+pub fn Job.due_for(self, tasks: [Text]) -> Text { @submit(tasks).json_at("due") }

@@ -1,11 +1,12 @@
 // Works out the payments that one more claim on an incident leads to.
+import sql { Row }
 import ./price_book { Book, Code, Money }
 import ./pricing { price }
 
 type Paid = Money where it >= 0
 
 // What a crew has been paid for an incident, less what it has paid back.
-pub data Balance { crew_id: Int, amount: Paid }
+pub data Balance is Row { crew_id: Int, amount: Paid }
 
 // An incident's earlier claims. The crew that was paid last comes first.
 pub data History { claimed: List<Code> = [], balances: List<Balance> = [] }

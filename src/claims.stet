@@ -1,0 +1,66 @@
+// Crews claim finished work, a part at a time, and each claim is settled as it arrives.
+import error
+import json { Json }
+import sql { Row }
+import server/db { Page, Tx }
+import server/http { Created, MaybeStaff, SignedIn }
+import server/row
+import server/verbs { Verbs }
+import ./access
+import ./api { Filter, Paging, Tasks }
+import ./editions
+import ./ledger { Receipt }
+import ./price_book { Money }
+import ./work_orders
+
+pub fn add_routes(edit router: http.Router<Text>) {
+  router.change("POST /claims", add)
+  router.read("GET /claims", list)
+  router.read("GET /payments", list_payments)
+}
+
+const max_claims_per_order = 1000
+
+data NewClaim is Json { work_order_id: Int, tasks: Tasks }
+
+fn add(crew: SignedIn<Text>, edit tx: Tx, new: NewClaim) -> Created<Receipt> {
+  order = work_orders.find(edit tx, access.own_work_orders(crew), new.work_order_id)
+  book = editions.load(edit tx, order.price_book_id)
+
+  ordered = book.work_in(order.tasks)
+  if new.tasks.find_where(code => not ordered.has(code)) is some(at) {
+    fail api.refuse("tasks[{at}]", "isn't part of this work order", code: "not_ordered")
+  }
+
+  count = row.required(
+    tx.one<Int>("select count(*) from {access.own_claims(crew)} where work_order_id = {order.id}")
+  )
+  if count >= max_claims_per_order {
+    fail error.conflict(
+      "a work order can have {max_claims_per_order} claims",
+      code: "too_many_claims",
+    )
+  }
+
+  Created(ledger.record(edit tx, crew, book, order, new.tasks))
+}
+
+data Claim is Json, Row {
+  id: Int,
+  incident_id: Int,
+  work_order_id: Int,
+  crew_id: Int,
+  tasks: List<Text>,
+  due: Money,
+  claimed_at: Moment,
+}
+
+fn list(user: MaybeStaff<Text>, filter: Filter, paging: Paging) -> Page<Claim> {
+  db.page<Claim>(filter.apply(access.visible_claims(user)), "id", paging.page())
+}
+
+data Payment is Json, Row { id: Int, incident_id: Int, claim_id: Int, crew_id: Int, amount: Money }
+
+fn list_payments(user: MaybeStaff<Text>, filter: Filter, paging: Paging) -> Page<Payment> {
+  db.page<Payment>(filter.apply(access.visible_payments(user)), "id", paging.page())
+}

@@ -1,0 +1,60 @@
+// Reads what every crew has claimed and been paid for an incident, and records each new claim.
+import json { Json }
+import sql { Row }
+import server/db { Tx }
+import server/http { SignedIn }
+import server/row
+import ./access
+import ./price_book { Book, Code, Money }
+import ./settlement { Balance, History }
+import ./work_orders { WorkOrder }
+
+pub data Tally is Row { task: Code, times: Int }
+
+// How many times each task has been claimed.
+pub fn tallies(edit tx: Tx, incident_id: Int) -> List<Tally> {
+  tx.all<Tally>("""
+    select task, count(*) as times from {access.claims_on(incident_id)}, unnest(claim.tasks) as task
+    group by task
+    """)
+}
+
+pub fn balances(edit tx: Tx, incident_id: Int) -> List<Balance> {
+  tx.all<Balance>("""
+    select crew_id, sum(amount) as amount from {access.payments_on(incident_id)}
+    group by crew_id order by max(id) desc
+    """)
+}
+
+// A new claim's id, and what its own crew is due for it.
+pub data Receipt is Json { id: Int, due: Money }
+
+// The transaction is serializable, so no other claim can come between the history and the payments.
+pub fn record(
+  edit tx: Tx,
+  crew: SignedIn<Text>,
+  book: Book,
+  order: WorkOrder,
+  tasks: [Code],
+) -> Receipt {
+  earlier = History {
+    claimed: tallies(edit tx, order.incident_id).map(tally => tally.task),
+    balances: balances(edit tx, order.incident_id),
+  }
+
+  payments = settlement.settle(book, earlier, order.crew_id, tasks)
+  due = payments.filter(payment => payment.crew_id == order.crew_id).sum(payment => payment.amount)
+
+  id = row.required(tx.execute_one<Int>("""
+    insert into {access.own_claims(crew)} (incident_id, work_order_id, crew_id, tasks, due)
+    values ({order.incident_id}, {order.id}, {order.crew_id}, {tasks}::text[], {due}) returning id
+    """))
+  for payment in payments {
+    tx.execute("""
+      insert into {access.payments_on(order.incident_id)} (incident_id, claim_id, crew_id, amount)
+      values ({order.incident_id}, {id}, {payment.crew_id}, {payment.amount})
+      """)
+  }
+
+  Receipt { id, due }
+}
