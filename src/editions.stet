@@ -47,6 +47,7 @@ fn describe(flaw: Flaw) -> error.Sentence {
     :circular => "includes or excludes itself, directly or through other tasks"
     :too_few_tasks => "needs at least two tasks"
     :clashing_tasks => "could never apply, as one of its tasks includes or excludes another"
+    :overpriced => "costs more than its tasks do separately"
   }
 }
 

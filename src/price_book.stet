@@ -34,6 +34,7 @@ pub type Flaw =
   | circular
   | too_few_tasks
   | clashing_tasks
+  | overpriced
 
 // Why a draft was refused, and the code of the task or combination that's at fault.
 pub data Refusal { code: Text, flaw: Flaw }
@@ -133,13 +134,17 @@ fn check_precedence(tasks: [Task]) {
   }
 }
 
-// A combination could never apply if one of its tasks kept another from being payable.
 fn Book.check_combination(self, combination: Combination) {
   if combination.tasks.size < 2 {
     fail Refusal { code: combination.code, flaw: :too_few_tasks }
   }
 
   (parts, work) = (Set.of(combination.tasks), @work_in(combination.tasks))
+  if combination.price > @tasks.filter(task => parts.has(task.code)).sum(task => task.price) {
+    fail Refusal { code: combination.code, flaw: :overpriced }
+  }
+
+  // It could never apply if one of its tasks kept another from being payable.
   for task in @tasks {
     if not work.has(task.code) { continue }
     if task.includes.any(code => parts.has(code)) or task.excludes.any(code => parts.has(code)) {

@@ -63,3 +63,9 @@ test "a combination has several tasks that can be payable together" {
   expect book_with([], [clashing]) fails Refusal { code: "a", flaw: :clashing_tasks }
   expect book_with([], [combination("a", 1, ["glass", "roof"])]).combinations.size == 3
 }
+
+test "a combination costs no more than its tasks do separately" {
+  expect book_with([], [combination("a", 55, ["sweep", "wash"])]).combinations.size == 3
+  overpriced = combination("a", 55.01, ["sweep", "wash"])
+  expect book_with([], [overpriced]) fails Refusal { code: "a", flaw: :overpriced }
+}
