@@ -1,21 +1,18 @@
 // Reads what every crew has claimed and been paid for an incident, and records each new claim.
 import json { Json }
-import sql { Row }
 import server/db { Tx }
 import server/http { SignedIn }
 import server/row
 import ./access
 import ./price_book { Book, Code, Money }
 import ./settlement { Balance, History }
+import ./statement { Tally }
 import ./work_orders { WorkOrder }
 
-pub data Tally is Row { task: Code, times: Int }
-
-// How many times each task has been claimed.
 pub fn tallies(edit tx: Tx, incident_id: Int) -> List<Tally> {
   tx.all<Tally>("""
     select task, count(*) as times from {access.claims_on(incident_id)}, unnest(claim.tasks) as task
-    group by task
+    group by task order by task
     """)
 }
 

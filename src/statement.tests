@@ -1,0 +1,34 @@
+import ./sample
+
+fn statement_of(claimed: [Code], ordered: [Code] = []) -> Statement {
+  tallies = Set.of(claimed).map(task => Tally { task, times: claimed.count(code => code == task) })
+  Statement(sample.book(), ordered, tallies)
+}
+
+test "each reduction has its amount and its reason" {
+  statement = statement_of(["sweep", "sweep", "patch", "glass", "wash", "graffiti"])
+  expect (statement.claimed, statement.payable) == (370, 245)
+  expect statement.charges.map(charge => charge.code) == ["glass", "clean"]
+  expect statement.reductions.map(cut => "{cut.amount} {cut.reason} {cut.by}: {cut.explanation}")
+    == [
+      "25.00 duplicate sweep: 'The sweep job' was claimed 2 times, and counts once.",
+      "25.00 included glass: 'The sweep job' is included in 'The glass job'.",
+      "60.00 excluded glass: 'The patch job' isn't paid together with 'The glass job'.",
+      "15.00 combined clean: 'The clean rate' pays 65.00 for these, in place of 80.00.",
+    ]
+}
+
+test "a task is undone until it's claimed, or one that includes it is" {
+  expect statement_of([], ordered: ["glass"]).undone == ["glass", "seals", "sweep"]
+  expect statement_of(["sweep", "seals"], ordered: ["glass"]).undone == ["glass"]
+  expect statement_of(["glass"], ordered: ["glass", "sweep", "wash"]).undone == ["wash"]
+  expect statement_of(["glass"], ordered: ["glass", "patch"]).undone == ["patch", "tape"]
+}
+
+test "whatever is claimed from the sample book, the reductions explain every cent" {
+  claimed = sample.draft().tasks.filter(_ => each(false, true)).map(task => task.code)
+  statement = statement_of(claimed + claimed.first_items(2))
+  expect statement.payable == statement.charges.sum(charge => charge.amount)
+  expect statement.payable == statement.claimed - statement.reductions.sum(cut => cut.amount)
+  expect statement.reductions.all(cut => cut.amount > 0)
+}
