@@ -67,7 +67,11 @@ pub fn incidents_to_change(_: Owner) -> sql.Writable<Incidents, sql.Everyone> { 
 pub type WorkOrders {}
 WorkOrders is tables.Shared { name = "work_order" }
 
-pub fn work_orders(_: Owner) -> sql.Writable<WorkOrders, sql.Everyone> { WorkOrders.rows() }
+pub fn all_work_orders(_: Staff<Text>) -> sql.Rows<WorkOrders> { WorkOrders.rows().read_only() }
+
+pub fn work_orders_to_change(_: Owner) -> sql.Writable<WorkOrders, sql.Everyone> {
+  WorkOrders.rows()
+}
 
 pub fn visible_work_orders(user: MaybeStaff<Text>) -> sql.Rows<WorkOrders> {
   visible(WorkOrders.rows(), user)

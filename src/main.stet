@@ -13,6 +13,7 @@ import ./accounts
 import ./claims
 import ./database
 import ./editions
+import ./incidents
 import ./work_orders
 
 fn add_routes(edit router: http.Router<Text>) {
@@ -20,6 +21,7 @@ fn add_routes(edit router: http.Router<Text>) {
   editions.add_routes(edit router)
   work_orders.add_routes(edit router)
   claims.add_routes(edit router)
+  incidents.add_routes(edit router)
   router.health("/healthz", () => true)
 }
 

@@ -35,7 +35,7 @@ fn add(owner: Owner, edit tx: Tx, new: NewWorkOrder) -> Created<Added> {
   }
 
   Created(row.required(tx.execute_one<Added>("""
-    insert into {access.work_orders(owner)} (incident_id, crew_id, tasks)
+    insert into {access.work_orders_to_change(owner)} (incident_id, crew_id, tasks)
     values ({incident.id}, {new.crew_id}, {Set.of(new.tasks).keys()}::text[]) returning id
     """)))
 }

@@ -1,0 +1,48 @@
+// What supervisors see of each incident, across all of its work orders and crews.
+import error
+import format { Flat }
+import json { Json }
+import sql { Row }
+import server/db { Page, Tx }
+import server/http { Staff }
+import server/verbs { Verbs }
+import ./access
+import ./api { Paging }
+import ./editions
+import ./ledger
+import ./price_book { Code }
+import ./settlement { Balance }
+import ./statement { Statement }
+
+pub fn add_routes(edit router: http.Router<Text>) {
+  router.read("GET /incidents", list)
+  router.query("GET /incidents/:id", show)
+}
+
+data Incident is Json { id: Int, shelter: Text, incident: Text, price_book_id: Int }
+Incident is Row { incident as "reference" }
+
+data Search is http.Query { shelter: Code? = none, incident: Code? = none }
+
+fn list(_: Staff<Text>, search: Search, paging: Paging) -> Page<Incident> {
+  var rows = access.incidents()
+  if search.shelter is some(code) { rows = rows.where("shelter = {code.upper_ascii()}") }
+  if search.incident is some(code) { rows = rows.where("reference = {code.upper_ascii()}") }
+  db.page<Incident>(rows, "id", paging.page())
+}
+
+data Report is Json { about: Flat<Incident>, statement: Flat<Statement>, paid: List<Balance> }
+
+fn show(staff: Staff<Text>, edit tx: Tx, id: Int) -> Report {
+  incident = error.found(tx.find<Incident>(access.incidents(), id))
+  book = editions.load(edit tx, incident.price_book_id)
+  ordered = tx.all<Code>(
+    "select distinct unnest(tasks) from {access.all_work_orders(staff)} where incident_id = {id}"
+  )
+  tallies = ledger.tallies(edit tx, id)
+  Report {
+    about: Flat(incident),
+    statement: Flat(Statement(book, ordered, tallies)),
+    paid: ledger.balances(edit tx, id),
+  }
+}
