@@ -84,6 +84,7 @@ pub fn own_work_orders(crew: SignedIn<Text>) -> sql.Rows<WorkOrders> {
 pub type Claims {}
 Claims is tables.Shared { name = "claim" }
 
+pub fn all_claims(_: Owner) -> sql.Rows<Claims> { Claims.rows().read_only() }
 pub fn visible_claims(user: MaybeStaff<Text>) -> sql.Rows<Claims> { visible(Claims.rows(), user) }
 
 pub fn own_claims(crew: SignedIn<Text>) -> sql.Writable<Claims, sql.Everyone> {

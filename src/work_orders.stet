@@ -15,6 +15,7 @@ pub fn add_routes(edit router: http.Router<Text>) {
   router.change("POST /work-orders", add)
   router.read("GET /work-orders", list)
   router.query("GET /work-orders/:id", show)
+  router.change("DELETE /work-orders/:id", cancel)
 }
 
 data NewWorkOrder is Json { shelter: Code, incident: Code, crew_id: Int, tasks: Tasks }
@@ -58,6 +59,21 @@ fn find_or_open_incident(owner: Owner, edit tx: Tx, order: NewWorkOrder) -> Inci
     insert into {incidents} (shelter, reference, price_book_id)
     values ({shelter}, {reference}, {edition}) returning *
     """))
+}
+
+// An incident goes with its last order, so that ordering it again takes the current prices.
+fn cancel(owner: Owner, edit tx: Tx, id: Int) {
+  if tx.one<Int>("select id from {access.all_claims(owner)} where work_order_id = {id} limit 1")
+      is not none {
+    fail error.conflict("work has been claimed on this order", code: "already_claimed")
+  }
+
+  orders = access.work_orders_to_change(owner)
+  incident_id =
+    error.found(tx.execute_one<Int>("delete from {orders} where id = {id} returning incident_id"))
+  if tx.one<Int>("select id from {orders} where incident_id = {incident_id} limit 1") is none {
+    tx.execute("delete from {access.incidents_to_change(owner)} where id = {incident_id}")
+  }
 }
 
 pub data WorkOrder is Json, Row {

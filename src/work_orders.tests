@@ -4,7 +4,7 @@ import server/scenarios
 import server/test_db
 import ./price_book { Draft }
 import ./sample
-import ./scene { new_account, order, owner, publish_book, with_book, with_server }
+import ./scene { new_account, new_job, order, owner, publish_book, with_book, with_server }
 
 with scenarios
 with Keys, keys.KeyChecks = scene.test_keys()
@@ -62,5 +62,42 @@ test "supervisors see every order, and a crew only its own" {
       who => who.client.get("/work-orders?crew_id={ann.id}").int_at("items.size")
     ) == [1, 0, 1]
     expect sue.client.get("/work-orders?crew_id={bo.id}").int_at("items.size") == 0
+  })
+}
+
+test "an order can be canceled until something is claimed on it" {
+  with_book(() => {
+    (ann, bo) = (new_job("ann", ["glass"]), new_job("bo", ["wash"]))
+    _ = ann.submit(["glass"])
+    expect owner().delete("/work-orders/{ann.order_id}").text_at("code") == "already_claimed"
+    expect owner().delete("/work-orders/{bo.order_id}").status() == 204
+    expect bo.submit(["wash"]).status() == 404
+    expect owner().get("/incidents/1").int_at("undone.size") == 0
+  })
+}
+
+test "an incident whose orders were all canceled starts again at the current prices" {
+  with_book(() => {
+    job = new_job("ann", ["glass"])
+    _ = publish_book(Draft { tasks: [sample.task("glass", 200)] })
+    _ = owner().delete("/work-orders/{job.order_id}")
+    expect new_job("bo", ["glass"]).due_for(["glass"]) == "200.00"
+  })
+}
+
+test "of a claim and a cancellation that arrive at once, only one is saved" {
+  with_book(() => {
+    job = new_job("ann", ["glass"])
+    statuses = tasks.map_index(2, at => {
+      reply = if at == 0 {
+        job.submit(["glass"])
+      } else {
+        owner().delete("/work-orders/{job.order_id}")
+      }
+
+      reply.status()
+    })
+
+    expect statuses == [201, 409] or statuses == [404, 204]
   })
 }
