@@ -49,7 +49,9 @@ pub fn sign_in(request: http.SignInRequest, admin_token: keys.Key) -> auth.SignI
 pub type Accounts {}
 Accounts is tables.Shared { name = "account" }
 
-pub fn accounts(_: Owner) -> sql.Writable<Accounts, sql.Everyone> { Accounts.rows() }
+pub fn all_accounts(_: Staff<Text>) -> sql.Rows<Accounts> { Accounts.rows().read_only() }
+pub fn crews(_: Owner) -> sql.Rows<Accounts> { Accounts.rows().where("role = 'crew'").read_only() }
+pub fn accounts_to_change(_: Owner) -> sql.Writable<Accounts, sql.Everyone> { Accounts.rows() }
 
 pub type Editions {}
 Editions is tables.Shared { name = "price_book" }

@@ -22,3 +22,11 @@ test "a new token ends the last one" {
     expect partner.client.post("/accounts/{partner.id}/token", "").status() == 401
   })
 }
+
+test "a supervisor can put a name to a crew's id" {
+  with_server(() => {
+    (ann, sue) = (new_account("ann"), new_account("sue", "supervisor"))
+    expect sue.client.get("/accounts").json_at("items.1") == `{"id":2,"name":"ann","role":"crew"}`
+    expect ann.client.get("/accounts").status() == 403
+  })
+}

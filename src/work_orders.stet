@@ -21,7 +21,7 @@ pub fn add_routes(edit router: http.Router<Text>) {
 data NewWorkOrder is Json { shelter: Code, incident: Code, crew_id: Int, tasks: Tasks }
 
 fn add(owner: Owner, edit tx: Tx, new: NewWorkOrder) -> Created<Added> {
-  if tx.find<Added>(access.accounts(owner).where("role = 'crew'"), new.crew_id) is none {
+  if tx.one<Int>("select id from {access.crews(owner)} where id = {new.crew_id}") is none {
     fail api.refuse("crew_id", "isn't a crew's account", code: "unknown_crew")
   }
 
