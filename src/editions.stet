@@ -20,7 +20,7 @@ pub fn add_routes(edit router: http.Router<Text>) {
 }
 
 fn publish(owner: Owner, edit tx: Tx, draft: Draft) -> Created<Added> {
-  _ = Book(draft) catch refusal { fail explain(refusal, draft) }
+  _ = Book.checked(draft) catch refusal { fail explain(refusal, draft) }
   Created(row.required(tx.execute_one<Added>("""
     insert into {access.editions_to_publish(owner)} (contents) values ({json.AsText(copy draft)})
     returning id

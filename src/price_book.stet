@@ -55,11 +55,17 @@ pub spec fn Task.names(self, code: Code) -> Bool {
   @code == code or @includes.has(code) or @excludes.has(code)
 }
 
+// This only checks what pricing relies on, so that it's quick enough to run for each claim.
 pub fn Book.new(draft: Draft) -> Book {
-  check_codes(draft)
   tasks = by_precedence(draft.tasks)
   check_precedence(tasks)
-  book = Book { tasks, combinations: draft.combinations.sorted_by(entry => -entry.tasks.size) }
+  Book { tasks, combinations: draft.combinations.sorted_by(entry => -entry.tasks.size) }
+}
+
+// For a draft that's about to be published. It looks for every kind of flaw.
+pub fn Book.checked(draft: Draft) -> Book {
+  check_codes(draft)
+  book = Book(draft)
   for combination in book.combinations { book.check_combination(combination) }
   book
 }

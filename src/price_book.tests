@@ -16,7 +16,10 @@ test "a task's work has all that it includes, and nothing that it excludes" {
 
 fn book_with(tasks: [Task] = [], combinations: [Combination] = []) -> Book {
   draft = sample.draft()
-  Book(Draft { tasks: draft.tasks + tasks, combinations: draft.combinations + combinations })
+  Book.checked(Draft {
+    tasks: draft.tasks + tasks,
+    combinations: draft.combinations + combinations,
+  })
 }
 
 test "each code names one thing" {

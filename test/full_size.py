@@ -1,0 +1,121 @@
+#!/usr/bin/env python3
+"""Runs two copies of the built server on one database, with racing crews and the largest book."""
+import json
+import os
+import subprocess
+import time
+import urllib.error
+import urllib.request
+from concurrent.futures import ThreadPoolExecutor
+
+OWNER = "the-owners-token-for-this-script"
+PORTS = [int(os.environ["PORT"]), int(os.environ["PORT"]) + 1]
+MAX_PRICE = 10_000_000
+
+
+def call(token, path, body=None, server=0):
+    request = urllib.request.Request(
+        f"http://127.0.0.1:{PORTS[server]}{path}",
+        data=None if body is None else json.dumps(body, separators=(",", ":")).encode(),
+        headers={"Authorization": f"Bearer {token}", "Content-Type": "application/json"},
+    )
+    try:
+        with urllib.request.urlopen(request, timeout=60) as reply:
+            return json.load(reply)
+    except urllib.error.HTTPError as error:
+        raise AssertionError(f"{path}: {error.code} {error.read()}") from None
+
+
+def wait_until_ready(server):
+    for _ in range(600):
+        try:
+            return call(OWNER, "/accounts", server=server)
+        except OSError:
+            time.sleep(0.1)
+    raise AssertionError("the server didn't start")
+
+
+def timed(what, action):
+    start = time.monotonic()
+    result = action()
+    print(f"{what}: {time.monotonic() - start:.3f} s")
+    return result
+
+
+def new_job(incident, tasks):
+    """Orders tasks from a new crew, and returns a function that claims some of them."""
+    crew_id = call(OWNER, "/accounts", {"name": "crew", "role": "crew"})["id"]
+    token = call(OWNER, f"/accounts/{crew_id}/token", {})["token"]
+    order = {"shelter": "S-1", "incident": incident, "crew_id": crew_id, "tasks": tasks}
+    order_id = call(OWNER, "/work-orders", order)["id"]
+
+    def claim(done, server=0):
+        return call(token, "/claims", {"work_order_id": order_id, "tasks": done}, server)
+
+    return claim
+
+
+def check_total(incident, expected):
+    [found] = call(OWNER, f"/incidents?incident={incident}")["items"]
+    report = call(OWNER, f"/incidents/{found['id']}")
+    reduced = sum(reduction["amount"] for reduction in report["reductions"])
+    paid = sum(balance["amount"] for balance in report["paid"])
+    assert paid == report["payable"] == report["claimed"] - reduced == expected, (paid, expected)
+
+
+def racing_crews():
+    call(OWNER, "/price-books", {"tasks": [
+        {"code": "sweep", "name": "Sweep up", "price": 25},
+        {"code": "seals", "name": "Fit seals", "price": 40},
+        {"code": "glass", "name": "Replace glass", "price": 180, "includes": ["sweep", "seals"]},
+    ]})
+    incidents = [f"RACE-{number}" for number in range(10)]
+    parts = ["sweep", "seals", "glass"] * 10
+    jobs = [(new_job(incident, [task]), task) for incident in incidents for task in parts]
+
+    def send(at):
+        claim, task = jobs[at]
+        claim([task], server=at % 2)
+
+    with ThreadPoolExecutor(32) as pool:
+        timed(f"{len(jobs)} racing claims", lambda: list(pool.map(send, range(len(jobs)))))
+    for incident in incidents:
+        check_total(incident, 180)
+
+
+def largest_book():
+    """Each of 100 main tasks includes 50 parts and excludes 50, and so do the 900 parts in turn."""
+    codes = [f"task-{number:08}" for number in range(1000)]
+    mains = codes[:100]
+    tasks = []
+    for at, code in enumerate(codes):
+        later = codes[max(at + 1, len(mains)):]
+        links = {"includes": later[:50], "excludes": later[50:100]}
+        tasks.append({"code": code, "name": "n" * 200, "price": MAX_PRICE, **links})
+    combinations = [
+        {"code": f"rate-{at}", "name": "rate", "price": MAX_PRICE, "tasks": (mains * 3)[at:at + 50]}
+        for at in range(200)
+    ]
+    book = {"tasks": tasks, "combinations": combinations}
+    timed("publish the largest book", lambda: call(OWNER, "/price-books", book))
+    assert timed("read it", lambda: call(OWNER, "/price-books/current"))["tasks"] == tasks
+
+    claim = timed("order from it", lambda: new_job("LARGE", mains))
+    parts_first = [codes[at:at + 100] for at in range(900, -1, -100)]
+    timed("claim all of it in 10 parts", lambda: [claim(part) for part in parts_first])
+    timed("show its statement", lambda: check_total("LARGE", 2 * MAX_PRICE))
+
+
+servers = []
+try:
+    for server, port in enumerate(PORTS):
+        settings = {**os.environ, "PORT": str(port), "ADMIN_TOKEN": OWNER}
+        servers.append(subprocess.Popen([os.environ["PROGRAM"]], env=settings))
+        wait_until_ready(server)
+    racing_crews()
+    largest_book()
+finally:
+    for process in servers:
+        process.terminate()
+    for process in servers:
+        process.wait()
