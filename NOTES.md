@@ -21,3 +21,25 @@
 4. Claimed work is paid in full unless the price book gives a reason, and supervisors see it.
 5. No crew is asked to pay back more than it was paid for the incident.
 6. A crew sees and claims only its own work, and only the owner sets prices and orders work.
+
+## Other rules
+- An incident is priced by the edition that was current at its first work order, and later orders can
+  only name that edition's tasks. Canceling its last order removes the incident.
+- Codes, shelters and incident references are 1 to 40 letters, digits, dots, hyphens or underscores.
+  Shelters and references are kept in upper case, and a task's code has to match exactly.
+- The same incident reference at two shelters is two incidents.
+- Orders and claims name tasks, and not combinations.
+- A crew can claim the tasks of its order, and any that those include. A claim that has another task
+  is refused whole.
+- Claiming all that a task includes doesn't claim that task, which is work of its own.
+- An excluded task isn't paid, so it doesn't include or exclude anything. If one paid task includes
+  what another excludes, it counts as included.
+- A task that's included or excluded doesn't count toward a combination.
+- Of two complete combinations that share a task, the one with more tasks is used, and then the one
+  that's first in the book, even if the other would be cheaper.
+- A book is refused if it repeats a code, names a missing task, or has tasks that include or exclude
+  each other in a circle. So is one with a combination that has under two tasks, costs more than they
+  do, or has one that includes or excludes another.
+- An ordered task, and each that it includes, is undone until it's claimed, or one that includes it
+  is. Being excluded doesn't make it done.
+- Accounts aren't deleted. To shut one out, the owner issues it a new token and keeps that.

@@ -1,3 +1,116 @@
 # Shelter Repair Price Book
 
 An HTTP service on Postgres that checks crews' claims for bus shelter repairs against a price book.
+The owner publishes the book and enters work orders, and crews claim finished work in parts. At each
+claim, the service prices all that has been claimed for that shelter and incident, and records the
+difference from earlier payments. Supervisors see the payable amount, the reason for each reduction
+and the tasks still undone. It records what's owed, and doesn't move money.
+
+## Running it
+
+Postgres 14 or later has to be installed, but needn't be running.
+
+    export ADMIN_TOKEN=$(openssl rand -hex 16)    # the owner's token
+    stet run                                      # serves 127.0.0.1:8080, on a development database
+
+`stet release` builds it for the database that `DATABASE_URL` names. `HOST` and `PORT` say where it
+listens, and `HOSTS` which names it answers to. Several copies can share a database.
+
+On a new database, in another shell that has the same `ADMIN_TOKEN`:
+
+```sh
+call() { token=$1 route=$2; shift 2; curl -s -w '\n' -H "Authorization: Bearer $token" "127.0.0.1:8080$route" "$@"; }
+
+call $ADMIN_TOKEN /price-books --json '{
+  "tasks": [
+    {"code": "glass", "name": "Replace glass", "price": 180, "includes": ["sweep", "seals"], "excludes": ["patch"]},
+    {"code": "sweep", "name": "Sweep up", "price": 25},
+    {"code": "seals", "name": "Fit seals", "price": 40},
+    {"code": "patch", "name": "Patch glass", "price": 60},
+    {"code": "wash", "name": "Wash down", "price": 30},
+    {"code": "graffiti", "name": "Remove graffiti", "price": 50}],
+  "combinations": [{"code": "clean", "name": "Full clean", "price": 65, "tasks": ["wash", "graffiti"]}]}'
+call $ADMIN_TOKEN /accounts --json '{"name": "North crew", "role": "crew"}'
+CREW=$(call $ADMIN_TOKEN /accounts/2/token -X POST | cut -d'"' -f4)
+call $ADMIN_TOKEN /work-orders --json '{"shelter": "S-12", "incident": "STORM-7", "crew_id": 2, "tasks": ["glass", "wash"]}'
+
+call $CREW /claims --json '{"work_order_id": 1, "tasks": ["sweep"]}'    # {"id":1,"due":25.00}
+call $CREW /claims --json '{"work_order_id": 1, "tasks": ["seals"]}'    # {"id":2,"due":40.00}
+call $CREW /claims --json '{"work_order_id": 1, "tasks": ["glass"]}'    # {"id":3,"due":115.00}
+call $ADMIN_TOKEN /incidents/1
+```
+
+```json
+{"id": 1, "shelter": "S-12", "incident": "STORM-7", "price_book_id": 1,
+ "claimed": 245.00, "payable": 180.00,
+ "charges": [{"code": "glass", "name": "Replace glass", "amount": 180.00}],
+ "reductions": [
+   {"tasks": ["seals"], "amount": 40.00, "reason": "included", "by": "glass",
+    "explanation": "'Fit seals' is included in 'Replace glass'."},
+   {"tasks": ["sweep"], "amount": 25.00, "reason": "included", "by": "glass",
+    "explanation": "'Sweep up' is included in 'Replace glass'."}],
+ "undone": ["wash"],
+ "paid": [{"crew_id": 2, "amount": 180.00}]}
+```
+
+## How work is priced
+
+| A reduction's `reason` | Means |
+|-|-|
+| `duplicate` | A task counts once in an incident, however often it's claimed. |
+| `included` | A task's price pays for all that it `includes`, and for what those include. |
+| `excluded` | A task isn't paid if paid work `excludes` it. |
+| `combined` | Once all of a combination's tasks are payable, its price replaces theirs. |
+
+If a claim lowers the total, the excess is owed back, as a negative payment. NOTES.md has the finer
+rules, and the questions that are open.
+
+## Routes
+
+An account's role is `crew`, `supervisor` or `owner`. The owner can do all that a supervisor can.
+
+| Route | Who | What |
+|-|-|-|
+| `POST /accounts` | owner | Adds an account |
+| `POST /accounts/:id/token` | owner | Issues its token, and ends the last one |
+| `GET /accounts` | supervisor | Lists the accounts |
+| `POST /price-books` | owner | Publishes a whole new edition |
+| `GET /price-books/current`, `/price-books/:id` | any account | Shows an edition |
+| `POST /work-orders` | owner | Orders tasks from a crew |
+| `DELETE /work-orders/:id` | owner | Cancels an order that has no claims |
+| `POST /claims` | the order's crew | Claims tasks, and says what that crew is `due` |
+| `GET /work-orders`, `/claims`, `/payments` | supervisor, or a crew for its own | Lists them, by `?incident_id=` or `?crew_id=` |
+| `GET /work-orders/:id` | supervisor, or its crew | Shows an order |
+| `GET /incidents` | supervisor | Lists them, by `?shelter=` or `?incident=` |
+| `GET /incidents/:id` | supervisor | Shows the statement above |
+| `GET /healthz` | anyone | Says that the server is up |
+
+A list has up to 100 `items`, and a `next` to pass as `?after=`. To retry a write safely, send it with
+an `Idempotency-Key` header. A refusal has an `error`, and often a `code` and the `field` at fault.
+
+A book can have 1,000 tasks and 200 combinations in 2 MB, with up to 50 codes in each of their lists,
+and prices from 0 to 10,000,000.00. An order or a claim lists up to 100 tasks, and an order takes up
+to 1,000 claims.
+
+## What's proved, and what isn't
+
+These are proved of the calculation, for every price book and every set of claims:
+- If a task is paid, nothing that it includes or excludes is charged as well, however deeply
+  it's nested.
+- Every other claimed task is paid exactly once, at its own price or in one of the book's
+  combinations. A combination's tasks are never all paid at their own prices.
+- The total depends only on which tasks were claimed, and not on how they were split, ordered or
+  repeated.
+- A claim's payments come to the new total less what was paid before.
+- Only the crew that claims is paid, and no crew pays back more than it was paid for the incident.
+
+These are only tested:
+- Grouping claims by incident, reading their history and saving their payments, including when claims
+  race, are retried or meet a crash.
+- Which of two overlapping combinations is used, and which crew pays back first.
+- Checking a new price book, and reading it back with all of its tasks and combinations.
+- Adding the charges up to a total, and the statement's reductions and undone tasks.
+- Who may see and do what.
+
+The database refuses any change to a saved edition, claim or payment. Arithmetic is checked for
+overflow as it runs.

@@ -1,5 +1,14 @@
 // Checks crews' claims for bus shelter repairs against the owner's price book. Any number of copies
-// can share the database. NOTES.md has the rules that must always hold.
+// can share the database. NOTES.md has the rules in full.
+//
+// What must never happen, and what stops it:
+// - Work is paid twice, or goes unpaid for no reason. See the claims in verdicts.stet and
+//   pricing.stet.
+// - Splitting work changes its total, or a crew pays back more than it got. See the claims in
+//   settlement.stet. Only ledger.stet can save a payment, in the transaction that read the history.
+// - Prices or payments change afterward. The rules in database.stet refuse that.
+// - A crew sees or claims another's work. Each statement takes its rows from access.stet, and
+//   main.tests tries each route.
 
 import cores
 import keys
