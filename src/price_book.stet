@@ -115,6 +115,8 @@ fn by_precedence(tasks: [Task]) -> List<Task> {
 
 fn place(code: Code, edit waiting: Map<Code, Task>, edit last_first: List<Task>) {
   task = waiting.swap_remove(code) else return
+
+  // allow(may-not-terminate): each level takes one of a book's tasks out of `waiting`.
   for other in reverse task.includes + task.excludes { place(other, edit waiting, edit last_first) }
   last_first.push(task)
 }

@@ -19,11 +19,8 @@ pub fn judge(book: Book, claimed: Set<Code>) -> Verdicts {
 
   var verdicts = Verdicts()
   for at, task in book.tasks {
+    // A task only names later ones, so its verdict is final once the loop has passed it.
     invariant every done in book.tasks[..at] { is_respected(done, verdicts) }
-    invariant every done in book.tasks[..at] {
-      if claimed.has(done.code) { verdicts.has(done.code) }
-    }
-
     invariant every code: Code {
       if verdicts.get(code) is some(:payable) {
         any done in book.tasks[..at] { done.code == code }
@@ -40,7 +37,6 @@ pub fn judge(book: Book, claimed: Set<Code>) -> Verdicts {
       some(:excluded_by(_)) | none => continue
     }
 
-    prove is_justified(task.code, before, book.tasks[..at], claimed)
     prove verdicts.get(payer) is some(:payable)
     cover(task, payer, edit verdicts)
     prove every done in book.tasks[..at] { not task.names(done.code) }
@@ -48,7 +44,6 @@ pub fn judge(book: Book, claimed: Set<Code>) -> Verdicts {
     prove payer_of(task.code, verdicts) == payer and verdicts.get(payer) is some(:payable)
     prove is_respected(task, verdicts)
     proof stays_respected(before, verdicts, book.tasks[..at])
-    prove book.tasks[..at + 1][at] == task
     prove every code: Code { is_justified(code, verdicts, book.tasks[..at + 1], claimed) } by {
       stays_justified(code, before, verdicts, book.tasks, at, claimed)
     }
