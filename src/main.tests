@@ -33,5 +33,5 @@ test "each route keeps crews apart, and supervisors only read" {
 
 test "no sequence of requests gets a 500" (seed: request_search.Seed) {
   set_time_limit(5m)
-  request_search.run(with_server, seed, set_up_crew)
+  request_search.run(with_server, seed, set_up_crew, requests: 250)
 }
