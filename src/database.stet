@@ -87,5 +87,6 @@ pub Migrations is db.Schema {
     db_rules.on_delete("claim_is_kept", "claim", "false"),
     db_rules.on_update("payment_is_final", "payment", "false"),
     db_rules.on_delete("payment_is_kept", "payment", "false"),
+    db_rules.on_delete("price_book_is_kept", "price_book", "false").ignorable(),
   ]
 }

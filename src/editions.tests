@@ -53,3 +53,12 @@ test "the database refuses a change to an edition" {
     expect breaks_rule("price_book_is_final", "update price_book set published_at = now()")
   })
 }
+
+test "the database keeps an edition, even if no incident uses it" {
+  with_server(() => {
+    id = publish_book().int_at("id")
+    expect breaks_rule("price_book_is_kept", "delete from price_book")
+    expect scene.execute("truncate price_book cascade") fails _
+    expect owner().get("/price-books/current").int_at("id") == id
+  })
+}
