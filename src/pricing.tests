@@ -1,3 +1,6 @@
+import random
+import ./draw
+import ./model
 import ./price_book { Draft }
 import ./sample { combination, task }
 
@@ -37,19 +40,7 @@ test "a combination doesn't pay again for a task that another includes" {
   expect price(book, ["sweep", "wash", "glass"]).total() == 210
 }
 
-// ## A slow model, which reads the draft as it was written
-
-fn pays_for(draft: Draft, outer: Task, inner: Task) -> Bool {
-  outer == inner
-    or draft.tasks.any(part => outer.includes.has(part.code) and pays_for(draft, part, inner))
-}
-
-fn is_payable(draft: Draft, claimed: [Code], wanted: Task) -> Bool {
-  rivals = draft.tasks.filter(rival => (rival.includes + rival.excludes).has(wanted.code))
-  claimed.has(wanted.code) and not draft.tasks.any(outer => {
-    rivals.any(rival => pays_for(draft, outer, rival)) and is_payable(draft, claimed, outer)
-  })
-}
+// ## Against the slow model
 
 type Link = unrelated | includes | excludes
 
@@ -67,10 +58,31 @@ test "every book of four tasks prices every set of them as the model does" {
   }
 
   draft = Draft { tasks }
-  for chosen in 0..16 {
-    claimed =
-      tasks.filter(entry => (entry.price.to_int(:down) & chosen) != 0).map(entry => entry.code)
-    payable = tasks.filter(entry => is_payable(draft, claimed, entry))
-    expect price(Book(draft), claimed).total() == payable.sum(entry => entry.price)
+  for claimed in draw.subsets(codes) {
+    expect price(Book(draft), claimed).total() == model.total(draft, claimed)
   }
+}
+
+test "a drawn book with combinations prices every set of its tasks as the model does" (seed: u64) {
+  var rng = random.new(seed)
+  draft = draw.draft(edit rng)
+  book = Book.checked(draft)
+  for claimed in draw.subsets(draw.codes) {
+    bill = price(book, claimed)
+    charged = bill.separate.map(entry => entry.code) + bill.combinations.map(entry => entry.code)
+    expect charged.sorted() == model.charges(draft, claimed).map(charge => charge.0)
+    expect bill.total() == model.total(draft, claimed)
+  }
+}
+
+test "most drawn books have combinations that overlap, and one whose task another task covers" {
+  var rng = random.new(1)
+  drafts = List.filled_by(100, _ => draw.draft(edit rng))
+  busy = drafts.count(draft => {
+    parts = draft.combinations.flat_map(entry => entry.tasks)
+    covered = draft.tasks.flat_map(entry => entry.includes + entry.excludes)
+    Set.of(parts).size < parts.size and parts.any(code => covered.has(code))
+  })
+
+  expect busy > 50
 }

@@ -1,0 +1,81 @@
+// A slow, plain version of the rules in NOTES.md, for tests to compare the service with. It reads a
+// book as the owner wrote it, and mustn't call any of the code that it checks.
+import ./price_book { Code, Combination, Draft, Money, Task }
+
+fn task_named(draft: Draft, code: Code) -> Task {
+  draft.tasks.first_where(task => task.code == code) else panic("the book has this task")
+}
+
+pub fn full_price(draft: Draft, codes: [Code]) -> Money {
+  codes.sum(code => task_named(draft, code).price)
+}
+
+// ## Tasks that include or exclude others
+
+// Is `inner` the same as `outer`, or included in it at any depth?
+pub fn is_part_of(draft: Draft, inner: Code, outer: Code) -> Bool {
+  inner == outer or task_named(draft, outer).includes.any(part => is_part_of(draft, inner, part))
+}
+
+fn includes(draft: Draft, outer: Code, other: Code) -> Bool {
+  other != outer and is_part_of(draft, other, outer)
+}
+
+fn excludes(draft: Draft, outer: Code, other: Code) -> Bool {
+  draft.tasks.any(part => part.excludes.has(other) and is_part_of(draft, part.code, outer))
+}
+
+fn covers(draft: Draft, outer: Code, other: Code) -> Bool {
+  includes(draft, outer, other) or excludes(draft, outer, other)
+}
+
+fn is_payable(draft: Draft, claimed: [Code], code: Code) -> Bool {
+  claimed.has(code) and not draft.tasks.any(outer => {
+    covers(draft, outer.code, code) and is_payable(draft, claimed, outer.code)
+  })
+}
+
+fn payable_tasks(draft: Draft, claimed: [Code]) -> List<Code> {
+  draft.tasks.map(task => task.code).filter(code => is_payable(draft, claimed, code))
+}
+
+// ## Combinations
+
+pub fn is_allowed(draft: Draft, combination: Combination) -> Bool {
+  parts = combination.tasks
+  parts.size >= 2
+    and combination.price <= full_price(draft, parts)
+    and not parts.any(outer => parts.any(other => covers(draft, outer, other)))
+}
+
+// Takes the largest complete one, or the first of several, until none is left.
+fn combinations_used(draft: Draft, claimed: [Code]) -> List<Combination> {
+  var left = payable_tasks(draft, claimed), used = List<Combination>()
+  loop {
+    complete = draft.combinations.filter(entry => entry.tasks.all(code => left.has(code)))
+    best = complete.first_where(
+      entry => complete.all(other => other.tasks.size <= entry.tasks.size)
+    ) else return used
+    left.retain(code => not best.tasks.has(code))
+    used.push(best)
+  }
+}
+
+// ## What's payable
+
+// Each charge's code, name and amount, in order of code.
+pub fn charges(draft: Draft, claimed: [Code]) -> List<(Code, Text, Money)> {
+  used = combinations_used(draft, claimed)
+  var found = List<(Code, Text, Money)>()
+  for entry in used { found.push((entry.code, entry.name, entry.price)) }
+  for code in payable_tasks(draft, claimed) {
+    task = task_named(draft, code)
+    if not used.any(entry => entry.tasks.has(code)) { found.push((code, task.name, task.price)) }
+  }
+
+  found.sorted()
+}
+
+pub fn total(draft: Draft, claimed: [Code]) -> Money {
+  charges(draft, claimed).sum(charge => charge.2)
+}
