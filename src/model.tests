@@ -1,6 +1,7 @@
 // A slow, plain version of the rules in NOTES.md, for tests to compare the service with. It reads a
 // book as the owner wrote it, and mustn't call any of the code that it checks.
 import ./price_book { Code, Combination, Draft, Money, Task }
+import ./statement { Reason, Statement }
 
 fn task_named(draft: Draft, code: Code) -> Task {
   draft.tasks.first_where(task => task.code == code) else panic("the book has this task")
@@ -13,7 +14,7 @@ pub fn full_price(draft: Draft, codes: [Code]) -> Money {
 // ## Tasks that include or exclude others
 
 // Is `inner` the same as `outer`, or included in it at any depth?
-pub fn is_part_of(draft: Draft, inner: Code, outer: Code) -> Bool {
+fn is_part_of(draft: Draft, inner: Code, outer: Code) -> Bool {
   inner == outer or task_named(draft, outer).includes.any(part => is_part_of(draft, inner, part))
 }
 
@@ -78,4 +79,62 @@ pub fn charges(draft: Draft, claimed: [Code]) -> List<(Code, Text, Money)> {
 
 pub fn total(draft: Draft, claimed: [Code]) -> Money {
   charges(draft, claimed).sum(charge => charge.2)
+}
+
+// ## The statement
+
+// If several paid tasks would do as the cause, a reduction may name any of them.
+data Cut { tasks: List<Code>, amount: Money, reason: Reason, causes: List<Code> }
+
+fn cuts(draft: Draft, claimed: [Code]) -> List<Cut> {
+  payable = payable_tasks(draft, claimed)
+  var found = List<Cut>()
+  for Task { code, price, .. } in draft.tasks.filter(task => claimed.has(task.code)) {
+    repeats = claimed.count(other => other == code) - 1
+    if repeats > 0 {
+      found.push(Cut { tasks: [code], amount: price * repeats, reason: :duplicate, causes: [code] })
+    }
+
+    includers = payable.filter(outer => includes(draft, outer, code))
+    excluders = payable.filter(outer => excludes(draft, outer, code))
+    if not includers.is_empty() {
+      found.push(Cut { tasks: [code], amount: price, reason: :included, causes: includers })
+    } else if not excluders.is_empty() {
+      found.push(Cut { tasks: [code], amount: price, reason: :excluded, causes: excluders })
+    }
+  }
+
+  for used in combinations_used(draft, claimed) {
+    amount = full_price(draft, used.tasks) - used.price
+    found.push(Cut { tasks: used.tasks, amount, reason: :combined, causes: [used.code] })
+  }
+
+  found
+}
+
+// These tasks and all that they include, in order of code.
+pub fn work_in(draft: Draft, codes: [Code]) -> List<Code> {
+  all = draft.tasks.map(task => task.code).sorted()
+  all.filter(inner => codes.any(outer => is_part_of(draft, inner, outer)))
+}
+
+// `claimed` has a task as many times as it was claimed.
+pub fn expect_statement(statement: Statement, draft: Draft, ordered: [Code], claimed: [Code]) {
+  expect statement.claimed == full_price(draft, claimed)
+  expect statement.payable == total(draft, claimed)
+  expect statement.payable == statement.claimed - statement.reductions.sum(shown => shown.amount)
+  expect statement.charges.map(shown => (shown.code, shown.name, shown.amount)).sorted()
+    == charges(draft, claimed)
+
+  expected = cuts(draft, claimed)
+  expect statement.reductions.size == expected.size
+  for cut in expected {
+    expect statement.reductions.any(shown => {
+      (shown.tasks, shown.amount, shown.reason) == (cut.tasks, cut.amount, cut.reason)
+        and cut.causes.has(shown.by)
+    })
+  }
+
+  done = work_in(draft, claimed)
+  expect statement.undone == work_in(draft, ordered).filter(code => not done.has(code))
 }

@@ -1,8 +1,11 @@
+import random
+import ./draw
+import ./model
 import ./sample
 
-fn statement_of(claimed: [Code], ordered: [Code] = []) -> Statement {
+fn statement_of(claimed: [Code], ordered: [Code] = [], book: Book = sample.book()) -> Statement {
   tallies = Set.of(claimed).map(task => Tally { task, times: claimed.count(code => code == task) })
-  Statement(sample.book(), ordered, tallies)
+  Statement(book, ordered, tallies)
 }
 
 test "each reduction has its amount and its reason" {
@@ -31,4 +34,15 @@ test "whatever is claimed from the sample book, the reductions explain every cen
   expect statement.payable == statement.charges.sum(charge => charge.amount)
   expect statement.payable == statement.claimed - statement.reductions.sum(cut => cut.amount)
   expect statement.reductions.all(cut => cut.amount > 0)
+}
+
+test "whatever is claimed from a drawn book, the statement is the model's" (seed: u64) {
+  var rng = random.new(seed)
+  draft = draw.draft(edit rng)
+  book = Book.checked(draft)
+  for once in draw.subsets(draw.codes) {
+    ordered = draw.some_codes(edit rng, rng.below(5))
+    claimed = once.flat_map(code => List.filled(1 + rng.below(3), code))
+    model.expect_statement(statement_of(claimed, ordered, book), draft, ordered, claimed)
+  }
 }
