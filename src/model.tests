@@ -62,6 +62,29 @@ fn combinations_used(draft: Draft, claimed: [Code]) -> List<Combination> {
   }
 }
 
+// ## Which books can be published
+
+pub fn is_valid(draft: Draft) -> Bool {
+  codes = draft.tasks.map(task => task.code)
+  lists = draft.tasks.map(task => task.includes + task.excludes)
+    + draft.combinations.map(entry => copy entry.tasks[..])
+  has_no_repeats(codes + draft.combinations.map(entry => entry.code))
+    and lists.all(listed => has_no_repeats(listed) and listed.all(code => codes.has(code)))
+    and not has_circle(draft)
+    and draft.combinations.all(entry => is_allowed(draft, entry))
+}
+
+fn has_no_repeats(codes: [Code]) -> Bool { Set.of(codes).size == codes.size }
+
+// Takes away tasks that no remaining one names, for as long as it can.
+fn has_circle(draft: Draft) -> Bool {
+  var left: List<Task> = copy draft.tasks
+  loop {
+    named = left.flat_map(task => task.includes + task.excludes)
+    left.remove(left.find_where(task => not named.has(task.code)) else return not left.is_empty())
+  }
+}
+
 // ## What's payable
 
 // Each charge's code, name and amount, in order of code.

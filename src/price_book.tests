@@ -1,3 +1,6 @@
+import random { Rng }
+import ./draw
+import ./model
 import ./sample { combination, task }
 
 test "a task comes before those that it includes or excludes" {
@@ -71,4 +74,34 @@ test "a combination costs no more than its tasks do separately" {
   expect book_with([], [combination("a", 55, ["sweep", "wash"])]).combinations.size == 3
   overpriced = combination("a", 55.01, ["sweep", "wash"])
   expect book_with([], [overpriced]) fails Refusal { code: "a", flaw: :overpriced }
+}
+
+// Adds something to a drawn book, which may or may not spoil it.
+fn add_to(edit draft: Draft, edit rng: Rng) {
+  names = draw.codes + ["other", "rate-0"]
+  (name, at) = (names[rng.below(names.size)], rng.below(draft.tasks.size))
+  match rng.below(5) {
+    0 => draft.tasks[at].includes += [name]
+    1 => draft.tasks[at].excludes += [name]
+    2 => draft.tasks += [task(name, 1)]
+    3 => draft.combinations += [combination(name, 0, draw.some_codes(edit rng, 2))]
+    else => {
+      parts = List.filled_by(rng.below(4), _ => names[rng.below(names.size)])
+      draft.combinations += [combination("added", Money(rng.below(100)), parts)]
+    }
+  }
+}
+
+test "a drawn book is refused exactly when the model finds a flaw in it" (seed: u64) {
+  var rng = random.new(seed)
+  valid = draw.draft(edit rng)
+  for _ in 0..50 {
+    var draft = copy valid
+    add_to(edit draft, edit rng)
+    if model.is_valid(draft) {
+      expect Book.checked(draft) succeeds
+    } else {
+      expect Book.checked(draft) fails Refusal { .. }
+    }
+  }
 }
