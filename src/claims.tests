@@ -51,6 +51,26 @@ test "an excess is owed back by the crew that was paid last, and each sees only 
   })
 }
 
+test "paying back doesn't make a crew the one that was paid last" {
+  with_book(() => {
+    _ = publish_book(Draft {
+      tasks: [
+        sample.task("glass", 100),
+        sample.task("roof", 100),
+        sample.task("reglaze", 90, includes: ["glass"]),
+        sample.task("reroof", 80, includes: ["roof"]),
+      ],
+    })
+
+    (ann, bo, cy) =
+      (new_job("ann", ["reglaze"]), new_job("bo", ["roof"]), new_job("cy", ["reroof"]))
+    expect [ann.due_for(["glass"]), bo.due_for(["roof"]), ann.due_for(["reglaze"])]
+      == ["100.00", "100.00", "-10.00"]
+    expect cy.due_for(["reroof"]) == "0.00"
+    expect payments().last() == (bo.crew.id, -20)
+  })
+}
+
 test "new prices don't reach an incident that's already open" {
   with_book(() => {
     job = new_job("ann", ["glass"])

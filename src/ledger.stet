@@ -16,10 +16,11 @@ pub fn tallies(edit tx: Tx, incident_id: Int) -> List<Tally> {
     """)
 }
 
+// The crew that was paid last comes first. Paying back doesn't count as being paid.
 pub fn balances(edit tx: Tx, incident_id: Int) -> List<Balance> {
   tx.all<Balance>("""
     select crew_id, sum(amount) as amount from {access.payments_on(incident_id)}
-    group by crew_id order by max(id) desc
+    group by crew_id order by max(id) filter (where amount > 0) desc
     """)
 }
 

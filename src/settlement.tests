@@ -9,8 +9,11 @@ fn payments_for(claims: [(Int, List<Code>)], book: Book = sample.book()) -> List
     history.claimed.extend(tasks)
     for Payment { crew_id, amount } in payments {
       before = history.balances.filter(other => other.crew_id == crew_id).sum(own => own.amount)
+
+      // A crew that's paid goes to the front, and one that pays back keeps its place.
+      place = history.balances.find_where(other => other.crew_id == crew_id and amount < 0) else 0
       history.balances.retain(other => other.crew_id != crew_id)
-      history.balances.insert(0, Balance { crew_id, amount: before + amount })
+      history.balances.insert(place, Balance { crew_id, amount: before + amount })
     }
 
     shown.push(payments.map(payment => "{payment.crew_id}: {payment.amount}").join(", "))
