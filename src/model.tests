@@ -161,3 +161,21 @@ pub fn expect_statement(statement: Statement, draft: Draft, ordered: [Code], cla
   done = work_in(draft, claimed)
   expect statement.undone == work_in(draft, ordered).filter(code => not done.has(code))
 }
+
+// ## Payments, each of which is a crew's id and an amount
+
+// Returns those that bring an incident's earlier ones, oldest first, up or down to what's payable.
+pub fn payments(earlier: [(Int, Money)], claimant: Int, payable: Money) -> List<(Int, Money)> {
+  var excess = earlier.sum(payment => payment.1) - payable
+  if excess < 0 { return [(claimant, -excess)] }
+
+  last_paid_first = earlier.reversed().filter(payment => payment.1 > 0).map(payment => payment.0)
+  var refunds = List<(Int, Money)>()
+  for crew_id in Set.of([claimant] + last_paid_first) {
+    refund = min(excess, earlier.filter(payment => payment.0 == crew_id).sum(payment => payment.1))
+    if refund > 0 { refunds.push((crew_id, -refund)) }
+    excess -= refund
+  }
+
+  refunds
+}
