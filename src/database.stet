@@ -88,5 +88,25 @@ pub Migrations is db.Schema {
     db_rules.on_update("payment_is_final", "payment", "false"),
     db_rules.on_delete("payment_is_kept", "payment", "false"),
     db_rules.on_delete("price_book_is_kept", "price_book", "false").ignorable(),
+    db_rules.on_insert(
+      "crew_stays_in_credit",
+      "payment",
+      """
+        0 <= (
+          select sum(amount) from payment
+          where incident_id = new.incident_id and crew_id = new.crew_id)
+        """,
+    ).ignorable(),
+    // The incident's payable amount once this claim was made. Older builds leave it null.
+    db.step("add_claim_payable", "alter table claim add column payable numeric(15, 2)").ignorable(),
+    db_rules.always(
+      "incident_adds_up",
+      "incident",
+      """
+        ((select payable from claim where incident_id = incident.id order by id desc limit 1)
+          = (select coalesce(sum(amount), 0) from payment where incident_id = incident.id))
+        is not false
+        """,
+    ).ignorable(),
   ]
 }

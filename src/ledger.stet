@@ -5,7 +5,7 @@ import server/http { SignedIn }
 import server/row
 import ./access
 import ./price_book { Book, Code, Money }
-import ./settlement { Balance, History }
+import ./settlement { Balance, History, Settlement }
 import ./statement { Tally }
 import ./work_orders { WorkOrder }
 
@@ -40,12 +40,13 @@ pub fn record(
     balances: balances(edit tx, order.incident_id),
   }
 
-  payments = settlement.settle(book, earlier, order.crew_id, tasks)
+  Settlement { payable, payments } = settlement.settle(book, earlier, order.crew_id, tasks)
   due = payments.filter(payment => payment.crew_id == order.crew_id).sum(payment => payment.amount)
 
   id = row.required(tx.execute_one<Int>("""
-    insert into {access.own_claims(crew)} (incident_id, work_order_id, crew_id, tasks, due)
-    values ({order.incident_id}, {order.id}, {order.crew_id}, {tasks}::text[], {due}) returning id
+    insert into {access.own_claims(crew)} (incident_id, work_order_id, crew_id, tasks, due, payable)
+    values ({order.incident_id}, {order.id}, {order.crew_id}, {tasks}::text[], {due}, {payable})
+    returning id
     """))
   for payment in payments {
     tx.execute("""

@@ -14,21 +14,32 @@ pub data History { claimed: List<Code> = [], balances: List<Balance> = [] }
 // A negative amount is owed back by the crew.
 pub data Payment { crew_id: Int, amount: Money }
 
-pub fn settle(book: Book, earlier: History, claimant: Int, tasks: [Code]) -> List<Payment> {
+pub data Settlement {
+  payable: Money,           // The price of all the incident's work, with this claim's.
+  payments: List<Payment>,  // These bring what has been paid to that amount.
+}
+
+pub fn settle(book: Book, earlier: History, claimant: Int, tasks: [Code]) -> Settlement {
+  claim result.payable == price(book, earlier.claimed + tasks).total()
+
   // Only the difference from earlier payments is due.
-  claim earlier.balances.sum(balance => balance.amount) + result.sum(payment => payment.amount)
-    == price(book, earlier.claimed + tasks).total()
-  claim every payment in result {
+  claim earlier.balances.sum(balance => balance.amount)
+      + result.payments.sum(payment => payment.amount)
+    == result.payable
+  claim every payment in result.payments {
     payment.amount < 0 or payment.amount > 0 and payment.crew_id == claimant
   }
 
-  claim every crew_id: Int { stays_in_credit(crew_id, earlier.balances, result) }
+  claim every crew_id: Int { stays_in_credit(crew_id, earlier.balances, result.payments) }
 
   payable = price(book, earlier.claimed + tasks).total()
   difference = payable - earlier.balances.sum(balance => balance.amount)
-  if difference > 0 { return [Payment { crew_id: claimant, amount: difference }] }
+  if difference > 0 {
+    return Settlement { payable, payments: [Payment { crew_id: claimant, amount: difference }] }
+  }
 
-  recover(-difference, earlier.balances.sorted_by(balance => balance.crew_id != claimant))
+  claimant_first = earlier.balances.sorted_by(balance => balance.crew_id != claimant)
+  Settlement { payable, payments: recover(-difference, claimant_first) }
 }
 
 // Takes as much of the excess as it can from each crew in turn.
@@ -78,8 +89,9 @@ pub proof fn splitting_changes_nothing(
 
   claim if settle(book, earlier, claimant, last_part) returns in_parts
       and settle(book, History {}, claimant, whole) returns at_once {
-    earlier.balances.sum(balance => balance.amount) + in_parts.sum(payment => payment.amount)
-      == at_once.sum(payment => payment.amount)
+    earlier.balances.sum(balance => balance.amount)
+        + in_parts.payments.sum(payment => payment.amount)
+      == at_once.payments.sum(payment => payment.amount)
   }
 
   pricing.same_work_has_the_same_price(book, earlier.claimed + last_part, whole)

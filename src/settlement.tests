@@ -5,7 +5,7 @@ import ./sample { task }
 fn payments_for(claims: [(Int, List<Code>)], book: Book = sample.book()) -> List<Text> {
   var history = History {}, shown = List<Text>()
   for (claimant, tasks) in claims {
-    payments = settle(book, history, claimant, tasks)
+    payments = settle(book, history, claimant, tasks).payments
     history.claimed.extend(tasks)
     for Payment { crew_id, amount } in payments {
       before = history.balances.filter(other => other.crew_id == crew_id).sum(own => own.amount)

@@ -1,0 +1,71 @@
+import keys
+import sql
+import server/scenarios
+import server/test_db
+import ./main as server_main
+import ./scene { breaks_rule, new_job, owner, with_book }
+
+with scenarios
+with Keys, keys.KeyChecks = scene.test_keys()
+
+test "an incident's payments have to add up to its payable amount" {
+  with_book(() => {
+    (ann, bo) = (new_job("ann", ["glass"]), new_job("bo", ["glass"]))
+    expect [ann.due_for(["sweep"]), ann.due_for(["seals"])] == ["25.00", "40.00"]
+
+    // One has a payment that nothing was priced for, and the other a price that isn't paid.
+    expect breaks_rule(
+      "incident_adds_up",
+      """
+        insert into payment (incident_id, claim_id, crew_id, amount) values (1, 1, {bo.crew.id}, 0.01)
+        """,
+    )
+    expect breaks_rule(
+      "incident_adds_up",
+      """
+        insert into claim (incident_id, work_order_id, crew_id, tasks, due, payable)
+        values (1, {bo.order_id}, {bo.crew.id}, array['glass'], 115, 180)
+        """,
+    )
+    expect bo.due_for(["glass"]) == "115.00"
+  })
+}
+
+test "a crew can't pay back more than it got for the incident, whatever it got for others" {
+  with_book(() => {
+    (ann, bo) = (new_job("ann", ["sweep"]), new_job("bo", ["glass"], incident: "LATER"))
+    expect [ann.due_for(["sweep"]), ann.due_for(["sweep"]), bo.due_for(["glass"])]
+      == ["25.00", "0.00", "180.00"]
+    expect breaks_rule(
+      "crew_stays_in_credit",
+      """
+        insert into payment (incident_id, claim_id, crew_id, amount)
+        values (1, 2, {ann.crew.id}, 0.01), (1, 2, {bo.crew.id}, -0.01)
+        """,
+    )
+  })
+}
+
+const first_release_steps = 12
+
+const first_release_rows: Sql = """
+  insert into account (name, role) values ('ann', 'crew');
+  insert into price_book (contents)
+  values ('\{"tasks":[\{"code":"a","name":"A","price":25\},\{"code":"b","name":"B","price":40\}]\}');
+  insert into incident (shelter, reference, price_book_id) values ('S-1', 'STORM', 1);
+  insert into work_order (incident_id, crew_id, tasks) values (1, 2, array['a']);
+  insert into claim (incident_id, work_order_id, crew_id, tasks, due)
+  values (1, 1, 2, array['a'], 25);
+  insert into payment (incident_id, claim_id, crew_id, amount) values (1, 1, 2, 25)
+  """
+
+test "an incident that the first release saved carries on, and is checked from its next claim" {
+  steps = Migrations.steps[..first_release_steps]
+  test_db.run(server_main.main, steps, inserts: [first_release_rows], () => {
+    expect new_job("bo", ["a", "b"]).due_for(["a", "b"]) == "40.00"
+    expect breaks_rule(
+      "incident_adds_up",
+      "insert into payment (incident_id, claim_id, crew_id, amount) values (1, 2, 2, 1)",
+    )
+  })
+}
