@@ -1,6 +1,8 @@
 // A price book, and the checks that make sure that it gives one price for any set of tasks.
 import json { Json }
 
+part proofs/price_book
+
 pub type Money = Decimal(2)
 pub type Price = Money where 0 <= it <= 10_000_000
 
@@ -57,13 +59,40 @@ pub spec fn Task.names(self, code: Code) -> Bool {
 
 // This only checks what pricing relies on, so that it's quick enough to run for each claim.
 pub fn Book.new(draft: Draft) -> Book {
+  // It has just what the owner wrote, down to each price and link.
+  claim if succeeds { is_permutation(result.tasks, draft.tasks) }
+  claim if succeeds { is_permutation(result.combinations, draft.combinations) }
+  claim if succeeds { is_by_preference(result.combinations, draft.combinations) }
+
+  check_distinct(draft.tasks.map(task => task.code))
   tasks = by_precedence(draft.tasks)
   check_precedence(tasks)
-  Book { tasks, combinations: draft.combinations.sorted_by(entry => -entry.tasks.size) }
+  Book { tasks, combinations: by_preference(draft.combinations) }
+}
+
+fn by_preference(written: [Combination]) -> List<Combination> {
+  claim is_permutation(result, written) and is_by_preference(result, written)
+
+  written.sorted_by(entry => -entry.tasks.size)
+}
+
+// Larger combinations come first, and those of one size keep the order that they were written in.
+pub spec fn is_by_preference(sorted: [Combination], written: [Combination]) -> Bool {
+  every later, second in sorted {
+    every first in sorted[..later] {
+      first.tasks.size > second.tasks.size
+        or first.tasks.size == second.tasks.size and any j in 0..written.size {
+          any i in 0..j { written[i] == first and written[j] == second }
+        }
+    }
+  }
 }
 
 // For a draft that's about to be published. It looks for every kind of flaw.
 pub fn Book.checked(draft: Draft) -> Book {
+  // So an edition that was published loads again, as the same book.
+  claim if succeeds { Book(draft) == result }
+
   check_codes(draft)
   book = Book(draft)
   for combination in book.combinations { book.check_combination(combination) }
@@ -82,13 +111,15 @@ pub fn Book.work_in(self, codes: [Code]) -> Set<Code> {
 
 fn check_codes(draft: Draft) {
   task_codes = draft.tasks.map(task => task.code)
-  if first_repeat(task_codes + draft.combinations.map(entry => entry.code)) is some(code) {
-    fail Refusal { code, flaw: :repeated_code }
-  }
+  check_distinct(task_codes + draft.combinations.map(entry => entry.code))
 
   known = Set.of(task_codes)
   for task in draft.tasks { check_list(task.code, task.includes + task.excludes, known) }
   for entry in draft.combinations { check_list(entry.code, entry.tasks, known) }
+}
+
+fn check_distinct(codes: [Code]) {
+  if first_repeat(codes) is some(code) { fail Refusal { code, flaw: :repeated_code } }
 }
 
 fn check_list(code: Str, listed: [Code], known: Set<Code>) {
@@ -97,8 +128,13 @@ fn check_list(code: Str, listed: [Code], known: Set<Code>) {
 }
 
 fn first_repeat(codes: [Code]) -> Code? {
+  claim (result is none) == codes.all_distinct(code => code)
+
   var seen = Set<Code>()
-  for code in codes {
+  for at, code in codes {
+    invariant every other: Code { seen.has(other) == codes[..at].has(other) }
+    invariant codes[..at].all_distinct(other => other)
+
     if seen.has(code) { return code }
     seen.add(code)
   }
@@ -108,16 +144,37 @@ fn first_repeat(codes: [Code]) -> Code? {
 
 // Puts each task before those that it includes or excludes, unless they form a circle.
 fn by_precedence(tasks: [Task]) -> List<Task> {
+  claim if tasks.all_distinct(task => task.code) { is_permutation(result, tasks) }
+
   var waiting = Map.of(tasks, task => (task.code, task)), last_first = List<Task>()
-  for task in reverse tasks { place(task.code, edit waiting, edit last_first) }
+  spec all = waiting
+  prove if tasks.all_distinct(task => task.code) { all.values() == tasks }
+  for at, task in reverse tasks {
+    invariant only_moves(all, [], waiting, last_first)
+    invariant every done in tasks[at..] { not waiting.has(done.code) }
+
+    place(task.code, edit waiting, edit last_first)
+  }
+
+  prove every code: Code { not waiting.has(code) }
+  prove waiting.size == 0
+  prove is_permutation(last_first, all.values())
   last_first.reversed()
 }
 
 fn place(code: Code, edit waiting: Map<Code, Task>, edit last_first: List<Task>) {
+  claim not waiting.has(code) and only_moves(old waiting, old last_first, waiting, last_first)
+
   task = waiting.swap_remove(code) else return
 
-  // allow(may-not-terminate): each level takes one of a book's tasks out of `waiting`.
-  for other in reverse task.includes + task.excludes { place(other, edit waiting, edit last_first) }
+  for other in reverse task.includes + task.excludes {
+    invariant not waiting.has(code)
+    invariant only_moves(old waiting, old last_first, waiting, last_first + [task])
+
+    // allow(may-not-terminate): each level takes one of a book's tasks out of `waiting`.
+    place(other, edit waiting, edit last_first)
+  }
+
   last_first.push(task)
 }
 

@@ -30,6 +30,11 @@ test "each code names one thing" {
   expect book_with([task("clean", 1)]) fails Refusal { code: "clean", flaw: :repeated_code }
 }
 
+test "loading a book refuses a repeated task, and doesn't drop one of the two" {
+  draft = Draft { tasks: [task("a", 1), task("a", 2)] }
+  expect Book(draft) fails Refusal { code: "a", flaw: :repeated_code }
+}
+
 test "a list names tasks of the book, once each" {
   other: Code = each("missing", "clean")
   expect book_with([task("a", 1, [other])]) fails Refusal { code: "a", flaw: :unknown_task }
