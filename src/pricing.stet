@@ -25,6 +25,7 @@ pub fn price(book: Book, claimed: [Code]) -> Bill {
   }
 
   claim result.pays_each_once(book) and result.misses_no_combination(book)
+  claim result.prefers_earlier_combinations(book)
 
   price_in_order(book, in_book_order(book, claimed))
 }
@@ -44,6 +45,7 @@ fn price_in_order(book: Book, claimed: [Code]) -> Bill {
 fn combine(book: Book, take judged: Verdicts) -> Bill {
   claim identical(result.verdicts, old judged)
   claim result.pays_each_once(book) and result.misses_no_combination(book)
+  claim result.prefers_earlier_combinations(book)
 
   var combined = Set<Code>(), combinations = List<Combination>()
   for at, combination in book.combinations {
@@ -59,6 +61,12 @@ fn combine(book: Book, take judged: Verdicts) -> Bill {
     invariant every done in book.combinations[..at] {
       done.tasks.is_empty() or any code in done.tasks { not is_free(code, judged, combined) }
     }
+
+    invariant every done in 0..at {
+      is_used_or_beaten(done, book.combinations, judged, combinations)
+    }
+
+    invariant every used in combinations { book.combinations[..at].has(used) }
 
     if combination.tasks.all(code => is_free(code, judged, combined)) {
       combined.extend(combination.tasks)
@@ -94,6 +102,27 @@ pub spec fn Bill.misses_no_combination(self, book: Book) -> Bool {
     combination.tasks.is_empty() or any code in combination.tasks {
       every task in @separate { task.code != code }
     }
+  }
+}
+
+pub spec fn Bill.prefers_earlier_combinations(self, book: Book) -> Bool {
+  every at in 0..book.combinations.size {
+    is_used_or_beaten(at, book.combinations, @verdicts, @combinations)
+  }
+}
+
+// If all of this combination's tasks are payable, it's used, unless an earlier one that's used has
+// one of them.
+pub spec fn is_used_or_beaten(
+  at: Int,
+  offered: [Combination],
+  judged: Verdicts,
+  used: [Combination],
+) -> Bool {
+  combination = offered.get(at) else return true
+  if any code in combination.tasks { judged.get(code) != :payable } { return true }
+  used.has(combination) or any rival in used {
+    offered[..at].has(rival) and any code in combination.tasks { rival.tasks.has(code) }
   }
 }
 
