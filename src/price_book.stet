@@ -57,6 +57,18 @@ pub spec fn Task.names(self, code: Code) -> Bool {
   @code == code or @includes.has(code) or @excludes.has(code)
 }
 
+// What these tasks cost at their own prices, counting each once.
+pub spec fn Book.full_price(self, codes: [Code]) -> Money {
+  @tasks.sum(task => if codes.has(task.code) { task.price } else { 0 })
+}
+
+// Each combination lists its tasks once, and costs no more than they do separately.
+pub spec fn Book.has_fair_rates(self) -> Bool {
+  every rate in @combinations {
+    rate.tasks.all_distinct(code => code) and rate.price <= @full_price(rate.tasks)
+  }
+}
+
 // This only checks what pricing relies on, so that it's quick enough to run for each claim.
 pub fn Book.new(draft: Draft) -> Book {
   // It has just what the owner wrote, down to each price and link.
@@ -90,7 +102,9 @@ pub spec fn is_by_preference(sorted: [Combination], written: [Combination]) -> B
 
 // For a draft that's about to be published. It looks for every kind of flaw.
 pub fn Book.checked(draft: Draft) -> Book {
-  // So an edition that was published loads again, as the same book.
+  claim if succeeds { result.has_fair_rates() }
+
+  // An edition that was published loads again, as the same book.
   claim if succeeds { Book(draft) == result }
 
   check_codes(draft)
@@ -110,6 +124,10 @@ pub fn Book.work_in(self, codes: [Code]) -> Set<Code> {
 }
 
 fn check_codes(draft: Draft) {
+  claim if succeeds {
+    every entry in draft.combinations { entry.tasks.all_distinct(code => code) }
+  }
+
   task_codes = draft.tasks.map(task => task.code)
   check_distinct(task_codes + draft.combinations.map(entry => entry.code))
 
@@ -200,6 +218,8 @@ fn check_precedence(tasks: [Task]) {
 }
 
 fn Book.check_combination(self, combination: Combination) {
+  claim if succeeds { combination.price <= @full_price(combination.tasks) }
+
   if combination.tasks.size < 2 {
     fail Refusal { code: combination.code, flaw: :too_few_tasks }
   }

@@ -27,6 +27,9 @@ pub fn price(book: Book, claimed: [Code]) -> Bill {
   claim result.pays_each_once(book) and result.misses_no_combination(book)
   claim result.prefers_earlier_combinations(book)
 
+  // This is in terms of the book's prices, so it doesn't share a mistake in adding up the charges.
+  claim result.total() == full_price_of_payable(book, result.verdicts) - result.savings(book)
+
   price_in_order(book, in_book_order(book, claimed))
 }
 
@@ -46,6 +49,7 @@ fn combine(book: Book, take judged: Verdicts) -> Bill {
   claim identical(result.verdicts, old judged)
   claim result.pays_each_once(book) and result.misses_no_combination(book)
   claim result.prefers_earlier_combinations(book)
+  claim result.total() == full_price_of_payable(book, result.verdicts) - result.savings(book)
 
   var combined = Set<Code>(), combinations = List<Combination>()
   for at, combination in book.combinations {
@@ -67,6 +71,8 @@ fn combine(book: Book, take judged: Verdicts) -> Bill {
     }
 
     invariant every used in combinations { book.combinations[..at].has(used) }
+    invariant combinations.sum(used => book.full_price(used.tasks))
+      == book.tasks.sum(task => if combined.has(task.code) { task.price } else { 0 })
 
     if combination.tasks.all(code => is_free(code, judged, combined)) {
       combined.extend(combination.tasks)
@@ -80,6 +86,15 @@ fn combine(book: Book, take judged: Verdicts) -> Bill {
 
 fn is_free(code: Code, judged: Verdicts, combined: Set<Code>) -> Bool {
   judged.get(code) == :payable and not combined.has(code)
+}
+
+pub spec fn full_price_of_payable(book: Book, judged: Verdicts) -> Money {
+  book.tasks.sum(task => if judged.get(task.code) == :payable { task.price } else { 0 })
+}
+
+// What the bill's combined rates take off their tasks' own prices.
+pub spec fn Bill.savings(self, book: Book) -> Money {
+  @combinations.sum(used => book.full_price(used.tasks) - used.price)
 }
 
 // How many of the bill's amounts are for this task, alone or in a combination.
@@ -163,4 +178,10 @@ pub proof fn same_work_has_the_same_price(book: Book, one_way: [Code], another: 
   require every code: Code { one_way.has(code) == another.has(code) }
 
   claim price(book, one_way).total() == price(book, another).total()
+}
+
+pub proof fn no_more_is_paid_than_was_claimed(book: Book, claimed: [Code]) {
+  require book.has_fair_rates()
+
+  claim price(book, claimed).total() <= book.full_price(claimed)
 }
