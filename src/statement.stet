@@ -5,6 +5,8 @@ import ./price_book { Book, Code, Combination, Money, Task }
 import ./pricing
 import ./verdicts { Verdict }
 
+part proofs/statement
+
 // How many times a task has been claimed.
 pub data Tally is Row { task: Code, times: Int }
 
@@ -24,12 +26,41 @@ pub type Reason = duplicate | included | excluded | combined
 pub data Reduction { tasks: List<Code>, amount: Money, reason: Reason, by: Code, explanation: Text }
 
 pub fn Statement.new(book: Book, ordered: [Code], tallies: [Tally]) -> Statement {
+  claim result.claimed == tallies.sum(tally => book.full_price([tally.task]) * tally.times)
+  claim result.payable == pricing.price(book, tallies.map(tally => tally.task)).total()
+  claim result.payable == result.charges.sum(charge => charge.amount)
+
+  // The reductions explain every cent, given a published book and a tally for each claimed task.
+  spec is_sound = book.has_fair_rates()
+    and tallies.all_distinct(tally => tally.task)
+    and every tally in tallies { tally.times >= 1 }
+  claim if is_sound {
+    result.payable == result.claimed - result.reductions.sum(reduction => reduction.amount)
+  }
+
+  claim if is_sound {
+    every reduction in result.reductions { reduction.amount >= 0 }
+  }
+
   tasks = Map.of(book.tasks, task => (task.code, task))
   codes = tallies.map(tally => tally.task)
   bill = pricing.price(book, codes)
 
   var claimed: Money = 0, reductions = List<Reduction>()
-  for tally in tallies {
+  prove is_index_of(book, tasks)
+  for at, tally in tallies {
+    invariant claimed == tallies[..at].sum(done => book.full_price([done.task]) * done.times)
+    invariant if is_sound {
+      claimed - reductions.sum(reduction => reduction.amount)
+        == codes[..at].sum(code => if bill.verdicts.get(code) == :payable {
+          book.full_price([code])
+        } else {
+          0
+        })
+    }
+
+    invariant every reduction in reductions { reduction.amount >= 0 }
+
     task = tasks[tally.task]
     claimed += task.price * tally.times
     if tally.times > 1 { reductions.push(for_duplicates(task, tally.times)) }
@@ -40,9 +71,28 @@ pub fn Statement.new(book: Book, ordered: [Code], tallies: [Tally]) -> Statement
 
   var charges =
     bill.separate.map(task => Charge { code: task.code, name: task.name, amount: task.price })
-  for used in bill.combinations {
+  proof payable_adds_up(book, codes, bill.verdicts)
+  for at, used in bill.combinations {
+    invariant charges.sum(charge => charge.amount)
+      == bill.separate.sum(task => task.price) + bill.combinations[..at].sum(done => done.price)
+    invariant if is_sound {
+      claimed - reductions.sum(reduction => reduction.amount)
+        == pricing.full_price_of_payable(book, bill.verdicts)
+          - bill.combinations[..at].sum(done => book.full_price(done.tasks) - done.price)
+    }
+
+    invariant if is_sound {
+      every reduction in reductions { reduction.amount >= 0 }
+    }
+
+    proof prices_add_up(book, used.tasks)
     charges.push(Charge { code: used.code, name: used.name, amount: used.price })
     reductions.push(for_combination(used, tasks))
+    prove used.tasks.sum(code => price_in(tasks, code))
+      == used.tasks.sum(code => book.full_price([code]))
+    prove if is_sound {
+      reductions[reductions.size - 1].amount == book.full_price(used.tasks) - used.price
+    }
   }
 
   Statement {
@@ -76,6 +126,9 @@ fn for_verdict(task: Task, verdict: Verdict, tasks: Map<Code, Task>) -> Reductio
 }
 
 fn for_combination(combination: Combination, tasks: Map<Code, Task>) -> Reduction {
+  claim result.amount == combination.tasks.sum(code => price_in(tasks, code)) - combination.price
+  claim every code in combination.tasks { tasks.has(code) }
+
   separately = combination.tasks.sum(code => tasks[code].price)
   Reduction {
     tasks: combination.tasks,
