@@ -115,8 +115,22 @@ pub fn Book.checked(draft: Draft) -> Book {
 
 // Returns these tasks and all that they include, however indirectly.
 pub fn Book.work_in(self, codes: [Code]) -> Set<Code> {
+  // Only one set fits this, since a book has no circles.
+  claim every code: Code {
+    result.has(code)
+      == (codes.has(code)
+        or any task in @tasks { result.has(task.code) and task.includes.has(code) })
+  }
+
   var work = Set.of(codes)
-  for task in @tasks {
+  for at, task in @tasks {
+    invariant every code: Code {
+      work.has(code)
+        == (codes.has(code)
+          or any done in @tasks[..at] { work.has(done.code) and done.includes.has(code) })
+    }
+
+    prove every done in @tasks[..at + 1] { not task.includes.has(done.code) }
     if work.has(task.code) { work.extend(task.includes) }
   }
 

@@ -2,7 +2,7 @@
 import json { Json }
 import sql { Row }
 import ./price_book { Book, Code, Combination, Money, Task }
-import ./pricing
+import ./pricing { Bill }
 import ./verdicts { Verdict }
 
 part proofs/statement
@@ -42,6 +42,17 @@ pub fn Statement.new(book: Book, ordered: [Code], tallies: [Tally]) -> Statement
     every reduction in result.reductions { reduction.amount >= 0 }
   }
 
+  claim if is_sound and pricing.price(book, tallies.map(tally => tally.task)) returns priced {
+    every reduction in result.reductions { reduction.is_borne_out(book, tallies, priced) }
+  }
+
+  claim if book.work_in(ordered) returns wanted
+      and book.work_in(tallies.map(tally => tally.task)) returns finished {
+    every code: Code {
+      result.undone.has(code) == (wanted.has(code) and not finished.has(code))
+    }
+  }
+
   tasks = Map.of(book.tasks, task => (task.code, task))
   codes = tallies.map(tally => tally.task)
   bill = pricing.price(book, codes)
@@ -49,6 +60,10 @@ pub fn Statement.new(book: Book, ordered: [Code], tallies: [Tally]) -> Statement
   var claimed: Money = 0, reductions = List<Reduction>()
   prove is_index_of(book, tasks)
   for at, tally in tallies {
+    invariant if is_sound {
+      every reduction in reductions { reduction.is_borne_out(book, tallies, bill) }
+    }
+
     invariant claimed == tallies[..at].sum(done => book.full_price([done.task]) * done.times)
     invariant if is_sound {
       claimed - reductions.sum(reduction => reduction.amount)
@@ -73,6 +88,10 @@ pub fn Statement.new(book: Book, ordered: [Code], tallies: [Tally]) -> Statement
     bill.separate.map(task => Charge { code: task.code, name: task.name, amount: task.price })
   proof payable_adds_up(book, codes, bill.verdicts)
   for at, used in bill.combinations {
+    invariant if is_sound {
+      every reduction in reductions { reduction.is_borne_out(book, tallies, bill) }
+    }
+
     invariant charges.sum(charge => charge.amount)
       == bill.separate.sum(task => task.price) + bill.combinations[..at].sum(done => done.price)
     invariant if is_sound {
@@ -101,6 +120,28 @@ pub fn Statement.new(book: Book, ordered: [Code], tallies: [Tally]) -> Statement
     charges,
     reductions,
     undone: undone(book, ordered, codes),
+  }
+}
+
+// Its reason and its cause are true of its tasks, and its amount is what they account for.
+pub spec fn Reduction.is_borne_out(self, book: Book, tallies: [Tally], bill: Bill) -> Bool {
+  price = book.full_price(@tasks)
+  match @reason {
+    :duplicate => any tally in tallies {
+      @tasks == [tally.task]
+        and @by == tally.task
+        and tally.times > 1
+        and @amount == price * (tally.times - 1)
+    }
+    :included => @amount == price and any tally in tallies {
+      @tasks == [tally.task] and bill.verdicts.get(tally.task) == :included_in(@by)
+    }
+    :excluded => @amount == price and any tally in tallies {
+      @tasks == [tally.task] and bill.verdicts.get(tally.task) == :excluded_by(@by)
+    }
+    :combined => any used in bill.combinations {
+      @tasks == used.tasks and @by == used.code and @amount == price - used.price
+    }
   }
 }
 
