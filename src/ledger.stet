@@ -35,12 +35,25 @@ pub fn record(
   order: WorkOrder,
   tasks: [Code],
 ) -> Receipt {
-  earlier = History {
-    claimed: tallies(edit tx, order.incident_id).map(tally => tally.task),
-    balances: balances(edit tx, order.incident_id),
-  }
+  earlier = history(edit tx, order.incident_id)
+  save(edit tx, crew, order, tasks, settlement.settle(book, earlier, order.crew_id, tasks))
+}
 
-  Settlement { payable, payments } = settlement.settle(book, earlier, order.crew_id, tasks)
+fn history(edit tx: Tx, incident_id: Int) -> History {
+  History {
+    claimed: tallies(edit tx, incident_id).map(tally => tally.task),
+    balances: balances(edit tx, incident_id),
+  }
+}
+
+fn save(
+  edit tx: Tx,
+  crew: SignedIn<Text>,
+  order: WorkOrder,
+  tasks: [Code],
+  settled: Settlement,
+) -> Receipt {
+  Settlement { payable, payments } = settled
   due = payments.filter(payment => payment.crew_id == order.crew_id).sum(payment => payment.amount)
 
   id = row.required(tx.execute_one<Int>("""

@@ -23,7 +23,31 @@ import ./claims
 import ./database
 import ./editions
 import ./incidents
+import ./ledger
+import ./settlement
 import ./work_orders
+
+// Whichever route saves a claim, its tasks were ordered, and it was settled from its incident's
+// edition and history, as they were read in the same transaction.
+claim before ledger.save(_, _, order, tasks, settled) inside db.change {
+  any editions.load(_, edition_id) returned book {
+    edition_id == order.price_book_id
+      and (every code in tasks { book.work_in(order.tasks).has(code) })
+      and last ledger.history(_, incident_id) returned earlier
+      and incident_id == order.incident_id
+      and settled == settlement.settle(book, earlier, order.crew_id, tasks)
+  }
+}
+
+// Only these functions write to the database.
+claim never uses Db.write except [
+  accounts.add_account,
+  accounts.replace_token,
+  editions.publish,
+  ledger.save,
+  work_orders.add,
+  work_orders.cancel,
+]
 
 fn add_routes(edit router: http.Router<Text>) {
   accounts.add_routes(edit router)
