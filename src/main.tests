@@ -3,7 +3,8 @@ import keys
 import server/access_test { Customer }
 import server/request_search
 import server/scenarios
-import ./scene { new_account, new_job, owner, with_server }
+import server/two_worlds
+import ./scene { new_account, new_job, owner, with_book, with_server }
 
 with scenarios
 with Keys, keys.KeyChecks = scene.test_keys()
@@ -29,6 +30,42 @@ fn set_up_crew(name: Str) -> Customer {
 test "each route keeps crews apart, and supervisors only read" {
   set_time_limit(5m)
   access_test.run(with_server, set_up_crew, [:shared("GET /price-books/*")])
+}
+
+// Ids come from counters, so a crew can tell that others have claimed something, but not what.
+test "a crew can't tell what another has claimed, except by what it's due on an incident they share" {
+  is_shared = each(false, true)
+  telling: List<Str> = if is_shared { ["POST /claims"] } else { [] }
+  two_worlds.run(with_book, worlds => {
+    ann = new_job("ann", ["glass"])
+    bo = new_job("bo", ["glass"], incident: if is_shared { "STORM" } else { "LATER" })
+    _ = bo.submit(["seals"])
+    _ = worlds.secretly_either(
+      owner: ann.crew.client,
+      outsiders: [bo.crew.client],
+      () => ann.submit(["sweep"]),
+      () => ann.submit(["glass"]),
+    )
+
+    expect bo.submit(["wash"]).status() == 422
+    expect scene.Job { ..ann, crew: bo.crew }.submit(["glass"]).status() == 404
+    if not is_shared { expect bo.due_for(["glass"]) == "140.00" }
+  }, except: telling)
+}
+
+test "a crew can't tell what was ordered from another, even on an incident they share" {
+  two_worlds.run(with_book, worlds => {
+    (ann, bo) = (new_account("ann"), new_job("bo", ["wash"]))
+    _ = worlds.secretly_either(
+      owner: ann.client,
+      outsiders: [bo.crew.client],
+      () => scene.order(ann, ["glass"]),
+      () => scene.order(ann, ["graffiti"]),
+    )
+
+    expect bo.submit(["glass"]).status() == 422
+    expect bo.due_for(["wash"]) == "30.00"
+  })
 }
 
 test "no sequence of requests gets a 500" (seed: request_search.Seed) {
