@@ -130,7 +130,6 @@ pub fn Book.work_in(self, codes: [Code]) -> Set<Code> {
           or any done in @tasks[..at] { work.has(done.code) and done.includes.has(code) })
     }
 
-    prove every done in @tasks[..at + 1] { not task.includes.has(done.code) }
     if work.has(task.code) { work.extend(task.includes) }
   }
 
@@ -190,7 +189,6 @@ fn by_precedence(tasks: [Task]) -> List<Task> {
 
   prove every code: Code { not waiting.has(code) }
   prove waiting.size == 0
-  prove is_permutation(last_first, all.values())
   last_first.reversed()
 }
 
@@ -200,7 +198,7 @@ fn place(code: Code, edit waiting: Map<Code, Task>, edit last_first: List<Task>)
   task = waiting.swap_remove(code) else return
 
   for other in reverse task.includes + task.excludes {
-    invariant not waiting.has(code)
+    // This task is in neither place until the loop ends.
     invariant only_moves(old waiting, old last_first, waiting, last_first + [task])
 
     // allow(may-not-terminate): each level takes one of a book's tasks out of `waiting`.

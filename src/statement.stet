@@ -3,7 +3,7 @@ import json { Json }
 import sql { Row }
 import ./price_book { Book, Code, Combination, Money, Task }
 import ./pricing { Bill }
-import ./verdicts { Verdict }
+import ./verdicts { Verdict, Verdicts }
 
 part proofs/statement
 
@@ -38,10 +38,6 @@ pub fn Statement.new(book: Book, ordered: [Code], tallies: [Tally]) -> Statement
     result.payable == result.claimed - result.reductions.sum(reduction => reduction.amount)
   }
 
-  claim if is_sound {
-    every reduction in result.reductions { reduction.amount >= 0 }
-  }
-
   claim if is_sound and pricing.price(book, tallies.map(tally => tally.task)) returns priced {
     every reduction in result.reductions { reduction.is_borne_out(book, tallies, priced) }
   }
@@ -67,14 +63,8 @@ pub fn Statement.new(book: Book, ordered: [Code], tallies: [Tally]) -> Statement
     invariant claimed == tallies[..at].sum(done => book.full_price([done.task]) * done.times)
     invariant if is_sound {
       claimed - reductions.sum(reduction => reduction.amount)
-        == codes[..at].sum(code => if bill.verdicts.get(code) == :payable {
-          book.full_price([code])
-        } else {
-          0
-        })
+        == codes[..at].sum(code => price_if_payable(book, code, bill.verdicts))
     }
-
-    invariant every reduction in reductions { reduction.amount >= 0 }
 
     task = tasks[tally.task]
     claimed += task.price * tally.times
@@ -100,10 +90,6 @@ pub fn Statement.new(book: Book, ordered: [Code], tallies: [Tally]) -> Statement
           - bill.combinations[..at].sum(done => book.full_price(done.tasks) - done.price)
     }
 
-    invariant if is_sound {
-      every reduction in reductions { reduction.amount >= 0 }
-    }
-
     proof prices_add_up(book, used.tasks)
     charges.push(Charge { code: used.code, name: used.name, amount: used.price })
     reductions.push(for_combination(used, tasks))
@@ -126,7 +112,7 @@ pub fn Statement.new(book: Book, ordered: [Code], tallies: [Tally]) -> Statement
 // Its reason and its cause are true of its tasks, and its amount is what they account for.
 pub spec fn Reduction.is_borne_out(self, book: Book, tallies: [Tally], bill: Bill) -> Bool {
   price = book.full_price(@tasks)
-  match @reason {
+  @amount >= 0 and match @reason {
     :duplicate => any tally in tallies {
       @tasks == [tally.task]
         and @by == tally.task

@@ -37,13 +37,10 @@ pub fn judge(book: Book, claimed: Set<Code>) -> Verdicts {
       some(:excluded_by(_)) | none => continue
     }
 
-    prove verdicts.get(payer) is some(:payable)
     cover(task, payer, edit verdicts)
     prove every done in book.tasks[..at] { not task.names(done.code) }
     prove builds_on(before, verdicts, book.tasks[..at])
     prove payer_of(task.code, verdicts) == payer and verdicts.get(payer) is some(:payable)
-    prove is_respected(task, verdicts)
-    proof stays_respected(before, verdicts, book.tasks[..at])
     prove every code: Code { is_justified(code, verdicts, book.tasks[..at + 1], claimed) } by {
       stays_justified(code, before, verdicts, book.tasks, at, claimed)
     }

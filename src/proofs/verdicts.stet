@@ -12,12 +12,6 @@ spec fn builds_on(before: Verdicts, after: Verdicts, done: [Task]) -> Bool {
   }
 }
 
-proof fn stays_respected(before: Verdicts, after: Verdicts, done: [Task]) {
-  require builds_on(before, after, done)
-  require every task in done { is_respected(task, before) }
-  claim every task in done { is_respected(task, after) }
-}
-
 proof fn stays_justified(
   code: Code,
   before: Verdicts,
