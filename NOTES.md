@@ -11,6 +11,9 @@
 - **Can a task be needed twice in one incident,** as with two broken panels? There are no
   quantities, and a second claim counts as a duplicate. Give each panel its own code in the book.
 - **Can a mistaken claim be withdrawn?** Not today. Claims and payments are final.
+- **May a crew infer anything about other crews' work?** It's never shown their orders, claims or
+  payments. But on a shared incident, what it's due or owes back tells it something of what they've
+  claimed. Ids also come from shared counters, so their gaps show how busy the others are.
 
 ## Rules that must always hold
 1. A task that a combined rate includes is never paid separately as well, and nor is one that paid
@@ -42,4 +45,6 @@
   do, or has one that includes or excludes another.
 - An ordered task, and each that it includes, is undone until it's claimed, or one that includes it
   is. Being excluded doesn't make it done.
+- Paying back doesn't count as being paid, so it doesn't change which crew was paid last. A
+  statement's `paid` lists the crews in that order too.
 - Accounts aren't deleted. To shut one out, the owner issues it a new token and keeps that.

@@ -94,23 +94,61 @@ to 1,000 claims.
 
 ## What's proved, and what isn't
 
-These are proved of the calculation, for every price book and every set of claims:
+### Proved
+
+Of pricing, for every price book and every set of claims:
+- The book that's used has exactly the tasks, prices, links and combinations that were written.
 - If a task is paid, nothing that it includes or excludes is charged as well, however deeply
   it's nested.
 - Every other claimed task is paid exactly once, at its own price or in one of the book's
-  combinations. A combination's tasks are never all paid at their own prices.
+  combinations.
+- A combination is used once all of its tasks are payable, unless it shares one with another that's
+  used, and that's larger, or as large and written first.
+- The total is the payable tasks' own prices, less what the combinations that are used take off.
 - The total depends only on which tasks were claimed, and not on how they were split, ordered or
   repeated.
-- A claim's payments come to the new total less what was paid before.
+
+Of settling a claim:
+- Its payments come to the new total less what was paid before.
 - Only the crew that claims is paid, and no crew pays back more than it was paid for the incident.
+- On every route, a claim is saved only if its tasks are part of its work order. It's settled from
+  the edition and the history that the same request read for that order's incident.
 
-These are only tested:
-- Grouping claims by incident, reading their history and saving their payments, including when claims
-  race, are retried or meet a crash.
-- Which of two overlapping combinations is used, and which crew pays back first.
-- Checking a new price book, and reading it back with all of its tasks and combinations.
-- Adding the charges up to a total, and the statement's reductions and undone tasks.
-- Who may see and do what.
+Of a book that passed the checks for publishing:
+- The total is never more than the claimed tasks cost at their own prices.
+- A statement's payable amount is that total. It's also the sum of the charges, and what was claimed
+  less the reductions, to the cent.
+- Each reduction has the right amount, and a reason and a cause that the book bears out.
+- The undone tasks are the ordered work less the claimed work, each with all that it includes.
 
-The database refuses any change to a saved edition, claim or payment. Arithmetic is checked for
-overflow as it runs.
+The proofs are about calls that finish, so they don't show that a valid request is accepted. They
+also stop at the database and at HTTP: they don't know what a SQL statement reads or writes, or what
+a reply holds.
+
+### Checked as it runs
+
+The database refuses a commit, from this server or any other program, that would:
+- leave an incident's payments adding up to anything but the payable amount that its latest claim
+  recorded. The first release recorded none, so its incidents are checked from their next claim.
+- take a crew's balance for an incident below zero.
+- change or delete a saved edition, claim or payment, or change an incident.
+
+Arithmetic is checked for overflow.
+
+### Only tested
+
+These are compared with a slow model of the rules (src/model.tests), on randomly drawn books, orders
+and claims:
+- That valid books, orders and claims are accepted, and that a flawed book is refused.
+- Grouping claims by incident, keeping its edition, and reading its book and its history back.
+- Saving each claim and its payments, and telling the crew what it's `due`, including when claims
+  race or the server restarts.
+- Which crew pays back first.
+- The statement as it's sent, including each charge's code, name and amount.
+
+These have tests of their own:
+- Claims that are retried, or meet a crash partway.
+- The wording of a reduction's `explanation`.
+- Who may see and do what, and that no reply to a crew depends on which tasks another was ordered to
+  do or has claimed. What it's paid on an incident that they share is an exception, and so are gaps
+  in ids (see NOTES.md).
