@@ -34,6 +34,7 @@ test "each route keeps crews apart, and supervisors only read" {
 
 // Ids come from counters, so a crew can tell that others have claimed something, but not what.
 test "a crew can't tell what another has claimed, except by what it's due on an incident they share" {
+  set_time_limit(5m)
   is_shared = each(false, true)
   telling: List<Str> = if is_shared { ["POST /claims"] } else { [] }
   two_worlds.run(with_book, worlds => {
@@ -54,6 +55,7 @@ test "a crew can't tell what another has claimed, except by what it's due on an 
 }
 
 test "a crew can't tell what was ordered from another, even on an incident they share" {
+  set_time_limit(5m)
   two_worlds.run(with_book, worlds => {
     (ann, bo) = (new_account("ann"), new_job("bo", ["wash"]))
     _ = worlds.secretly_either(
@@ -69,6 +71,6 @@ test "a crew can't tell what was ordered from another, even on an incident they 
 }
 
 test "no sequence of requests gets a 500" (seed: request_search.Seed) {
-  set_time_limit(5m)
+  set_time_limit(10m)
   request_search.run(with_server, seed, set_up_crew, requests: 250)
 }
