@@ -63,6 +63,16 @@ pub fn with_book(scene: fn()) {
   })
 }
 
+// With these, Postgres finds an incident by the index that it would in a database that's in use.
+// That decides which races it notices.
+pub fn add_past_incidents() {
+  execute("""
+    insert into incident (shelter, reference, price_book_id)
+    select 'S-1', 'PAST-' || n, 1 from generate_series(1, 1000) as n
+    """)
+  execute("analyze incident")
+}
+
 pub fn order(crew: Account, tasks: [Text], shelter: Str = "S-1", incident: Str = "STORM") -> Reply {
   place = json.object().put("shelter", shelter).put("incident", incident)
   owner().post("/work-orders", place.put("crew_id", crew.id).put("tasks", tasks).finish())

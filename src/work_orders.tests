@@ -29,6 +29,14 @@ test "orders that arrive at once open one incident" {
   })
 }
 
+test "orders that arrive at once are all saved, when there are many incidents already" {
+  with_book(() => {
+    ann = new_account("ann")
+    scene.add_past_incidents()
+    expect tasks.map_index(3, _ => order(ann, ["glass"]).status()) == [201, 201, 201]
+  })
+}
+
 test "an incident keeps the edition that it was opened with" {
   with_book(() => {
     ann = new_account("ann")
