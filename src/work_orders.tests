@@ -109,3 +109,47 @@ test "of a claim and a cancellation that arrive at once, only one is saved" {
     expect statuses == [201, 409] or statuses == [404, 204]
   })
 }
+
+type Write = order | cancel | submit
+type Writes = List<Write> where 2 <= it.size <= 6
+
+test "racing writes get answers that they could have got one by one" (
+  writes: Writes,
+  was_canceled: Bool,
+) {
+  set_time_limit(5m)
+  with_book(() => {
+    scene.add_past_incidents()
+    job = new_job("ann", ["glass"])
+    path = "/work-orders/{job.order_id}"
+    if was_canceled { _ = owner().delete(path) }
+
+    answers = tasks.map(writes, write => {
+      reply = match write {
+        :order => order(job.crew, ["wash"])
+        :cancel => owner().delete(path)
+        :submit => job.submit(["glass"])
+      }
+
+      (write, reply.status())
+    })
+
+    cancellations = answers.count(answer => answer == (:cancel, 204))
+    expect cancellations <= if was_canceled { 0 } else { 1 }
+
+    // A new order is always saved. The first claim or cancellation shuts out the other kind.
+    is_gone = was_canceled or cancellations == 1
+    for (write, status) in answers {
+      match write {
+        :order => expect status == 201
+        :submit => expect status == if is_gone { 404 } else { 201 }
+        :cancel if is_gone => expect status is 204 | 404
+        :cancel => expect status == 409 and writes.has(:submit)
+      }
+    }
+
+    left = writes.count(write => write == :order) + if is_gone { 0 } else { 1 }
+    expect owner().get("/work-orders").int_at("items.size") == left
+    expect owner().get("/incidents?incident=STORM").int_at("items.size") == min(left, 1)
+  })
+}
