@@ -55,9 +55,12 @@ fn find_or_open_incident(owner: Owner, edit tx: Tx, order: NewWorkOrder) -> Inci
 
   edition = editions.current_id(edit tx)
     else fail error.conflict("publish a price book first", code: "no_price_book")
+
+  // If another order has just opened it, `on conflict` has Postgres run this transaction again.
+  // A plain insert can be refused as a duplicate, depending on which index the lookup used.
   row.required(tx.execute_one<Incident>("""
     insert into {incidents} (shelter, reference, price_book_id)
-    values ({shelter}, {reference}, {edition}) returning *
+    values ({shelter}, {reference}, {edition}) on conflict do nothing returning *
     """))
 }
 
