@@ -111,18 +111,21 @@ test "of a claim and a cancellation that arrive at once, only one is saved" {
 }
 
 type Write = order | cancel | submit
+type Before = ordered | claimed | canceled
 type Writes = List<Write> where 2 <= it.size <= 6
 
 test "racing writes get answers that they could have got one by one" (
   writes: Writes,
-  was_canceled: Bool,
+  before: Before,
 ) {
   set_time_limit(5m)
   with_book(() => {
     scene.add_past_incidents()
     job = new_job("ann", ["glass"])
     path = "/work-orders/{job.order_id}"
+    (was_canceled, was_claimed) = (before == :canceled, before == :claimed)
     if was_canceled { _ = owner().delete(path) }
+    if was_claimed { _ = job.submit(["sweep"]) }
 
     answers = tasks.map(writes, write => {
       reply = match write {
@@ -135,7 +138,7 @@ test "racing writes get answers that they could have got one by one" (
     })
 
     cancellations = answers.count(answer => answer == (:cancel, 204))
-    expect cancellations <= if was_canceled { 0 } else { 1 }
+    expect cancellations <= if was_canceled or was_claimed { 0 } else { 1 }
 
     // A new order is always saved. The first claim or cancellation shuts out the other kind.
     is_gone = was_canceled or cancellations == 1
@@ -144,7 +147,7 @@ test "racing writes get answers that they could have got one by one" (
         :order => expect status == 201
         :submit => expect status == if is_gone { 404 } else { 201 }
         :cancel if is_gone => expect status is 204 | 404
-        :cancel => expect status == 409 and writes.has(:submit)
+        :cancel => expect status == 409 and (was_claimed or writes.has(:submit))
       }
     }
 
