@@ -108,5 +108,14 @@ pub Migrations is db.Schema {
         is not false
         """,
     ).ignorable(),
+    // The first account signs in with ADMIN_TOKEN alone, so changing that shuts everyone out of it.
+    db.step(
+      "admin_has_no_stored_token",
+      """
+        update account set token_hash = null where id = 1;
+        alter table account
+          add constraint admin_has_no_stored_token check (id <> 1 or token_hash is null)
+        """,
+    ).ignorable(),
   ]
 }

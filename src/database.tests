@@ -69,3 +69,14 @@ test "an incident that the first release saved carries on, and is checked from i
     )
   })
 }
+
+test "a token that the first release stored for the first account ends, and others are kept" {
+  tokens: Sql = "update account set token_hash = sha256(convert_to('token of ' || name, 'utf8'))"
+  steps = Migrations.steps[..first_release_steps]
+  test_db.run(server_main.main, steps, inserts: [first_release_rows, tokens], () => {
+    expect scene.with_token("admin", "token of admin").get("/claims").status() == 401
+    expect scene.with_token("ann", "token of ann").get("/claims").status() == 200
+    expect scene.execute("update account set token_hash = sha256('') where id = 1") fails _
+    expect owner().get("/claims").status() == 200
+  })
+}
