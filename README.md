@@ -72,7 +72,7 @@ An account's role is `crew`, `supervisor` or `owner`. The owner can do all that 
 | Route | Who | What |
 |-|-|-|
 | `POST /accounts` | owner | Adds an account |
-| `POST /accounts/:id/token` | owner | Issues its token, and ends the last one |
+| `POST /accounts/:id/token` | owner | Issues its token, and ends the last one. Account 1 only has `ADMIN_TOKEN` |
 | `GET /accounts` | supervisor | Lists the accounts |
 | `POST /price-books` | owner | Publishes a whole new edition |
 | `GET /price-books/current`, `/price-books/:id` | any account | Shows an edition |

@@ -1,4 +1,5 @@
 // The owner adds accounts, and hands out their tokens.
+import error
 import json { Json }
 import sql { Row }
 import server/auth
@@ -36,6 +37,10 @@ fn list_accounts(staff: Staff<Text>, paging: Paging) -> Page<Account> {
 
 // The account's last token stops working. `must_change` fails with 404 if no row matches.
 fn replace_token(owner: Owner, edit tx: Tx, id: Int) -> http.Response {
+  if id == access.admin_id {
+    fail error.conflict("this account's token is the setting ADMIN_TOKEN", code: "admin_token")
+  }
+
   token = auth.new_token()
   tx.must_change(
     "update {access.accounts_to_change(owner)} set token_hash = {token.hash} where id = {id}"

@@ -31,15 +31,10 @@ test "a supervisor can put a name to a crew's id" {
   })
 }
 
-test "a partner who's shut out can't come back through the first account" {
+test "a partner can't take a token for the first account, to use after they're shut out" {
   with_server(() => {
     partner = new_account("ann", "owner")
     spare = partner.client.post("/accounts/1/token", "")
-    _ = owner().post("/accounts/{partner.id}/token", "")
-    if spare.status() == 201 {
-      expect scene.with_token("spare", spare.text_at("token")).get("/accounts").status() == 401
-    }
-
     expect (spare.status(), spare.text_at("code")) == (409, "admin_token")
   })
 }
