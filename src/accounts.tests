@@ -1,5 +1,6 @@
 import keys
-import server/scenarios { anonymous }
+import tasks
+import server/scenarios { anonymous, wait }
 import ./scene { new_account, owner, with_server }
 
 with scenarios
@@ -36,5 +37,22 @@ test "a partner can't take a token for the first account, to use after they're s
     partner = new_account("ann", "owner")
     spare = partner.client.post("/accounts/1/token", "")
     expect (spare.status(), spare.text_at("code")) == (409, "admin_token")
+  })
+}
+
+test "a partner who's shut out can't get a new token by a request that they'd begun" {
+  with_server(() => {
+    partner = new_account("ann", "owner")
+    path = "/accounts/{partner.id}/token"
+    statuses = tasks.map_index(2, at => {
+      if at == 0 {
+        return partner.client.with_slow_body(1s).post(path, `{}`).status()
+      }
+
+      wait(300ms)
+      owner().post(path, "").status()
+    })
+
+    expect statuses == [401, 201]
   })
 }
