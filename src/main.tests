@@ -1,9 +1,12 @@
 // These find each route by themselves, including any that's added later.
+import json
 import keys
+import tasks
 import server/access_test { Customer }
 import server/request_search
-import server/scenarios
+import server/scenarios { served_routes, wait }
 import server/two_worlds
+import ./sample
 import ./scene { new_account, new_job, owner, with_book, with_server }
 
 with scenarios
@@ -67,6 +70,41 @@ test "a crew can't tell what was ordered from another, even on an incident they 
 
     expect bo.submit(["glass"]).status() == 422
     expect bo.due_for(["wash"]) == "30.00"
+  })
+}
+
+// A route that's added later has to be given a valid request here.
+fn valid_write(route: Str, job: scene.Job, partner: scene.Account) -> (scene.Account, Text, Text) {
+  match route {
+    "/accounts" => (partner, route, `{"name":"bo","role":"owner"}`)
+    "/accounts/:id/token" => (partner, "/accounts/{job.crew.id}/token", `{}`)
+    "/price-books" => (partner, route, json.encode(sample.draft()))
+    "/work-orders" => (partner, route, scene.order_body(job.crew, ["wash"]))
+    "/work-orders/:id" => (partner, "/work-orders/{job.order_id}", `{}`)
+    "/claims" => (job.crew, route, job.claim_body(["glass"]))
+    else => panic("there's no request to try on {route}")
+  }
+}
+
+test "no route saves a write whose token was ended while it was on its way" {
+  set_time_limit(5m)
+  is_ended = each(false, true)
+  with_book(() => {
+    for (method, route) in served_routes().filter(served => served.0 != "GET") {
+      (caller, path, body) =
+        valid_write(route, new_job("ann", ["glass"]), new_account("partner", "owner"))
+      (reply, _) = tasks.all(
+        () => caller.client.with_slow_body(1s).call(method, path, body),
+        () => {
+          wait(300ms)
+          if is_ended {
+            expect owner().post("/accounts/{caller.id}/token", "").status() == 201
+          }
+        },
+      )
+
+      expect if is_ended { reply.status() == 401 } else { reply.status() is 201 | 204 }
+    }
   })
 }
 

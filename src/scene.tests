@@ -73,9 +73,18 @@ pub fn add_past_incidents() {
   execute("analyze incident")
 }
 
-pub fn order(crew: Account, tasks: [Text], shelter: Str = "S-1", incident: Str = "STORM") -> Reply {
+pub fn order_body(
+  crew: Account,
+  tasks: [Text],
+  shelter: Str = "S-1",
+  incident: Str = "STORM",
+) -> Text {
   place = json.object().put("shelter", shelter).put("incident", incident)
-  owner().post("/work-orders", place.put("crew_id", crew.id).put("tasks", tasks).finish())
+  place.put("crew_id", crew.id).put("tasks", tasks).finish()
+}
+
+pub fn order(crew: Account, tasks: [Text], shelter: Str = "S-1", incident: Str = "STORM") -> Reply {
+  owner().post("/work-orders", order_body(crew, tasks, shelter, incident))
 }
 
 // A crew and one of its work orders.
@@ -86,11 +95,10 @@ pub fn new_job(name: Str, tasks: [Text], incident: Str = "STORM") -> Job {
   Job { order_id: order(crew, tasks, incident: incident).int_at("id"), crew }
 }
 
-pub fn Job.submit(self, tasks: [Text]) -> Reply {
-  @crew.client.post(
-    "/claims",
-    json.object().put("work_order_id", @order_id).put("tasks", tasks).finish(),
-  )
+pub fn Job.claim_body(self, tasks: [Text]) -> Text {
+  json.object().put("work_order_id", @order_id).put("tasks", tasks).finish()
 }
+
+pub fn Job.submit(self, tasks: [Text]) -> Reply { @crew.client.post("/claims", @claim_body(tasks)) }
 
 pub fn Job.due_for(self, tasks: [Text]) -> Text { @submit(tasks).json_at("due") }
