@@ -48,3 +48,4 @@
 - Paying back doesn't count as being paid, so it doesn't change which crew was paid last. A
   statement's `paid` lists the crews in that order too.
 - Accounts aren't deleted. To shut one out, the owner issues it a new token and keeps that.
+  A write that's on its way is then refused, but a read or a save that has begun may finish.

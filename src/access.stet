@@ -1,47 +1,80 @@
 // Who is calling, and which rows they may reach. A statement takes each table from one of these
 // functions, and the library adds the owner's condition, so a handler can't forget it.
 
+import error
 import json { Json }
 import keys
 import sql { Row }
 import server/auth
+import server/db { Tx }
 import server/http { MaybeStaff, SignedIn, Staff }
 import server/tables
 import server/verbs
 
 // ## Callers
-// A handler takes a SignedIn or a MaybeStaff for any account, a Staff for a supervisor or the
-// owner, and an Owner for the owner alone.
+// A handler that reads takes a SignedIn or a MaybeStaff for any account, and a Staff for a
+// supervisor or the owner. One that writes takes an Owner, or a Claimant for any account.
 
 // In order of rank, since the library knows a role by its number.
 pub type Role = crew | supervisor | owner
 pub Role is Json
 pub Role is Row
 
-const owner_rank = 2
-claim owner_rank == Int(Role.owner)
-
-pub type Owner = verbs.HasRole<Text, owner_rank>
-
 // The first migration adds this account, which is the owner's.
 pub const admin_id = 1
+
+// An account, and the token that it signed in with, unless that's the admin's.
+pub type Login { account_id: Int, token_hash: [u8; 32]? }
 
 data TokenOwner is Row { id: Int, role: Role }
 
 // The admin's token is a setting. Every other is stored, as its hash.
-pub fn sign_in(request: http.SignInRequest, admin_token: keys.Key) -> auth.SignIn<Text> {
+pub fn sign_in(request: http.SignInRequest, admin_token: keys.Key) -> auth.SignIn<Login> {
   proof = auth.verify_key("ADMIN_TOKEN", request.bearer(), admin_token) catch e {
     return auth.key_unavailable(e)
   }
 
   if proof is not none {
-    return auth.by_proof_lookup(proof, _ => :found("{admin_id}", Int(Role.owner)))
+    admin = Login { account_id: admin_id, token_hash: none }
+    return auth.by_proof_lookup_with_id(proof, _ => :found(admin, Int(Role.owner)), id_of)
   }
 
-  auth.by_hash(request.bearer(), hash => {
+  auth.by_hash_with_id(request.bearer(), hash => {
     owner = Accounts.whole().find_by_token<TokenOwner>("token_hash", hash) else return :unknown
-    :found("{owner.id}", Int(owner.role))
-  })
+    :found(Login { account_id: owner.id, token_hash: hash }, Int(owner.role))
+  }, id_of)
+}
+
+fn id_of(login: Login) -> Text { "{login.account_id}" }
+
+pub check Owner {}
+
+pub Owner is verbs.Caller<Login> {
+  checks = ["token"]
+  role = Int(Role.owner)
+  fn admit(take by: SignedIn<Login>, _given: (), edit tx: Tx) -> Owner {
+    check_token(edit tx, by.id)
+    Owner {}
+  }
+}
+
+pub check Claimant { login: Login }
+
+pub Claimant is verbs.Caller<Login> {
+  checks = ["token"]
+  fn admit(take by: SignedIn<Login>, _given: (), edit tx: Tx) -> Claimant {
+    check_token(edit tx, by.id)
+    Claimant { login: by.id }
+  }
+}
+
+// A token can end after its request has signed in, so a write looks again in its own transaction.
+// That's serializable, so whatever it saves counts as having come before the token ended.
+fn check_token(edit tx: Tx, login: Login) {
+  hash = login.token_hash else return
+  if tx.one<Int>("select id from {Accounts.rows()} where token_hash = {hash}") is none {
+    fail error.new(401, "this token has been replaced", code: "token_replaced")
+  }
 }
 
 // ## Tables
@@ -49,7 +82,7 @@ pub fn sign_in(request: http.SignInRequest, admin_token: keys.Key) -> auth.SignI
 pub type Accounts {}
 Accounts is tables.Shared { name = "account" }
 
-pub fn all_accounts(_: Staff<Text>) -> sql.Rows<Accounts> { Accounts.rows().read_only() }
+pub fn all_accounts(_: Staff<Login>) -> sql.Rows<Accounts> { Accounts.rows().read_only() }
 pub fn crews(_: Owner) -> sql.Rows<Accounts> { Accounts.rows().where("role = 'crew'").read_only() }
 pub fn accounts_to_change(_: Owner) -> sql.Writable<Accounts, sql.Everyone> { Accounts.rows() }
 
@@ -69,28 +102,28 @@ pub fn incidents_to_change(_: Owner) -> sql.Writable<Incidents, sql.Everyone> { 
 pub type WorkOrders {}
 WorkOrders is tables.Shared { name = "work_order" }
 
-pub fn all_work_orders(_: Staff<Text>) -> sql.Rows<WorkOrders> { WorkOrders.rows().read_only() }
+pub fn all_work_orders(_: Staff<Login>) -> sql.Rows<WorkOrders> { WorkOrders.rows().read_only() }
 
 pub fn work_orders_to_change(_: Owner) -> sql.Writable<WorkOrders, sql.Everyone> {
   WorkOrders.rows()
 }
 
-pub fn visible_work_orders(user: MaybeStaff<Text>) -> sql.Rows<WorkOrders> {
+pub fn visible_work_orders(user: MaybeStaff<Login>) -> sql.Rows<WorkOrders> {
   visible(WorkOrders.rows(), user)
 }
 
-pub fn own_work_orders(crew: SignedIn<Text>) -> sql.Rows<WorkOrders> {
-  own(WorkOrders.rows(), crew).read_only()
+pub fn own_work_orders(crew: Claimant) -> sql.Rows<WorkOrders> {
+  own(WorkOrders.rows(), crew.login).read_only()
 }
 
 pub type Claims {}
 Claims is tables.Shared { name = "claim" }
 
 pub fn all_claims(_: Owner) -> sql.Rows<Claims> { Claims.rows().read_only() }
-pub fn visible_claims(user: MaybeStaff<Text>) -> sql.Rows<Claims> { visible(Claims.rows(), user) }
+pub fn visible_claims(user: MaybeStaff<Login>) -> sql.Rows<Claims> { visible(Claims.rows(), user) }
 
-pub fn own_claims(crew: SignedIn<Text>) -> sql.Writable<Claims, sql.Everyone> {
-  own(Claims.rows(), crew)
+pub fn own_claims(crew: Claimant) -> sql.Writable<Claims, sql.Everyone> {
+  own(Claims.rows(), crew.login)
 }
 
 // Every crew's, so package.stet lets only ledger.stet call this.
@@ -101,7 +134,7 @@ pub fn claims_on(incident_id: Int) -> sql.Rows<Claims> {
 pub type Payments {}
 Payments is tables.Shared { name = "payment" }
 
-pub fn visible_payments(user: MaybeStaff<Text>) -> sql.Rows<Payments> {
+pub fn visible_payments(user: MaybeStaff<Login>) -> sql.Rows<Payments> {
   visible(Payments.rows(), user)
 }
 
@@ -113,15 +146,14 @@ pub fn payments_on(incident_id: Int) -> sql.Writable<Payments, sql.Everyone> {
 // Supervisors and the owner see every crew's rows, and a crew only its own.
 fn visible<T: sql.Named>(
   take rows: sql.Writable<T, sql.Everyone>,
-  user: MaybeStaff<Text>,
+  user: MaybeStaff<Login>,
 ) -> sql.Rows<T> {
-  if user.staff is none { own(rows, user.caller).read_only() } else { rows.read_only() }
+  if user.staff is none { own(rows, user.caller.id).read_only() } else { rows.read_only() }
 }
 
 fn own<T: sql.Named>(
   take rows: sql.Writable<T, sql.Everyone>,
-  crew: SignedIn<Text>,
+  crew: Login,
 ) -> sql.Writable<T, sql.Everyone> {
-  id = crew.id.to_int() else panic("an account's id is a number")
-  rows.restrict_to("crew_id = {id}")
+  rows.restrict_to("crew_id = {crew.account_id}")
 }

@@ -7,10 +7,10 @@ import server/db { Page, Tx }
 import server/http { Created, Staff }
 import server/row
 import server/verbs { Verbs }
-import ./access { Owner, Role }
+import ./access { Login, Owner, Role }
 import ./api { Added, Paging }
 
-pub fn add_routes(edit router: http.Router<Text>) {
+pub fn add_routes(edit router: http.Router<Login>) {
   router.change("POST /accounts", add_account)
   router.read("GET /accounts", list_accounts)
 
@@ -31,7 +31,7 @@ fn add_account(owner: Owner, edit tx: Tx, new: NewAccount) -> Created<Added> {
 
 data Account is Json, Row { id: Int, name: Text, role: Role }
 
-fn list_accounts(staff: Staff<Text>, paging: Paging) -> Page<Account> {
+fn list_accounts(staff: Staff<Login>, paging: Paging) -> Page<Account> {
   db.page<Account>(access.all_accounts(staff), "id", paging.page())
 }
 

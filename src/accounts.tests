@@ -44,15 +44,15 @@ test "a partner who's shut out can't get a new token by a request that they'd be
   with_server(() => {
     partner = new_account("ann", "owner")
     path = "/accounts/{partner.id}/token"
-    statuses = tasks.map_index(2, at => {
-      if at == 0 {
-        return partner.client.with_slow_body(1s).post(path, `{}`).status()
-      }
+    (begun, ending) = tasks.all(
+      () => partner.client.with_slow_body(1s).post(path, `{}`),
+      () => {
+        wait(300ms)
+        owner().post(path, "")
+      },
+    )
 
-      wait(300ms)
-      owner().post(path, "").status()
-    })
-
-    expect statuses == [401, 201]
+    expect (begun.status(), ending.status()) == (401, 201)
+    expect scene.with_token("kept", ending.text_at("token")).get("/accounts").status() == 200
   })
 }

@@ -3,17 +3,17 @@ import error
 import json { Json }
 import sql { Row }
 import server/db { Page, Tx }
-import server/http { Created, MaybeStaff, SignedIn }
+import server/http { Created, MaybeStaff }
 import server/row
 import server/verbs { Verbs }
-import ./access
+import ./access { Claimant, Login }
 import ./api { Filter, Paging, Tasks }
 import ./editions
 import ./ledger { Receipt }
 import ./price_book { Money }
 import ./work_orders
 
-pub fn add_routes(edit router: http.Router<Text>) {
+pub fn add_routes(edit router: http.Router<Login>) {
   router.change("POST /claims", add)
   router.read("GET /claims", list)
   router.read("GET /payments", list_payments)
@@ -23,7 +23,7 @@ const max_claims_per_order = 1000
 
 data NewClaim is Json { work_order_id: Int, tasks: Tasks }
 
-fn add(crew: SignedIn<Text>, edit tx: Tx, new: NewClaim) -> Created<Receipt> {
+fn add(crew: Claimant, edit tx: Tx, new: NewClaim) -> Created<Receipt> {
   order = work_orders.find(edit tx, access.own_work_orders(crew), new.work_order_id)
   book = editions.load(edit tx, order.price_book_id)
 
@@ -55,12 +55,12 @@ data Claim is Json, Row {
   claimed_at: Moment,
 }
 
-fn list(user: MaybeStaff<Text>, filter: Filter, paging: Paging) -> Page<Claim> {
+fn list(user: MaybeStaff<Login>, filter: Filter, paging: Paging) -> Page<Claim> {
   db.page<Claim>(filter.apply(access.visible_claims(user)), "id", paging.page())
 }
 
 data Payment is Json, Row { id: Int, incident_id: Int, claim_id: Int, crew_id: Int, amount: Money }
 
-fn list_payments(user: MaybeStaff<Text>, filter: Filter, paging: Paging) -> Page<Payment> {
+fn list_payments(user: MaybeStaff<Login>, filter: Filter, paging: Paging) -> Page<Payment> {
   db.page<Payment>(filter.apply(access.visible_payments(user)), "id", paging.page())
 }

@@ -6,11 +6,11 @@ import server/db { Tx }
 import server/http { Created, SignedIn }
 import server/row
 import server/verbs { Verbs }
-import ./access { Owner }
+import ./access { Login, Owner }
 import ./api { Added }
 import ./price_book { Book, Combination, Draft, Flaw, Refusal, Task }
 
-pub fn add_routes(edit router: http.Router<Text>) {
+pub fn add_routes(edit router: http.Router<Login>) {
   router.with(http.Options { max_body: 2_000_000, cpu: 5s }, group => {
     group.change("POST /price-books", publish)
   })
@@ -60,13 +60,13 @@ data Edition is Json {
   combinations: List<Combination>,
 }
 
-fn show(_: SignedIn<Text>, edit tx: Tx, id: Int) -> Edition {
+fn show(_: SignedIn<Login>, edit tx: Tx, id: Int) -> Edition {
   stored = error.found(tx.find<Stored>(access.editions(), id))
   Draft { tasks, combinations } = stored.contents.value
   Edition { id, published_at: stored.published_at, tasks, combinations }
 }
 
-fn show_current(caller: SignedIn<Text>, edit tx: Tx) -> Edition {
+fn show_current(caller: SignedIn<Login>, edit tx: Tx) -> Edition {
   id = error.found(current_id(edit tx))
   show(caller, edit tx, id)
 }

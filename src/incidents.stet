@@ -6,7 +6,7 @@ import sql { Row }
 import server/db { Page, Tx }
 import server/http { Staff }
 import server/verbs { Verbs }
-import ./access
+import ./access { Login }
 import ./api { Paging }
 import ./editions
 import ./ledger
@@ -14,7 +14,7 @@ import ./price_book { Code }
 import ./settlement { Balance }
 import ./statement { Statement }
 
-pub fn add_routes(edit router: http.Router<Text>) {
+pub fn add_routes(edit router: http.Router<Login>) {
   router.read("GET /incidents", list)
   router.query("GET /incidents/:id", show)
 }
@@ -24,7 +24,7 @@ Incident is Row { incident as "reference" }
 
 data Search is http.Query { shelter: Code? = none, incident: Code? = none }
 
-fn list(_: Staff<Text>, search: Search, paging: Paging) -> Page<Incident> {
+fn list(_: Staff<Login>, search: Search, paging: Paging) -> Page<Incident> {
   var rows = access.incidents()
   if search.shelter is some(code) { rows = rows.where("shelter = {code.upper_ascii()}") }
   if search.incident is some(code) { rows = rows.where("reference = {code.upper_ascii()}") }
@@ -33,7 +33,7 @@ fn list(_: Staff<Text>, search: Search, paging: Paging) -> Page<Incident> {
 
 data Report is Json { about: Flat<Incident>, statement: Flat<Statement>, paid: List<Balance> }
 
-fn show(staff: Staff<Text>, edit tx: Tx, id: Int) -> Report {
+fn show(staff: Staff<Login>, edit tx: Tx, id: Int) -> Report {
   incident = error.found(tx.find<Incident>(access.incidents(), id))
   book = editions.load(edit tx, incident.price_book_id)
   ordered = tx.all<Code>(

@@ -1,9 +1,8 @@
 // Reads what every crew has claimed and been paid for an incident, and records each new claim.
 import json { Json }
 import server/db { Tx }
-import server/http { SignedIn }
 import server/row
-import ./access
+import ./access { Claimant }
 import ./price_book { Book, Code, Money }
 import ./settlement { Balance, History, Settlement }
 import ./statement { Tally }
@@ -28,13 +27,7 @@ pub fn balances(edit tx: Tx, incident_id: Int) -> List<Balance> {
 pub data Receipt is Json { id: Int, due: Money }
 
 // The transaction is serializable, so no other claim can come between the history and the payments.
-pub fn record(
-  edit tx: Tx,
-  crew: SignedIn<Text>,
-  book: Book,
-  order: WorkOrder,
-  tasks: [Code],
-) -> Receipt {
+pub fn record(edit tx: Tx, crew: Claimant, book: Book, order: WorkOrder, tasks: [Code]) -> Receipt {
   earlier = history(edit tx, order.incident_id)
   save(edit tx, crew, order, tasks, settlement.settle(book, earlier, order.crew_id, tasks))
 }
@@ -48,7 +41,7 @@ fn history(edit tx: Tx, incident_id: Int) -> History {
 
 fn save(
   edit tx: Tx,
-  crew: SignedIn<Text>,
+  crew: Claimant,
   order: WorkOrder,
   tasks: [Code],
   settled: Settlement,

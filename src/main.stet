@@ -11,6 +11,8 @@
 //   afterward. The rules in database.stet refuse that.
 // - A crew sees or claims another's work. Each statement takes its rows from access.stet, and
 //   main.tests tries each route.
+// - An account that was shut out saves something. A write takes an Owner or a Claimant, which
+//   checks the token again as it saves, and main.tests tries each route.
 
 import cores
 import keys
@@ -19,7 +21,7 @@ import system
 import server/config
 import server/db { Db, Tx }
 import server/http
-import ./access { Role }
+import ./access { Login, Role }
 import ./accounts
 import ./claims
 import ./database
@@ -51,7 +53,7 @@ claim never uses Db.write except [
   work_orders.cancel,
 ]
 
-fn add_routes(edit router: http.Router<Text>) {
+fn add_routes(edit router: http.Router<Login>) {
   accounts.add_routes(edit router)
   editions.add_routes(edit router)
   work_orders.add_routes(edit router)

@@ -6,12 +6,12 @@ import server/db { Page, Tx }
 import server/http { Created, MaybeStaff }
 import server/row
 import server/verbs { Verbs }
-import ./access { Owner, WorkOrders }
+import ./access { Login, Owner, WorkOrders }
 import ./api { Added, Paging, Tasks }
 import ./editions
 import ./price_book { Code }
 
-pub fn add_routes(edit router: http.Router<Text>) {
+pub fn add_routes(edit router: http.Router<Login>) {
   router.change("POST /work-orders", add)
   router.read("GET /work-orders", list)
   router.query("GET /work-orders/:id", show)
@@ -97,7 +97,7 @@ fn with_incidents(orders: sql.Rows<WorkOrders>) -> sql.Rows<WorkOrder> {
     """
 }
 
-fn list(user: MaybeStaff<Text>, filter: api.Filter, paging: Paging) -> Page<WorkOrder> {
+fn list(user: MaybeStaff<Login>, filter: api.Filter, paging: Paging) -> Page<WorkOrder> {
   db.page<WorkOrder>(
     filter.apply(with_incidents(access.visible_work_orders(user))),
     "id",
@@ -105,7 +105,7 @@ fn list(user: MaybeStaff<Text>, filter: api.Filter, paging: Paging) -> Page<Work
   )
 }
 
-fn show(user: MaybeStaff<Text>, edit tx: Tx, id: Int) -> WorkOrder {
+fn show(user: MaybeStaff<Login>, edit tx: Tx, id: Int) -> WorkOrder {
   find(edit tx, access.visible_work_orders(user), id)
 }
 
