@@ -7,6 +7,7 @@ import time
 import urllib.error
 import urllib.request
 from concurrent.futures import ThreadPoolExecutor
+from functools import partial
 
 OWNER = "the-owners-token-for-this-script"
 PORTS = [int(os.environ["PORT"]), int(os.environ["PORT"]) + 1]
@@ -104,6 +105,16 @@ def largest_book():
     parts_first = [codes[at:at + 100] for at in range(900, -1, -100)]
     timed("claim all of it in 10 parts", lambda: [claim(part) for part in parts_first])
     timed("show its statement", lambda: check_total("LARGE", 2 * MAX_PRICE))
+    return mains
+
+
+def busy_incident(mains):
+    """A request that loses a race runs again, and loads the largest book again."""
+    crews = [new_job("BUSY", mains) for _ in range(16)]
+    work = [partial(claim, mains[at::10]) for at in range(10) for claim in crews]
+    with ThreadPoolExecutor(len(crews)) as pool:
+        timed(f"{len(work)} busy requests", lambda: list(pool.map(lambda send: send(), work)))
+    check_total("BUSY", 2 * MAX_PRICE)
 
 
 servers = []
@@ -113,7 +124,7 @@ try:
         servers.append(subprocess.Popen([os.environ["PROGRAM"]], env=settings))
         wait_until_ready(server)
     racing_crews()
-    largest_book()
+    busy_incident(largest_book())
 finally:
     for process in servers:
         process.terminate()
