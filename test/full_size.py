@@ -109,9 +109,15 @@ def largest_book():
 
 
 def busy_incident(mains):
-    """A request that loses a race runs again, and loads the largest book again."""
+    """Every route that loads the largest book has to succeed, however often it loses a race."""
     crews = [new_job("BUSY", mains) for _ in range(16)]
-    work = [partial(claim, mains[at::10]) for at in range(10) for claim in crews]
+    [incident] = call(OWNER, "/incidents?incident=BUSY")["items"]
+    work = []
+    for at in range(10):
+        work += [partial(claim, mains[at::10]) for claim in crews]
+        work += [partial(new_job, f"BUSY-{at}", mains)] * 3
+        work += [partial(call, OWNER, f"/incidents/{incident['id']}")]
+        work += [partial(call, OWNER, "/price-books/current")]
     with ThreadPoolExecutor(len(crews)) as pool:
         timed(f"{len(work)} busy requests", lambda: list(pool.map(lambda send: send(), work)))
     check_total("BUSY", 2 * MAX_PRICE)
