@@ -11,7 +11,7 @@ import ./api { Added }
 import ./price_book { Book, Combination, Draft, Flaw, Refusal, Task }
 
 pub fn add_routes(edit router: http.Router<Login>) {
-  router.with(http.Options { max_body: 2_000_000, cpu: 5s }, group => {
+  router.with(http.Options { max_body: 2_000_000 }, group => {
     group.change("POST /price-books", publish)
   })
 

@@ -72,7 +72,9 @@ pub fn main() {
     fail config.invalid("ADMIN_TOKEN", "it's under 16 bytes, so it could be guessed")
   }
 
-  http_config = http.Config { max_body: 65_536, staff_role: Int(Role.supervisor) }
+  // The largest book takes about a second to check, or a tenth of one to load, and a change that
+  // keeps losing races can load it 16 times.
+  http_config = http.Config { max_body: 65_536, cpu: 5s, staff_role: Int(Role.supervisor) }
 
   // Check the settings first, since a migration can't be undone.
   http_config.validate(host)
