@@ -110,7 +110,8 @@ Of pricing, for every price book and every set of claims:
 
 Of settling a claim:
 - Its payments come to the new total less what was paid before.
-- Only the crew that claims is paid, and no crew pays back more than it was paid for the incident.
+- If the total rises, the crew that claims is paid, and nobody pays back. Otherwise nobody is paid.
+- No crew pays back more than it was paid for the incident.
 - On every route, a claim is saved only if its tasks are part of its work order. It's settled from
   the edition and the history that the same request read for that order's incident.
 

@@ -26,8 +26,14 @@ pub fn settle(book: Book, earlier: History, claimant: Int, tasks: [Code]) -> Set
   claim earlier.balances.sum(balance => balance.amount)
       + result.payments.sum(payment => payment.amount)
     == result.payable
+
+  // Money goes one way, so a claim can't move it from one crew to another.
   claim every payment in result.payments {
-    payment.amount < 0 or payment.amount > 0 and payment.crew_id == claimant
+    if result.payable > earlier.balances.sum(balance => balance.amount) {
+      payment.amount > 0 and payment.crew_id == claimant
+    } else {
+      payment.amount < 0
+    }
   }
 
   claim every crew_id: Int { stays_in_credit(crew_id, earlier.balances, result.payments) }
