@@ -120,6 +120,8 @@ Of a book that passed the checks for publishing:
 - A statement's payable amount is that total. It's also the sum of the charges, and what was claimed
   less the reductions, to the cent.
 - Each reduction has the right amount, and a reason and a cause that the book bears out.
+- Every task that's repeated, included or excluded has its reduction, and so does every combination
+  that's used.
 - The undone tasks are the ordered work less the claimed work, each with all that it includes.
 
 The proofs are about calls that finish, so they don't show that a valid request is accepted. They

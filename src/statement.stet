@@ -42,6 +42,12 @@ pub fn Statement.new(book: Book, ordered: [Code], tallies: [Tally]) -> Statement
     every reduction in result.reductions { reduction.is_borne_out(book, tallies, priced) }
   }
 
+  // None is left out, even if it's for nothing, or another has the same amount.
+  claim if pricing.price(book, tallies.map(tally => tally.task)) returns priced {
+    (every tally in tallies { is_explained(tally, priced, result.reductions) })
+      and every used in priced.combinations { lists(result.reductions, :combined, used.tasks) }
+  }
+
   claim if book.work_in(ordered) returns wanted
       and book.work_in(tallies.map(tally => tally.task)) returns finished {
     every code: Code {
@@ -60,6 +66,7 @@ pub fn Statement.new(book: Book, ordered: [Code], tallies: [Tally]) -> Statement
       every reduction in reductions { reduction.is_borne_out(book, tallies, bill) }
     }
 
+    invariant every done in tallies[..at] { is_explained(done, bill, reductions) }
     invariant claimed == tallies[..at].sum(done => book.full_price([done.task]) * done.times)
     invariant if is_sound {
       claimed - reductions.sum(reduction => reduction.amount)
@@ -82,6 +89,8 @@ pub fn Statement.new(book: Book, ordered: [Code], tallies: [Tally]) -> Statement
       every reduction in reductions { reduction.is_borne_out(book, tallies, bill) }
     }
 
+    invariant every tally in tallies { is_explained(tally, bill, reductions) }
+    invariant every done in bill.combinations[..at] { lists(reductions, :combined, done.tasks) }
     invariant charges.sum(charge => charge.amount)
       == bill.separate.sum(task => task.price) + bill.combinations[..at].sum(done => done.price)
     invariant if is_sound {
@@ -129,6 +138,20 @@ pub spec fn Reduction.is_borne_out(self, book: Book, tallies: [Tally], bill: Bil
       @tasks == used.tasks and @by == used.code and @amount == price - used.price
     }
   }
+}
+
+// There's a reduction if the task was claimed again, and one if it's included or excluded.
+pub spec fn is_explained(tally: Tally, bill: Bill, reductions: [Reduction]) -> Bool {
+  (tally.times <= 1 or lists(reductions, :duplicate, [tally.task]))
+    and match bill.verdicts.get(tally.task) {
+      some(:included_in(_)) => lists(reductions, :included, [tally.task])
+      some(:excluded_by(_)) => lists(reductions, :excluded, [tally.task])
+      some(:payable) | none => true
+    }
+}
+
+pub spec fn lists(reductions: [Reduction], reason: Reason, tasks: [Code]) -> Bool {
+  any reduction in reductions { reduction.reason == reason and reduction.tasks == tasks }
 }
 
 fn for_duplicates(task: Task, times: Int) -> Reduction {
