@@ -1,19 +1,36 @@
 # Notes
 
 ## Open questions for the owner
+- **Should a crew ever be paid for another's work?** Each is due what its own claim adds to the
+  total, so the total never depends on who claims first, but the shares do. If a claim makes another
+  crew's work payable again, the crew that claims gets that money too. Say that `board` (30) excludes
+  `glass` (180), and `ply` (40) excludes `board`. Three crews claim glass, board and ply, in that
+  order. The total is rightly 220, but the ply crew has 190 of it and the glass crew 30. Breaking up a
+  combination can do the same. The alternative is to hold each crew to the prices of its own tasks,
+  and pay the rest to the crews that did the work.
+- **Should an order's parts ever be paid more than the order?** If `refit` (400) includes `glass`
+  (180) and `roof` (300), a crew that's ordered to refit can claim those two, get 480, and never claim
+  the refit, which shows as undone. The alternatives are to refuse such a book, or to hold the parts
+  to the whole's price. Today, a combination of glass and roof at 400 does that.
 - **What if a later claim lowers the total?** A combined rate can be less than what its parts have
   already been paid. The total mustn't depend on how the work was split, so the excess is owed back,
   as a negative payment: first by the crew that claims, then by the others, the last paid first.
-- **How do several crews share a combined rate?** Each is due what its own claim adds to the total.
-  So the total never depends on who claims first, but the shares do.
+  The first release could take it from a crew that had only paid back last. Should such payments be
+  corrected? They stand as they were saved.
 - **Which of two exclusive tasks is paid?** The one that lists the other under `excludes`, whichever
   was claimed first or costs more. A book in which each excludes the other is refused.
 - **Can a task be needed twice in one incident,** as with two broken panels? There are no
-  quantities, and a second claim counts as a duplicate. Give each panel its own code in the book.
+  quantities: an order that lists a task twice has it once, and a second claim counts as a duplicate.
+  Give each panel its own code in the book.
+- **Does an incident ever close?** Not today. If a shelter's old reference is used again, the new work
+  joins the old incident, at its prices, and a task that was done both times is paid once.
 - **Can a mistaken claim be withdrawn?** Not today. Claims and payments are final.
 - **May a crew infer anything about other crews' work?** It's never shown their orders, claims or
   payments. But on a shared incident, what it's due or owes back tells it something of what they've
   claimed. Ids also come from shared counters, so their gaps show how busy the others are.
+- **May the first release still be run?** So that it can, the database accepts a claim with no payable
+  amount, and then doesn't check that incident's total until the next claim that has one. Any program
+  that writes to the database could use that. Requiring the amount would end both.
 
 ## Rules that must always hold
 1. A task that a combined rate includes is never paid separately as well, and nor is one that paid
@@ -49,3 +66,5 @@
   statement's `paid` lists the crews in that order too.
 - Accounts aren't deleted. To shut one out, the owner issues it a new token and keeps that.
   A write that's on its way is then refused, but a read or a save that has begun may finish.
+  Accounts that a shut-out owner added, and tokens that it issued, work until they're shut out too.
+- The first account can't be issued a token. To end its token, change `ADMIN_TOKEN` and restart.

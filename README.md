@@ -124,6 +124,8 @@ Of a book that passed the checks for publishing:
   that's used.
 - The undone tasks are the ordered work less the claimed work, each with all that it includes.
 
+Nothing holds a crew's share of the total to the price of its own work (see NOTES.md).
+
 The proofs are about calls that finish, so they don't show that a valid request is accepted. They
 also stop at the database and at HTTP: they don't know what a SQL statement reads or writes, or what
 a reply holds.
@@ -132,9 +134,11 @@ a reply holds.
 
 The database refuses a commit, from this server or any other program, that would:
 - leave an incident's payments adding up to anything but the payable amount that its latest claim
-  recorded. The first release recorded none, so its incidents are checked from their next claim.
+  recorded. If that claim recorded none, as the first release's didn't and another program's needn't,
+  the total isn't checked until the next claim.
 - take a crew's balance for an incident below zero.
 - change or delete a saved edition, claim or payment, or change an incident.
+- store a token for the first account.
 
 Arithmetic is checked for overflow.
 
@@ -151,6 +155,8 @@ and claims:
 
 These have tests of their own:
 - Claims that are retried, or meet a crash partway.
+- Orders, claims and cancellations that race, and a busy incident on the largest book.
+- That a token which has been replaced saves nothing, even by a request that was on its way.
 - The wording of a reduction's `explanation`.
 - Who may see and do what, and that no reply to a crew depends on which tasks another was ordered to
   do or has claimed. What it's paid on an incident that they share is an exception, and so are gaps
