@@ -12,22 +12,6 @@
   (180) and `roof` (300), a crew that's ordered to refit can claim those two, get 480, and never claim
   the refit, which shows as undone. The alternatives are to refuse such a book, or to hold the parts
   to the whole's price. Today, a combination of glass and roof at 400 does that.
-- **What if a later claim lowers the total?** A combined rate can be less than what its parts have
-  already been paid. The total mustn't depend on how the work was split, so the excess is owed back,
-  as a negative payment: first by the crew that claims, then by the others, the last paid first.
-  The first release could take it from a crew that had only paid back last. Should such payments be
-  corrected? They stand as they were saved.
-- **Which of two exclusive tasks is paid?** The one that lists the other under `excludes`, whichever
-  was claimed first or costs more. A book in which each excludes the other is refused.
-- **Can a task be needed twice in one incident,** as with two broken panels? There are no
-  quantities: an order that lists a task twice has it once, and a second claim counts as a duplicate.
-  Give each panel its own code in the book.
-- **Does an incident ever close?** Not today. If a shelter's old reference is used again, the new work
-  joins the old incident, at its prices, and a task that was done both times is paid once.
-- **Can a mistaken claim be withdrawn?** Not today. Claims and payments are final.
-- **May a crew infer anything about other crews' work?** It's never shown their orders, claims or
-  payments. But on a shared incident, what it's due or owes back tells it something of what they've
-  claimed. Ids also come from shared counters, so their gaps show how busy the others are.
 - **May the first release still be run?** So that it can, the database accepts a claim with no payable
   amount, and then doesn't check that incident's total until the next claim that has one. Any program
   that writes to the database could use that. Requiring the amount would end both.
@@ -52,6 +36,8 @@
 - A crew can claim the tasks of its order, and any that those include. A claim that has another task
   is refused whole.
 - Claiming all that a task includes doesn't claim that task, which is work of its own.
+- Of two exclusive tasks, the one that lists the other under `excludes` is paid, whichever was
+  claimed first or costs more.
 - An excluded task isn't paid, so it doesn't include or exclude anything. If one paid task includes
   what another excludes, it counts as included.
 - A task that's included or excluded doesn't count toward a combination.
@@ -62,8 +48,11 @@
   do, or has one that includes or excludes another.
 - An ordered task, and each that it includes, is undone until it's claimed, or one that includes it
   is. Being excluded doesn't make it done.
+- A lower total is paid back first by the crew that claims, and then by the others, the last paid
+  first. The first release's paybacks stand, even one from a crew that had only paid back last.
 - Paying back doesn't count as being paid, so it doesn't change which crew was paid last. A
   statement's `paid` lists the crews in that order too.
+- A crew may infer what it can about others' work from its own payments, and from gaps in ids.
 - Accounts aren't deleted. To shut one out, the owner issues it a new token and keeps that.
   A write that's on its way is then refused, but a read or a save that has begun may finish.
   Accounts that a shut-out owner added, and tokens that it issued, work until they're shut out too.

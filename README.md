@@ -88,9 +88,16 @@ An account's role is `crew`, `supervisor` or `owner`. The owner can do all that 
 A list has up to 100 `items`, and a `next` to pass as `?after=`. To retry a write safely, send it with
 an `Idempotency-Key` header. A refusal has an `error`, and often a `code` and the `field` at fault.
 
-A book can have 1,000 tasks and 200 combinations in 2 MB, with up to 50 codes in each of their lists,
-and prices from 0 to 10,000,000.00. An order or a claim lists up to 100 tasks, and an order takes up
-to 1,000 claims.
+## Limits
+
+- There are no quantities. An order that lists a task twice has it once, and a second claim for it is
+  a duplicate. For two broken panels, give each its own code in the book.
+- An incident never closes. If a shelter's old reference is used again, the new work joins the old
+  incident, at its prices, and a task that was done both times is paid once.
+- A claim can't be withdrawn, even if it was a mistake. Claims and payments are final.
+- A book can have 1,000 tasks and 200 combinations in 2 MB, with up to 50 codes in each of their
+  lists, and prices from 0 to 10,000,000.00. An order or a claim lists up to 100 tasks, and an order
+  takes up to 1,000 claims.
 
 ## What's proved, and what isn't
 
