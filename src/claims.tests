@@ -1,17 +1,35 @@
 import keys
 import tasks
-import server/scenarios { kill, start, wait }
+import server/scenarios { TestClient, kill, start, wait }
 import ./price_book { Draft }
 import ./sample
-import ./scene { breaks_rule, new_job, owner, publish_book, with_book }
+import ./scene { breaks_rule, new_job, owner, publish_book, with_book, with_tangled_book }
 
 with scenarios
 with Keys, keys.KeyChecks = scene.test_keys()
 
+fn payments_shown_to(client: TestClient) -> List<Payment> {
+  json.decode<List<Payment>>(client.get("/payments").json_at("items"))
+}
+
 // Every payment so far, as its crew's id and its amount.
 fn payments() -> List<(Int, Money)> {
-  json.decode<List<Payment>>(owner().get("/payments").json_at("items"))
+  payments_shown_to(owner()).map(payment => (payment.crew_id, payment.amount))
+}
+
+fn payments_of(claim_id: Int) -> List<(Int, Money)> {
+  payments_shown_to(owner())
+    .filter(payment => payment.claim_id == claim_id)
     .map(payment => (payment.crew_id, payment.amount))
+}
+
+fn payable() -> Text { owner().get("/incidents/1").json_at("payable") }
+
+data Paid is Json { crew_id: Int, amount: Money }
+
+fn paid() -> List<(Int, Money)> {
+  json.decode<List<Paid>>(owner().get("/incidents/1").json_at("paid"))
+    .map(balance => (balance.crew_id, balance.amount))
 }
 
 fn total_paid() -> Money { payments().sum(payment => payment.1) }
@@ -68,6 +86,63 @@ test "paying back doesn't make a crew the one that was paid last" {
       == ["100.00", "100.00", "-10.00"]
     expect cy.due_for(["reroof"]) == "0.00"
     expect payments().last() == (bo.crew.id, -20)
+  })
+}
+
+test "work that becomes payable again is paid to the crew that did it" {
+  with_tangled_book(() => {
+    (ann, bo, cy) = (new_job("ann", ["glass"]), new_job("bo", ["board"]), new_job("cy", ["ply"]))
+    expect [ann.due_for(["glass"]), bo.due_for(["board"]), cy.due_for(["ply"])]
+      == ["180.00", "0.00", "40.00"]
+    expect payments_of(2) == [(ann.crew.id, -150)]
+    expect payments_of(3) == [(cy.crew.id, 40), (ann.crew.id, 150)]
+    expect payable() == "220.00"
+    expect paid() == [(ann.crew.id, 180), (cy.crew.id, 40)]
+  })
+}
+
+test "a duplicate adds nothing to a crew's ceiling, and it sees only its own part of a rise" {
+  with_tangled_book(() => {
+    (ann, bo) = (new_job("ann", ["seat", "bin"]), new_job("bo", ["seat", "bolts"]))
+    expect [ann.due_for(["seat", "bin"]), bo.due_for(["seat", "bolts"])] == ["120.00", "10.00"]
+    expect payments_of(2) == [(bo.crew.id, 10), (ann.crew.id, 70)]
+    expect payable() == "200.00"
+    expect payments_shown_to(bo.crew.client).map(payment => payment.amount) == [10]
+  })
+}
+
+test "the rest of a rise passes over a crew that's at its ceiling" {
+  with_tangled_book(() => {
+    (ann, bo, cy) = (new_job("ann", ["seat"]), new_job("bo", ["bin"]), new_job("cy", ["bolts"]))
+    expect [ann.due_for(["seat"]), bo.due_for(["bin"]), cy.due_for(["bolts"])]
+      == ["100.00", "20.00", "10.00"]
+    expect payments_of(3) == [(cy.crew.id, 10), (bo.crew.id, 70)]
+    expect paid() == [(bo.crew.id, 90), (cy.crew.id, 10), (ann.crew.id, 100)]
+  })
+}
+
+test "the rest of a rise goes to the other crews in the order of their first claims" {
+  with_tangled_book(() => {
+    (ann, bo, cy) =
+      (new_job("ann", ["glass"]), new_job("bo", ["bolts", "board"]), new_job("cy", ["ply"]))
+    expect [bo.due_for(["bolts"]), ann.due_for(["glass"]), bo.due_for(["board"])]
+      == ["10.00", "180.00", "-10.00"]
+    expect payments_of(3) == [(bo.crew.id, -10), (ann.crew.id, -140)]
+    expect cy.due_for(["ply"]) == "40.00"
+    expect payments_of(4) == [(cy.crew.id, 40), (bo.crew.id, 40), (ann.crew.id, 110)]
+    expect payable() == "230.00"
+  })
+}
+
+test "a crew is due the whole rise if its own tasks cover that" {
+  with_tangled_book(() => {
+    (ann, bo) = (new_job("ann", ["sweep", "bolts"]), new_job("bo", ["glass"]))
+    expect [ann.due_for(["sweep"]), bo.due_for(["glass"]), ann.due_for(["bolts"])]
+      == ["25.00", "155.00", "10.00"]
+
+    alone = new_job("cy", ["glass", "board", "ply"], incident: "LATER")
+    expect [alone.due_for(["glass"]), alone.due_for(["board"]), alone.due_for(["ply"])]
+      == ["180.00", "-150.00", "190.00"]
   })
 }
 

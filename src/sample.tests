@@ -31,3 +31,24 @@ pub fn draft() -> Draft {
 }
 
 pub fn book() -> Book { Book(draft()) }
+
+// In this book, claiming a cheap task can add much more than its price to the total.
+pub fn tangled_draft() -> Draft {
+  Draft {
+    tasks: [
+      task("glass", 180, includes: ["sweep"]),
+      task("sweep", 25),
+      task("board", 30, excludes: ["glass"]),
+      task("ply", 40, excludes: ["board"]),
+      task("roof", 300),
+      task("refit", 400, includes: ["glass", "roof"]),
+      task("seat", 100),
+      task("bin", 100),
+      task("bolts", 10),
+    ],
+    combinations: [
+      combination("pair", 120, ["seat", "bin"]),
+      combination("set", 200, ["seat", "bin", "bolts"]),
+    ],
+  }
+}

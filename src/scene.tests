@@ -63,6 +63,13 @@ pub fn with_book(scene: fn()) {
   })
 }
 
+pub fn with_tangled_book(scene: fn()) {
+  with_server(() => {
+    expect publish_book(sample.tangled_draft()).status() == 201
+    scene()
+  })
+}
+
 // With these, Postgres finds an incident by the index that it would in a database that's in use.
 // That decides which races it notices.
 pub fn add_past_incidents() {
