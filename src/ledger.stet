@@ -4,7 +4,7 @@ import server/db { Tx }
 import server/row
 import ./access { Claimant }
 import ./price_book { Book, Code, Money }
-import ./settlement { Balance, History, Settlement }
+import ./settlement { Balance, History, Settlement, Work }
 import ./statement { Tally }
 import ./work_orders { WorkOrder }
 
@@ -33,10 +33,11 @@ pub fn record(edit tx: Tx, crew: Claimant, book: Book, order: WorkOrder, tasks: 
 }
 
 fn history(edit tx: Tx, incident_id: Int) -> History {
-  History {
-    claimed: tallies(edit tx, incident_id).map(tally => tally.task),
-    balances: balances(edit tx, incident_id),
-  }
+  claimed = tx.all<Work>("""
+    select crew_id, task from {access.claims_on(incident_id)}, unnest(claim.tasks) as task
+    group by crew_id, task order by min(id), task
+    """)
+  History { claimed, balances: balances(edit tx, incident_id) }
 }
 
 fn save(

@@ -84,10 +84,13 @@ fn World.settle(edit self, order: Order, codes: [Code], receipt: Receipt) {
   earlier = @payments
     .filter(saved => saved.incident_id == incident_id)
     .map(saved => (saved.crew_id, saved.amount))
-  payable = model.total(order.edition, @claimed_on(incident_id) + codes)
+  claims = @claims
+    .filter(saved => saved.incident_id == incident_id)
+    .map(saved => model.Claim { crew_id: saved.crew_id, tasks: saved.tasks })
+    + [model.Claim { crew_id: claimant, tasks: codes }]
 
   var due: Money = 0
-  for (crew_id, amount) in model.payments(earlier, claimant, payable) {
+  for (crew_id, amount) in model.payments(order.edition, claims, earlier) {
     @payments.push(Payment { incident_id, claim_id: receipt.id, crew_id, amount })
     if crew_id == claimant { due = amount }
   }

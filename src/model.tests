@@ -164,15 +164,39 @@ pub fn expect_statement(statement: Statement, draft: Draft, ordered: [Code], cla
 
 // ## Payments, each of which is a crew's id and an amount
 
-// Returns those that bring an incident's earlier ones, oldest first, up or down to what's payable.
-pub fn payments(earlier: [(Int, Money)], claimant: Int, payable: Money) -> List<(Int, Money)> {
-  var excess = earlier.sum(payment => payment.1) - payable
-  if excess < 0 { return [(claimant, -excess)] }
+pub data Claim { crew_id: Int, tasks: List<Code> }
 
+// Returns those of the last of an incident's claims. Both lists have the oldest first.
+pub fn payments(draft: Draft, claims: [Claim], earlier: [(Int, Money)]) -> List<(Int, Money)> {
+  claimant = claims[claims.size - 1].crew_id
+  rise = total(draft, claims.flat_map(made => made.tasks)) - earlier.sum(payment => payment.1)
+  if rise <= 0 { return paybacks(earlier, claimant, -rise) }
+
+  var shares = List<(Int, Money)>()
+  for crew_id in Set.of([claimant] + claims.map(made => made.crew_id)) {
+    left = rise - shares.sum(share => share.1)
+    amount = min(left, ceiling(draft, claims, crew_id) - held(earlier, crew_id))
+    if amount > 0 { shares.push((crew_id, amount)) }
+  }
+
+  shares
+}
+
+fn ceiling(draft: Draft, claims: [Claim], crew_id: Int) -> Money {
+  draft.tasks
+    .filter(task => claims.first_where(made => made.tasks.has(task.code))?.crew_id == crew_id)
+    .sum(task => task.price)
+}
+
+fn held(earlier: [(Int, Money)], crew_id: Int) -> Money {
+  earlier.filter(payment => payment.0 == crew_id).sum(payment => payment.1)
+}
+
+fn paybacks(earlier: [(Int, Money)], claimant: Int, fall: Money) -> List<(Int, Money)> {
   last_paid_first = earlier.reversed().filter(payment => payment.1 > 0).map(payment => payment.0)
-  var refunds = List<(Int, Money)>()
+  var refunds = List<(Int, Money)>(), excess = fall
   for crew_id in Set.of([claimant] + last_paid_first) {
-    refund = min(excess, earlier.filter(payment => payment.0 == crew_id).sum(payment => payment.1))
+    refund = min(excess, held(earlier, crew_id))
     if refund > 0 { refunds.push((crew_id, -refund)) }
     excess -= refund
   }

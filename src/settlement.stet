@@ -8,8 +8,14 @@ type Paid = Money where it >= 0
 // What a crew has been paid for an incident, less what it has paid back.
 pub data Balance is Row { crew_id: Int, amount: Paid }
 
-// An incident's earlier claims. The crew that was paid last comes first.
-pub data History { claimed: List<Code> = [], balances: List<Balance> = [] }
+// A task that a crew has claimed.
+pub data Work is Row { crew_id: Int, task: Code }
+
+// An incident's earlier claims.
+pub data History {
+  claimed: List<Work> = [],      // The oldest comes first.
+  balances: List<Balance> = [],  // The crew that was paid last comes first.
+}
 
 // A negative amount is owed back by the crew.
 pub data Payment { crew_id: Int, amount: Money }
@@ -20,7 +26,7 @@ pub data Settlement {
 }
 
 pub fn settle(book: Book, earlier: History, claimant: Int, tasks: [Code]) -> Settlement {
-  claim result.payable == price(book, earlier.claimed + tasks).total()
+  claim result.payable == price(book, earlier.claimed.map(work => work.task) + tasks).total()
 
   // Only the difference from earlier payments is due.
   claim earlier.balances.sum(balance => balance.amount)
@@ -38,7 +44,16 @@ pub fn settle(book: Book, earlier: History, claimant: Int, tasks: [Code]) -> Set
 
   claim every crew_id: Int { stays_in_credit(crew_id, earlier.balances, result.payments) }
 
-  payable = price(book, earlier.claimed + tasks).total()
+  // No crew is paid for another's work.
+  spec all_work = earlier.claimed + tasks.map(task => Work { crew_id: claimant, task })
+  claim every payment in result.payments {
+    if payment.amount > 0 {
+      held_after(payment.crew_id, earlier.balances, result.payments)
+        <= ceiling_of(payment.crew_id, book, all_work)
+    }
+  }
+
+  payable = price(book, earlier.claimed.map(work => work.task) + tasks).total()
   difference = payable - earlier.balances.sum(balance => balance.amount)
   if difference > 0 {
     return Settlement { payable, payments: [Payment { crew_id: claimant, amount: difference }] }
@@ -74,9 +89,21 @@ fn recover(excess: Money, balances: [Balance]) -> List<Payment> {
 
 // The crew pays back no more than it was paid.
 spec fn stays_in_credit(crew_id: Int, balances: [Balance], payments: [Payment]) -> Bool {
+  held_after(crew_id, balances, payments) >= 0
+}
+
+spec fn held_after(crew_id: Int, balances: [Balance], payments: [Payment]) -> Money {
   balances.sum(balance => if balance.crew_id == crew_id { balance.amount } else { 0 })
-      + payments.sum(payment => if payment.crew_id == crew_id { payment.amount } else { 0 })
-    >= 0
+    + payments.sum(payment => if payment.crew_id == crew_id { payment.amount } else { 0 })
+}
+
+// The own prices of the tasks that this crew was first to claim.
+spec fn ceiling_of(crew_id: Int, book: Book, claimed: [Work]) -> Money {
+  book.tasks.sum(task => if first_to_claim(task.code, claimed) == crew_id { task.price } else { 0 })
+}
+
+spec fn first_to_claim(code: Code, claimed: [Work]) -> Int? {
+  claimed.first_where(work => work.task == code)?.crew_id
 }
 
 // Whatever claims came before, the last one brings the total to what a single claim would be paid.
@@ -87,11 +114,11 @@ pub proof fn splitting_changes_nothing(
   last_part: [Code],
   whole: [Code],
 ) {
-  require every code: Code {
-    whole.has(code) == (earlier.claimed.has(code) or last_part.has(code))
-  }
+  spec parts = earlier.claimed.map(work => work.task) + last_part
 
-  require price(book, earlier.claimed + last_part) returns _, price(book, whole) returns _
+  require every code: Code { whole.has(code) == parts.has(code) }
+
+  require price(book, parts) returns _, price(book, whole) returns _
 
   claim if settle(book, earlier, claimant, last_part) returns in_parts
       and settle(book, History {}, claimant, whole) returns at_once {
@@ -100,5 +127,5 @@ pub proof fn splitting_changes_nothing(
       == at_once.payments.sum(payment => payment.amount)
   }
 
-  pricing.same_work_has_the_same_price(book, earlier.claimed + last_part, whole)
+  pricing.same_work_has_the_same_price(book, parts, whole)
 }

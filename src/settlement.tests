@@ -1,21 +1,28 @@
+import random
+import ./draw
+import ./model
 import ./price_book { Draft }
 import ./sample { task }
+
+// Adds a claim and its payments, as the ledger would.
+fn History.record(edit self, claimant: Int, tasks: [Code], payments: [Payment]) {
+  @claimed += tasks.map(task => Work { crew_id: claimant, task })
+  for Payment { crew_id, amount } in payments {
+    before = @balances.filter(other => other.crew_id == crew_id).sum(own => own.amount)
+
+    // A crew that's paid goes to the front, and one that pays back keeps its place.
+    place = @balances.find_where(other => other.crew_id == crew_id and amount < 0) else 0
+    @balances.retain(other => other.crew_id != crew_id)
+    @balances.insert(place, Balance { crew_id, amount: before + amount })
+  }
+}
 
 // Returns each claim's payments, as the crew's id and the amount.
 fn payments_for(claims: [(Int, List<Code>)], book: Book = sample.book()) -> List<Text> {
   var history = History {}, shown = List<Text>()
   for (claimant, tasks) in claims {
     payments = settle(book, history, claimant, tasks).payments
-    history.claimed.extend(tasks)
-    for Payment { crew_id, amount } in payments {
-      before = history.balances.filter(other => other.crew_id == crew_id).sum(own => own.amount)
-
-      // A crew that's paid goes to the front, and one that pays back keeps its place.
-      place = history.balances.find_where(other => other.crew_id == crew_id and amount < 0) else 0
-      history.balances.retain(other => other.crew_id != crew_id)
-      history.balances.insert(place, Balance { crew_id, amount: before + amount })
-    }
-
+    history.record(claimant, tasks, payments)
     shown.push(payments.map(payment => "{payment.crew_id}: {payment.amount}").join(", "))
   }
 
@@ -46,4 +53,31 @@ test "an excess that one crew's pay doesn't cover is taken from the next" {
     Book(Draft { tasks: [task("a", 10), task("b", 50), task("both", 20, includes: ["a", "b"])] })
   expect payments_for([(1, ["a"]), (2, ["b"]), (1, ["both"])], book).last()
     == "1: -10.00, 2: -30.00"
+}
+
+// Earlier releases paid all of a rise to the crew that claimed, so some of each story is saved so.
+test "whoever claims what from a drawn book, the payments are the model's" (seed: u64) {
+  var rng = random.new(seed)
+  draft = draw.draft(edit rng)
+  book = Book.checked(draft)
+  for _ in 0..20 {
+    var history = History {}, claims = List<model.Claim>(), saved = List<(Int, Money)>()
+    old_claims = rng.below(6)
+    for number in 0..10 {
+      (claimant, tasks) = (rng.below(4), draw.some_codes(edit rng, 1 + rng.below(2)))
+      claims.push(model.Claim { crew_id: claimant, tasks })
+
+      var payments = settle(book, history, claimant, tasks).payments
+      expect payments.map(payment => (payment.crew_id, payment.amount))
+        == model.payments(draft, claims, saved)
+
+      rise = payments.sum(payment => payment.amount)
+      if number < old_claims and rise > 0 {
+        payments = [Payment { crew_id: claimant, amount: rise }]
+      }
+
+      history.record(claimant, tasks, payments)
+      saved += payments.map(payment => (payment.crew_id, payment.amount))
+    }
+  }
 }
