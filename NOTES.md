@@ -1,13 +1,6 @@
 # Notes
 
 ## Open questions for the owner
-- **Should a crew ever be paid for another's work?** Each is due what its own claim adds to the
-  total, so the total never depends on who claims first, but the shares do. If a claim makes another
-  crew's work payable again, the crew that claims gets that money too. Say that `board` (30) excludes
-  `glass` (180), and `ply` (40) excludes `board`. Three crews claim glass, board and ply, in that
-  order. The total is rightly 220, but the ply crew has 190 of it and the glass crew 30. Breaking up a
-  combination can do the same. The alternative is to hold each crew to the prices of its own tasks,
-  and pay the rest to the crews that did the work.
 - **Should an order's parts ever be paid more than the order?** If `refit` (400) includes `glass`
   (180) and `roof` (300), a crew that's ordered to refit can claim those two, get 480, and never claim
   the refit, which shows as undone. The alternatives are to refuse such a book, or to hold the parts
@@ -25,6 +18,10 @@
 4. Claimed work is paid in full unless the price book gives a reason, and supervisors see it.
 5. No crew is asked to pay back more than it was paid for the incident.
 6. A crew sees and claims only its own work, and only the owner sets prices and orders work.
+7. No payment takes a crew above the own prices of the tasks that it was first to claim in that
+   incident.
+8. A claim's payments come to the new total less what was paid before, and never pay one crew while
+   taking from another.
 
 ## Other rules
 - An incident is priced by the edition that was current at its first work order, and later orders can
@@ -48,10 +45,15 @@
   do, or has one that includes or excludes another.
 - An ordered task, and each that it includes, is undone until it's claimed, or one that includes it
   is. Being excluded doesn't make it done.
+- A crew's first claim on an incident sets its turn to be paid, even if that claim was a duplicate
+  or was due nothing.
+- Payments that were saved before there were ceilings stand, and those claims count toward ceilings.
+  A crew that's over its ceiling doesn't pay back for that, and gets nothing more while it's over.
 - A lower total is paid back first by the crew that claims, and then by the others, the last paid
   first. The first release's paybacks stand, even one from a crew that had only paid back last.
-- Paying back doesn't count as being paid, so it doesn't change which crew was paid last. A
-  statement's `paid` lists the crews in that order too.
+- One claim's payments count as being paid in the order that they're listed. Paying back doesn't
+  count as being paid, so it doesn't change which crew was paid last. A statement's `paid` lists the
+  crews in that order too, the last paid first.
 - A crew may infer what it can about others' work from its own payments, and from gaps in ids.
 - Accounts aren't deleted. To shut one out, the owner issues it a new token and keeps that.
   A write that's on its way is then refused, but a read or a save that has begun may finish.

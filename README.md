@@ -62,8 +62,13 @@ call $ADMIN_TOKEN /incidents/1
 | `excluded` | A task isn't paid if paid work `excludes` it. |
 | `combined` | Once all of a combination's tasks are payable, its price replaces theirs. |
 
+A crew's *ceiling* in an incident is the sum of the own prices of the tasks that it was first to claim
+there, whether or not they were reduced. If a claim raises the total, its crew is paid the rise until
+it holds its ceiling, and that part is what it's `due`. The rest goes to the other crews, each up to
+its ceiling, in the order of their first claims. Those are payments of the same claim.
+
 If a claim lowers the total, the excess is owed back, as a negative payment. NOTES.md has the finer
-rules, and the questions that are open.
+rules.
 
 ## Routes
 
@@ -116,8 +121,12 @@ Of pricing, for every price book and every set of claims:
   repeated.
 
 Of settling a claim:
-- Its payments come to the new total less what was paid before.
-- If the total rises, the crew that claims is paid, and nobody pays back. Otherwise nobody is paid.
+- Its payments come to the new total less what was paid before. For a rise, that's checked on every
+  call, and the check is proved to pass if the book passed the checks for publishing.
+- If the total rises, nobody pays back. Otherwise nobody is paid.
+- No payment takes a crew above its ceiling.
+- No other crew is paid while the one that claims is short of its ceiling, or while one whose first
+  claim came earlier is.
 - No crew pays back more than it was paid for the incident.
 - On every route, a claim is saved only if its tasks are part of its work order. It's settled from
   the edition and the history that the same request read for that order's incident.
@@ -130,8 +139,6 @@ Of a book that passed the checks for publishing:
 - Every task that's repeated, included or excluded has its reduction, and so does every combination
   that's used.
 - The undone tasks are the ordered work less the claimed work, each with all that it includes.
-
-Nothing holds a crew's share of the total to the price of its own work (see NOTES.md).
 
 The proofs are about calls that finish, so they don't show that a valid request is accepted. They
 also stop at the database and at HTTP: they don't know what a SQL statement reads or writes, or what
@@ -154,15 +161,17 @@ Arithmetic is checked for overflow.
 These are compared with a slow model of the rules (src/model.tests), on randomly drawn books, orders
 and claims:
 - That valid books, orders and claims are accepted, and that a flawed book is refused.
-- Grouping claims by incident, keeping its edition, and reading its book and its history back.
+- Grouping claims by incident, keeping its edition, and reading its book and its history back,
+  including who claimed what first and what each crew holds.
 - Saving each claim and its payments, and telling the crew what it's `due`, including when claims
   race or the server restarts.
-- Which crew pays back first.
+- Which crew pays back first, and the order in which a claim's payments are listed.
 - The statement as it's sent, including each charge's code, name and amount.
 
 These have tests of their own:
 - Claims that are retried, or meet a crash partway.
-- Orders, claims and cancellations that race, and a busy incident on the largest book.
+- Orders, claims and cancellations that race, a busy incident on the largest book, and a rise that
+  978 crews share.
 - That a token which has been replaced saves nothing, even by a request that was on its way.
 - The wording of a reduction's `explanation`.
 - Who may see and do what, and that no reply to a crew depends on which tasks another was ordered to

@@ -70,6 +70,39 @@ test "an incident that the first release saved carries on, and is checked from i
   })
 }
 
+test "a crew that was paid above its ceiling keeps that, and gets no more while it's over" {
+  book: Sql = """
+    insert into price_book (contents) values ('\{
+      "tasks": [
+        \{"code": "glass", "name": "Glass", "price": 180\},
+        \{"code": "board", "name": "Board", "price": 30, "excludes": ["glass"]\},
+        \{"code": "ply", "name": "Ply", "price": 40, "excludes": ["board"]\},
+        \{"code": "bolts", "name": "Bolts", "price": 10\}]\}')
+    """
+  rows: Sql = """
+    insert into account (name, role, token_hash)
+    values ('ann', 'crew', null), ('bo', 'crew', null), ('cy', 'crew', sha256('token of cy'));
+    insert into incident (shelter, reference, price_book_id) values ('S-1', 'STORM', 1);
+    insert into work_order (incident_id, crew_id, tasks)
+    values (1, 2, array['glass']), (1, 3, array['board']), (1, 4, array['ply', 'bolts']);
+    insert into claim (incident_id, work_order_id, crew_id, tasks, due)
+    values (1, 1, 2, array['glass'], 180), (1, 2, 3, array['board'], 0), (1, 3, 4, array['ply'], 190);
+    insert into payment (incident_id, claim_id, crew_id, amount)
+    values (1, 1, 2, 180), (1, 2, 2, -150), (1, 3, 4, 190)
+    """
+  test_db.run(
+    server_main.main,
+    Migrations.steps[..first_release_steps],
+    inserts: [book, rows],
+    () => {
+      cy = scene.Account { id: 4, client: scene.with_token("cy", "token of cy") }
+      expect scene.Job { crew: cy, order_id: 3 }.due_for(["bolts"]) == "0.00"
+      expect owner().get("/incidents/1").json_at("paid")
+        == `[{"crew_id":2,"amount":40.00},{"crew_id":4,"amount":190.00}]`
+    },
+  )
+}
+
 test "a token that the first release stored for the first account ends, and others are kept" {
   tokens: Sql = "update account set token_hash = sha256(convert_to('token of ' || name, 'utf8'))"
   steps = Migrations.steps[..first_release_steps]

@@ -85,8 +85,8 @@ fn World.settle(edit self, order: Order, codes: [Code], receipt: Receipt) {
     .filter(saved => saved.incident_id == incident_id)
     .map(saved => (saved.crew_id, saved.amount))
   claims = @claims
-    .filter(saved => saved.incident_id == incident_id)
-    .map(saved => model.Claim { crew_id: saved.crew_id, tasks: saved.tasks })
+      .filter(saved => saved.incident_id == incident_id)
+      .map(saved => model.Claim { crew_id: saved.crew_id, tasks: saved.tasks })
     + [model.Claim { crew_id: claimant, tasks: codes }]
 
   var due: Money = 0

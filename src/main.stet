@@ -5,8 +5,9 @@
 // - Work is paid twice, or goes unpaid for no reason. See the claims in price_book.stet,
 //   verdicts.stet and pricing.stet.
 // - A reduction is hidden, or has the wrong reason. See the claims in statement.stet.
-// - Splitting work changes its total, or a crew pays back more than it got. See the claims in
-//   settlement.stet, and the one below that every claim is settled that way.
+// - Splitting work changes its total, a crew is paid for another's work, or one pays back more than
+//   it got. See the claims in settlement.stet, and the one below that every claim is settled that
+//   way.
 // - Saved payments don't add up, or leave a crew below zero, or prices or payments change
 //   afterward. The rules in database.stet refuse that.
 // - A crew sees or claims another's work. Each statement takes its rows from access.stet, and

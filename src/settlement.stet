@@ -3,6 +3,8 @@ import sql { Row }
 import ./price_book { Book, Code, Money }
 import ./pricing { price }
 
+part proofs/settlement
+
 type Paid = Money where it >= 0
 
 // What a crew has been paid for an incident, less what it has paid back.
@@ -36,7 +38,7 @@ pub fn settle(book: Book, earlier: History, claimant: Int, tasks: [Code]) -> Set
   // Money goes one way, so a claim can't move it from one crew to another.
   claim every payment in result.payments {
     if result.payable > earlier.balances.sum(balance => balance.amount) {
-      payment.amount > 0 and payment.crew_id == claimant
+      payment.amount > 0
     } else {
       payment.amount < 0
     }
@@ -53,14 +55,137 @@ pub fn settle(book: Book, earlier: History, claimant: Int, tasks: [Code]) -> Set
     }
   }
 
+  // No crew is paid while one whose turn comes sooner is short of its ceiling.
+  claim every payment in result.payments {
+    every work in all_work {
+      if payment.amount > 0
+          and turn_of(work.crew_id, claimant, all_work)
+            < turn_of(payment.crew_id, claimant, all_work) {
+        held_after(work.crew_id, earlier.balances, result.payments)
+          >= ceiling_of(work.crew_id, book, all_work)
+      }
+    }
+  }
+
   payable = price(book, earlier.claimed.map(work => work.task) + tasks).total()
   difference = payable - earlier.balances.sum(balance => balance.amount)
   if difference > 0 {
-    return Settlement { payable, payments: [Payment { crew_id: claimant, amount: difference }] }
+    claimed = earlier.claimed + tasks.map(task => Work { crew_id: claimant, task })
+    payments = share(difference, ceilings(book, claimed, claimant), earlier.balances)
+
+    // With a published book, the ceilings have room for the whole rise, so this can't panic.
+    prove if book.has_fair_rates() { payments.sum(payment => payment.amount) == difference } by {
+      pricing.no_more_is_paid_than_was_claimed(book, earlier.claimed.map(work => work.task) + tasks)
+      prove claimed.map(work => work.task) == earlier.claimed.map(work => work.task) + tasks
+    }
+
+    if payments.sum(payment => payment.amount) != difference {
+      panic("a published book never pays more than the claimed tasks' own prices")
+    }
+
+    return Settlement { payable, payments }
   }
 
   claimant_first = earlier.balances.sorted_by(balance => balance.crew_id != claimant)
   Settlement { payable, payments: recover(-difference, claimant_first) }
+}
+
+// Returns each crew's ceiling, in the order of their turns to be paid.
+fn ceilings(book: Book, claimed: [Work], claimant: Int) -> Map<Int, Money> {
+  claim every crew_id: Int {
+    (result.get(crew_id) else 0) == ceiling_of(crew_id, book, claimed)
+  }
+
+  claim result.values().sum() == book.full_price(claimed.map(work => work.task))
+  claim every work in claimed { result.has(work.crew_id) }
+  claim is_in_turn(result.keys(), claimant, claimed)
+
+  var unclaimed = Map.of(book.tasks, task => (task.code, task.price)), found = Map<Int, Money>()
+  found[claimant] = 0
+  for at, work in claimed {
+    invariant every code: Code {
+      (unclaimed.get(code) else 0)
+        == if first_to_claim(code, claimed[..at]) is none { book.full_price([code]) } else { 0 }
+    }
+
+    invariant every crew_id: Int {
+      (found.get(crew_id) else 0) == ceiling_of(crew_id, book, claimed[..at])
+    }
+
+    invariant found.values().sum() == book.full_price(claimed[..at].map(done => done.task))
+    invariant found.has(claimant)
+    invariant every done in claimed[..at] { found.has(done.crew_id) }
+    invariant every crew_id in found.keys() { turn_of(crew_id, claimant, claimed) < at }
+    invariant is_in_turn(found.keys(), claimant, claimed)
+
+    proof one_more_task(book, claimed, at)
+    prove found.has(work.crew_id) or turn_of(work.crew_id, claimant, claimed) == at
+    edit ceiling = found.get_or_insert(work.crew_id, 0)
+    if unclaimed.swap_remove(work.task) is some(own_price) { ceiling += own_price }
+  }
+
+  found
+}
+
+// Pays as much of the rise as it can to each crew in turn.
+fn share(rise: Money, in_turn: Map<Int, Money>, balances: [Balance]) -> List<Payment> {
+  proved require rise >= 0
+  claim every payment in result {
+    payment.amount > 0
+      and in_turn.has(payment.crew_id)
+      and held_after(payment.crew_id, balances, result) <= in_turn[payment.crew_id]
+  }
+
+  claim if rise + balances.sum(balance => balance.amount) <= in_turn.values().sum() {
+    result.sum(payment => payment.amount) == rise
+  }
+
+  claim every later in 0..in_turn.size {
+    every sooner in 0..later {
+      if result.any(payment => payment.crew_id == in_turn.keys()[later]) {
+        held_after(in_turn.keys()[sooner], balances, result) >= in_turn.values()[sooner]
+      }
+    }
+  }
+
+  var payments = List<Payment>(), left = rise
+  crews = in_turn.keys()
+  for at, crew_id in crews {
+    invariant left >= 0 and payments.sum(payment => payment.amount) == rise - left
+    invariant every payment in payments {
+      payment.amount > 0
+        and crews[..at].has(payment.crew_id)
+        and held_after(payment.crew_id, balances, payments) <= in_turn[payment.crew_id]
+    }
+
+    invariant left == 0 or every done in 0..at {
+      held_after(crews[done], balances, payments) >= in_turn[crews[done]]
+    }
+
+    invariant left == 0
+      or rise - left + balances.sum(balance => if crews[..at].has(balance.crew_id) {
+        balance.amount
+      } else {
+        0
+      }) >= in_turn.values()[..at].sum()
+
+    invariant every later in 0..at {
+      every sooner in 0..later {
+        if payments.any(payment => payment.crew_id == crews[later]) {
+          held_after(crews[sooner], balances, payments) >= in_turn[crews[sooner]]
+        }
+      }
+    }
+
+    held = balances.sum(balance => if balance.crew_id == crew_id { balance.amount } else { 0 })
+    amount: Money = min(left, in_turn[crew_id] - held)
+    if amount > 0 {
+      payments.push(Payment { crew_id, amount })
+      left -= amount
+    }
+  }
+
+  payments
 }
 
 // Takes as much of the excess as it can from each crew in turn.
@@ -104,6 +229,12 @@ spec fn ceiling_of(crew_id: Int, book: Book, claimed: [Work]) -> Money {
 
 spec fn first_to_claim(code: Code, claimed: [Work]) -> Int? {
   claimed.first_where(work => work.task == code)?.crew_id
+}
+
+// The claimant's turn comes first, and then each other crew's in the order of its first claim.
+spec fn turn_of(crew_id: Int, claimant: Int, claimed: [Work]) -> Int {
+  if crew_id == claimant { return -1 }
+  claimed.find_where(work => work.crew_id == crew_id) else claimed.size
 }
 
 // Whatever claims came before, the last one brings the total to what a single claim would be paid.

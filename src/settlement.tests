@@ -55,6 +55,18 @@ test "an excess that one crew's pay doesn't cover is taken from the next" {
     == "1: -10.00, 2: -30.00"
 }
 
+test "a first claim sets a crew's turn, even if it was a duplicate" {
+  claims: List<(Int, List<Code>)> = [
+    (1, ["bolts"]),
+    (2, ["bolts"]),
+    (3, ["glass"]),
+    (2, ["board"]),
+    (4, ["ply"]),
+  ]
+  expect payments_for(claims, Book(sample.tangled_draft())).last()
+    == "4: 40.00, 2: 30.00, 3: 120.00"
+}
+
 // Earlier releases paid all of a rise to the crew that claimed, so some of each story is saved so.
 test "whoever claims what from a drawn book, the payments are the model's" (seed: u64) {
   var rng = random.new(seed)

@@ -62,6 +62,7 @@ def check_total(incident, expected):
     reduced = sum(reduction["amount"] for reduction in report["reductions"])
     paid = sum(balance["amount"] for balance in report["paid"])
     assert paid == report["payable"] == report["claimed"] - reduced == expected, (paid, expected)
+    return report
 
 
 def racing_crews():
@@ -123,6 +124,25 @@ def busy_incident(mains):
     check_total("BUSY", 2 * MAX_PRICE)
 
 
+def many_crews():
+    """A claim takes back the pay of a crew for each task, and the next one pays them all again."""
+    parts = [f"part-{number}" for number in range(978)]
+    groups = [f"group-{number}" for number in range(20)]
+    tasks = [{"code": code, "name": "part", "price": MAX_PRICE} for code in parts]
+    for at, code in enumerate(groups):
+        tasks.append({"code": code, "name": "group", "price": 0, "excludes": parts[at::20]})
+    tasks.append({"code": "board", "name": "board", "price": 30, "includes": groups})
+    tasks.append({"code": "ply", "name": "ply", "price": 40, "excludes": ["board"]})
+    call(OWNER, "/price-books", {"tasks": tasks})
+
+    timed(f"{len(parts)} crews claim", lambda: [new_job("MANY", [part])([part]) for part in parts])
+    board, ply = new_job("MANY", ["board"]), new_job("MANY", ["ply"])
+    assert timed("all of them pay back", lambda: board(["board"]))["due"] == 0
+    assert timed("all of them are paid again", lambda: ply(["ply"]))["due"] == 40
+    report = check_total("MANY", len(parts) * MAX_PRICE + 40)
+    assert [crew["amount"] for crew in report["paid"]] == [MAX_PRICE] * len(parts) + [40]
+
+
 servers = []
 try:
     for server, port in enumerate(PORTS):
@@ -131,6 +151,7 @@ try:
         wait_until_ready(server)
     racing_crews()
     busy_incident(largest_book())
+    many_crews()
 finally:
     for process in servers:
         process.terminate()
