@@ -1,7 +1,7 @@
 import keys
 import server/scenarios
 import ./sample
-import ./scene { new_account, new_job, order, owner, with_book }
+import ./scene { new_account, new_job, order, owner, with_book, with_tangled_book }
 
 with scenarios
 with Keys, keys.KeyChecks = scene.test_keys()
@@ -22,6 +22,38 @@ test "a supervisor sees what's payable, why it was reduced and what's undone" {
     expect reply.json_at("undone") == `["paint","wash"]`
     expect reply.json_at("paid") == `[{"crew_id":3,"amount":155.00},{"crew_id":2,"amount":25.00}]`
     expect ann.crew.client.get("/incidents/1").status() == 403
+  })
+}
+
+fn ordered_and_payable() -> (Text, Text) {
+  reply = owner().get("/incidents/1")
+  (reply.json_at("ordered"), reply.json_at("payable"))
+}
+
+test "a statement shows when the parts of a task cost more than was ordered" {
+  with_tangled_book(() => {
+    job = new_job("ann", ["refit"])
+    expect ordered_and_payable() == ("400.00", "0.00")
+
+    expect job.due_for(["glass", "roof"]) == "480.00"
+    expect ordered_and_payable() == ("400.00", "480.00")
+    expect owner().get("/incidents/1").json_at("undone") == `["refit"]`
+
+    expect job.due_for(["refit"]) == "-80.00"
+    expect ordered_and_payable() == ("400.00", "400.00")
+  })
+}
+
+test "an incident's current orders are priced together" {
+  with_tangled_book(() => {
+    _ = (new_job("ann", ["seat", "bin", "glass"]), new_job("bo", ["bin", "sweep"]))
+    _ = new_job("di", ["roof"], incident: "LATER")
+    expect ordered_and_payable() == ("300.00", "0.00")
+
+    cy = new_job("cy", ["bolts"])
+    expect ordered_and_payable() == ("380.00", "0.00")
+    expect owner().delete("/work-orders/{cy.order_id}").status() == 204
+    expect ordered_and_payable() == ("300.00", "0.00")
   })
 }
 
