@@ -1,10 +1,6 @@
 # Notes
 
 ## Open questions for the owner
-- **Should an order's parts ever be paid more than the order?** If `refit` (400) includes `glass`
-  (180) and `roof` (300), a crew that's ordered to refit can claim those two, get 480, and never claim
-  the refit, which shows as undone. The alternatives are to refuse such a book, or to hold the parts
-  to the whole's price. Today, a combination of glass and roof at 400 does that.
 - **May the first release still be run?** So that it can, the database accepts a claim with no payable
   amount, and then doesn't check that incident's total until the next claim that has one. Any program
   that writes to the database could use that. Requiring the amount would end both.

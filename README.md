@@ -42,7 +42,7 @@ call $ADMIN_TOKEN /incidents/1
 
 ```json
 {"id": 1, "shelter": "S-12", "incident": "STORM-7", "price_book_id": 1,
- "claimed": 245.00, "payable": 180.00,
+ "ordered": 210.00, "claimed": 245.00, "payable": 180.00,
  "charges": [{"code": "glass", "name": "Replace glass", "amount": 180.00}],
  "reductions": [
    {"tasks": ["seals"], "amount": 40.00, "reason": "included", "by": "glass",
@@ -52,6 +52,9 @@ call $ADMIN_TOKEN /incidents/1
  "undone": ["wash"],
  "paid": [{"crew_id": 2, "amount": 180.00}]}
 ```
+
+`ordered` is what would be payable if exactly the tasks on the incident's current work orders were
+claimed.
 
 ## How work is priced
 
@@ -95,6 +98,10 @@ an `Idempotency-Key` header. A refusal has an `error`, and often a `code` and th
 
 ## Limits
 
+- Until a whole task or a combination is complete, its parts can be paid more than it. A crew that's
+  ordered to do a 400.00 refit can claim its parts for 480.00, and stop. `payable` above `ordered` is
+  the sign to look for. Both are for the whole incident, so other work that's still `undone` can hide
+  the difference.
 - There are no quantities. An order that lists a task twice has it once, and a second claim for it is
   a duplicate. For two broken panels, give each its own code in the book.
 - An incident never closes. If a shelter's old reference is used again, the new work joins the old
@@ -135,6 +142,7 @@ Of a book that passed the checks for publishing:
 - The total is never more than the claimed tasks cost at their own prices.
 - A statement's payable amount is that total. It's also the sum of the charges, and what was claimed
   less the reductions, to the cent.
+- Its `ordered` is the total for the ordered tasks.
 - Each reduction has the right amount, and a reason and a cause that the book bears out.
 - Every task that's repeated, included or excluded has its reduction, and so does every combination
   that's used.
@@ -163,6 +171,7 @@ and claims:
 - That valid books, orders and claims are accepted, and that a flawed book is refused.
 - Grouping claims by incident, keeping its edition, and reading its book and its history back,
   including who claimed what first and what each crew holds.
+- Finding the tasks on an incident's current work orders.
 - Saving each claim and its payments, and telling the crew what it's `due`, including when claims
   race or the server restarts.
 - Which crew pays back first, and the order in which a claim's payments are listed.

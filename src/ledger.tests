@@ -136,7 +136,6 @@ fn World.expect_statements(self) {
     shown = json.decode<Statement>(reply.body)
     ordered = orders.flat_map(order => order.tasks)
     model.expect_statement(shown, orders[0].edition, ordered, @claimed_on(incident_id))
-    expect reply.json_at("ordered") == model.total(orders[0].edition, ordered).text()
 
     paid = json.decode<List<Paid>>(reply.json_at("paid"))
     expect paid.sum(balance => balance.amount) == shown.payable

@@ -143,6 +143,7 @@ pub fn work_in(draft: Draft, codes: [Code]) -> List<Code> {
 
 // `claimed` has a task as many times as it was claimed.
 pub fn expect_statement(statement: Statement, draft: Draft, ordered: [Code], claimed: [Code]) {
+  expect statement.ordered == total(draft, ordered)
   expect statement.claimed == full_price(draft, claimed)
   expect statement.payable == total(draft, claimed)
   expect statement.payable == statement.claimed - statement.reductions.sum(shown => shown.amount)

@@ -11,6 +11,7 @@ part proofs/statement
 pub data Tally is Row { task: Code, times: Int }
 
 pub data Statement is Json {
+  ordered: Money,  // What would be payable if exactly the ordered tasks were claimed.
   claimed: Money,  // Every task of every claim, at its own price.
   payable: Money,  // The sum of the charges, which is also `claimed` less the reductions.
   charges: List<Charge>,
@@ -26,6 +27,7 @@ pub type Reason = duplicate | included | excluded | combined
 pub data Reduction { tasks: List<Code>, amount: Money, reason: Reason, by: Code, explanation: Text }
 
 pub fn Statement.new(book: Book, ordered: [Code], tallies: [Tally]) -> Statement {
+  claim result.ordered == pricing.price(book, ordered).total()
   claim result.claimed == tallies.sum(tally => book.full_price([tally.task]) * tally.times)
   claim result.payable == pricing.price(book, tallies.map(tally => tally.task)).total()
   claim result.payable == result.charges.sum(charge => charge.amount)
@@ -110,6 +112,7 @@ pub fn Statement.new(book: Book, ordered: [Code], tallies: [Tally]) -> Statement
   }
 
   Statement {
+    ordered: pricing.price(book, ordered).total(),
     claimed,
     payable: bill.total(),
     charges,

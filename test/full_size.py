@@ -105,7 +105,8 @@ def largest_book():
     claim = timed("order from it", lambda: new_job("LARGE", mains))
     parts_first = [codes[at:at + 100] for at in range(900, -1, -100)]
     timed("claim all of it in 10 parts", lambda: [claim(part) for part in parts_first])
-    timed("show its statement", lambda: check_total("LARGE", 2 * MAX_PRICE))
+    report = timed("show its statement", lambda: check_total("LARGE", 2 * MAX_PRICE))
+    assert report["ordered"] == 2 * MAX_PRICE
     return mains
 
 
