@@ -31,6 +31,23 @@ test "an incident's payments have to add up to its payable amount" {
   })
 }
 
+test "a claim with no payable amount is refused, and so its payment is too" {
+  with_book(() => {
+    ann = new_job("ann", ["glass"])
+    expect breaks_rule(
+      "claim_has_payable",
+      """
+        with added as (
+          insert into claim (incident_id, work_order_id, crew_id, tasks, due)
+          values (1, {ann.order_id}, {ann.crew.id}, array['glass'], 9999) returning id)
+        insert into payment (incident_id, claim_id, crew_id, amount)
+        select 1, id, {ann.crew.id}, 9999 from added
+        """,
+    )
+    expect ["/claims", "/payments"].all(list => owner().get(list).int_at("items.size") == 0)
+  })
+}
+
 test "a crew can't pay back more than it got for the incident, whatever it got for others" {
   with_book(() => {
     (ann, bo) = (new_job("ann", ["sweep"]), new_job("bo", ["glass"], incident: "LATER"))
@@ -62,6 +79,8 @@ const first_release_rows: Sql = """
 test "an incident that the first release saved carries on, and is checked from its next claim" {
   steps = Migrations.steps[..first_release_steps]
   test_db.run(server_main.main, steps, inserts: [first_release_rows], () => {
+    shown = owner().get("/incidents/1")
+    expect (shown.json_at("payable"), shown.json_at("paid.0.amount")) == ("25.00", "25.00")
     expect new_job("bo", ["a", "b"]).due_for(["a", "b"]) == "40.00"
     expect breaks_rule(
       "incident_adds_up",
