@@ -122,6 +122,51 @@ test "a crew that was paid above its ceiling keeps that, and gets no more while 
   )
 }
 
+type Dodge = omit_payable | null_payable | erase_payable | pay_old_claim | pay_backdated_claim
+
+// These are for the first release's rows, and crew 3.
+fn Dodge.statement(self) -> sql.Statement {
+  match self {
+    :omit_payable => """
+      insert into claim (incident_id, work_order_id, crew_id, tasks, due)
+      values (1, 1, 2, array['a'], 0)
+      """
+    :null_payable => """
+      insert into claim (incident_id, work_order_id, crew_id, tasks, due, payable, claimed_at)
+      values (1, 1, 2, array['a'], 0, null, '2020-01-01')
+      """
+    :erase_payable => "update claim set payable = null where id = (select max(id) from claim)"
+    :pay_old_claim => """
+      insert into payment (incident_id, claim_id, crew_id, amount) values (1, 1, 3, 9999)
+      """
+    :pay_backdated_claim => """
+      with backdated as (
+        insert into claim (id, incident_id, work_order_id, crew_id, tasks, due, payable)
+        values (0, 1, 1, 2, array['a'], 9999, 25) returning id)
+      insert into payment (incident_id, claim_id, crew_id, amount)
+      select 1, id, 2, 9999 from backdated
+      """
+  }
+}
+
+table rule_against(dodge: Dodge, has_payable: Bool) -> Str {
+  :omit_payable or :null_payable or :erase_payable | _ => "claim_has_payable"
+  _ | true  => "incident_adds_up"
+  _ | false => "payment_is_checked"
+}
+
+test "no write gets around the check of totals, whichever release saved the last claim" {
+  (dodge, has_payable) = (each(Dodge.all), each(false, true))
+  steps = Migrations.steps[..first_release_steps]
+  test_db.run(server_main.main, steps, inserts: [first_release_rows], () => {
+    bo = new_job("bo", ["a", "b"])
+    if has_payable { expect bo.due_for(["a"]) == "0.00" }
+
+    expect breaks_rule(rule_against(dodge, has_payable), dodge.statement())
+    expect bo.due_for(["b"]) == "40.00"
+  })
+}
+
 test "a token that the first release stored for the first account ends, and others are kept" {
   tokens: Sql = "update account set token_hash = sha256(convert_to('token of ' || name, 'utf8'))"
   steps = Migrations.steps[..first_release_steps]
