@@ -1,9 +1,7 @@
 # Notes
 
 ## Open questions for the owner
-- **May the first release still be run?** So that it can, the database accepts a claim with no payable
-  amount, and then doesn't check that incident's total until the next claim that has one. Any program
-  that writes to the database could use that. Requiring the amount would end both.
+There are none.
 
 ## Rules that must always hold
 1. A task that a combined rate includes is never paid separately as well, and nor is one that paid
@@ -18,6 +16,8 @@
    incident.
 8. A claim's payments come to the new total less what was paid before, and never pay one crew while
    taking from another.
+9. An incident's payments add up to its payable amount, and every new claim records that amount,
+   whichever program saves it.
 
 ## Other rules
 - An incident is priced by the edition that was current at its first work order, and later orders can
@@ -50,6 +50,8 @@
 - One claim's payments count as being paid in the order that they're listed. Paying back doesn't
   count as being paid, so it doesn't change which crew was paid last. A statement's `paid` lists the
   crews in that order too, the last paid first.
+- The first release's claims have no payable amount, and stay that way. Their incidents carry on,
+  but take no payment until a claim that has one. That release can't be run again.
 - A crew may infer what it can about others' work from its own payments, and from gaps in ids.
 - Accounts aren't deleted. To shut one out, the owner issues it a new token and keeps that.
   A write that's on its way is then refused, but a read or a save that has begun may finish.

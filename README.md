@@ -156,11 +156,15 @@ a reply holds.
 
 The database refuses a commit, from this server or any other program, that would:
 - leave an incident's payments adding up to anything but the payable amount that its latest claim
-  recorded. If that claim recorded none, as the first release's didn't and another program's needn't,
-  the total isn't checked until the next claim.
+  recorded.
+- save a claim with no payable amount. The first release's claims have none, so one of its incidents
+  is first checked at its next claim, and no payment can be added to it before then.
 - take a crew's balance for an incident below zero.
 - change or delete a saved edition, claim or payment, or change an incident.
 - store a token for the first account.
+
+The database doesn't price work or know a crew's ceiling, so it takes another program's word for the
+payable amount and for who gets it.
 
 Arithmetic is checked for overflow.
 

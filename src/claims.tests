@@ -193,8 +193,9 @@ test "a work order has a quota of claims" {
     job = new_job("ann", ["sweep"])
     _ = job.submit(["sweep"])
     scene.execute("""
-      insert into claim (incident_id, work_order_id, crew_id, tasks, due)
-      select incident_id, work_order_id, crew_id, tasks, 0 from claim, generate_series(1, 998)
+      insert into claim (incident_id, work_order_id, crew_id, tasks, due, payable)
+      select incident_id, work_order_id, crew_id, tasks, 0, payable
+      from claim, generate_series(1, 998)
       """)
     expect job.submit(["sweep"]).status() == 201
     expect job.submit(["sweep"]).text_at("code") == "too_many_claims"

@@ -97,7 +97,7 @@ pub Migrations is db.Schema {
           where incident_id = new.incident_id and crew_id = new.crew_id)
         """,
     ).ignorable(),
-    // The incident's payable amount once this claim was made. Older builds leave it null.
+    // The incident's payable amount once this claim was made. The first release left it null.
     db.step("add_claim_payable", "alter table claim add column payable numeric(15, 2)").ignorable(),
     db_rules.always(
       "incident_adds_up",
@@ -117,5 +117,19 @@ pub Migrations is db.Schema {
           add constraint admin_has_no_stored_token check (id <> 1 or token_hash is null)
         """,
     ).ignorable(),
+    // incident_adds_up passes if the latest claim has no payable amount. So a new claim has to have
+    // one, and nothing is paid until one does. `not valid` keeps the first release's claims.
+    db.step(
+      "claim_has_payable",
+      "alter table claim add constraint claim_has_payable check (payable is not null) not valid",
+    ),
+    db_rules.on_insert(
+      "payment_is_checked",
+      "payment",
+      """
+        (select payable from claim where incident_id = new.incident_id order by id desc limit 1)
+          is not null
+        """,
+    ),
   ]
 }

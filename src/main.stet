@@ -8,8 +8,8 @@
 // - Splitting work changes its total, a crew is paid for another's work, or one pays back more than
 //   it got. See the claims in settlement.stet, and the one below that every claim is settled that
 //   way.
-// - Saved payments don't add up, or leave a crew below zero, or prices or payments change
-//   afterward. The rules in database.stet refuse that.
+// - Saved payments don't add up, or have no payable amount to add up to, or leave a crew below
+//   zero, or prices or payments change afterward. The rules in database.stet refuse that.
 // - A crew sees or claims another's work. Each statement takes its rows from access.stet, and
 //   main.tests tries each route.
 // - An account that was shut out saves something. A write takes an Owner or a Claimant, which
