@@ -76,7 +76,6 @@ pub fn settle(book: Book, earlier: History, claimant: Int, tasks: [Code]) -> Set
     // With a published book, the ceilings have room for the whole rise, so this can't panic.
     prove if book.has_fair_rates() { payments.sum(payment => payment.amount) == difference } by {
       pricing.no_more_is_paid_than_was_claimed(book, earlier.claimed.map(work => work.task) + tasks)
-      prove claimed.map(work => work.task) == earlier.claimed.map(work => work.task) + tasks
     }
 
     if payments.sum(payment => payment.amount) != difference {
@@ -112,14 +111,10 @@ fn ceilings(book: Book, claimed: [Work], claimant: Int) -> Map<Int, Money> {
       (found.get(crew_id) else 0) == ceiling_of(crew_id, book, claimed[..at])
     }
 
-    invariant found.values().sum() == book.full_price(claimed[..at].map(done => done.task))
     invariant found.has(claimant)
-    invariant every done in claimed[..at] { found.has(done.crew_id) }
     invariant every crew_id in found.keys() { turn_of(crew_id, claimant, claimed) < at }
-    invariant is_in_turn(found.keys(), claimant, claimed)
 
     proof one_more_task(book, claimed, at)
-    prove found.has(work.crew_id) or turn_of(work.crew_id, claimant, claimed) == at
     edit ceiling = found.get_or_insert(work.crew_id, 0)
     if unclaimed.swap_remove(work.task) is some(own_price) { ceiling += own_price }
   }
@@ -127,7 +122,7 @@ fn ceilings(book: Book, claimed: [Work], claimant: Int) -> Map<Int, Money> {
   found
 }
 
-// Pays as much of the rise as it can to each crew in turn.
+// Pays as much of the rise as it can to each crew in turn, up to the ceiling that's listed for it.
 fn share(rise: Money, in_turn: Map<Int, Money>, balances: [Balance]) -> List<Payment> {
   proved require rise >= 0
   claim every payment in result {
@@ -158,6 +153,8 @@ fn share(rise: Money, in_turn: Map<Int, Money>, balances: [Balance]) -> List<Pay
         and held_after(payment.crew_id, balances, payments) <= in_turn[payment.crew_id]
     }
 
+    // While any is left, each crew so far is at its ceiling or over it, so they hold at least the
+    // sum.
     invariant left == 0 or every done in 0..at {
       held_after(crews[done], balances, payments) >= in_turn[crews[done]]
     }
@@ -168,14 +165,6 @@ fn share(rise: Money, in_turn: Map<Int, Money>, balances: [Balance]) -> List<Pay
       } else {
         0
       }) >= in_turn.values()[..at].sum()
-
-    invariant every later in 0..at {
-      every sooner in 0..later {
-        if payments.any(payment => payment.crew_id == crews[later]) {
-          held_after(crews[sooner], balances, payments) >= in_turn[crews[sooner]]
-        }
-      }
-    }
 
     held = balances.sum(balance => if balance.crew_id == crew_id { balance.amount } else { 0 })
     amount: Money = min(left, in_turn[crew_id] - held)

@@ -28,21 +28,4 @@ proof fn one_more_task(book: Book, claimed: [Work], at: Size) {
 
   claim book.full_price(after.map(done => done.task))
     == book.full_price(before.map(done => done.task)) + added
-
-  prove every code: Code {
-    first_to_claim(code, after)
-      == if first_to_claim(code, before) is none and code == work.task {
-        some(work.crew_id)
-      } else {
-        first_to_claim(code, before)
-      }
-  }
-
-  prove every code: Code {
-    before.map(done => done.task).has(code) == (first_to_claim(code, before) is not none)
-  }
-
-  prove every code: Code {
-    after.map(done => done.task).has(code) == (first_to_claim(code, after) is not none)
-  }
 }
