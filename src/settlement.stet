@@ -114,7 +114,13 @@ fn ceilings(book: Book, claimed: [Work], claimant: Int) -> Map<Int, Money> {
     invariant found.has(claimant)
     invariant every crew_id in found.keys() { turn_of(crew_id, claimant, claimed) < at }
 
+    // The prover can find these by itself, but it takes a long search.
+    invariant found.values().sum() == book.full_price(claimed[..at].map(done => done.task))
+    invariant every done in claimed[..at] { found.has(done.crew_id) }
+    invariant is_in_turn(found.keys(), claimant, claimed)
+
     proof one_more_task(book, claimed, at)
+    prove found.has(work.crew_id) or turn_of(work.crew_id, claimant, claimed) == at
     edit ceiling = found.get_or_insert(work.crew_id, 0)
     if unclaimed.swap_remove(work.task) is some(own_price) { ceiling += own_price }
   }
@@ -153,8 +159,7 @@ fn share(rise: Money, in_turn: Map<Int, Money>, balances: [Balance]) -> List<Pay
         and held_after(payment.crew_id, balances, payments) <= in_turn[payment.crew_id]
     }
 
-    // While any is left, each crew so far is at its ceiling or over it, so they hold at least the
-    // sum.
+    // While any of the rise is left, each crew so far holds at least its ceiling.
     invariant left == 0 or every done in 0..at {
       held_after(crews[done], balances, payments) >= in_turn[crews[done]]
     }
