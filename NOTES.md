@@ -1,7 +1,9 @@
 # Notes
 
 ## Open questions for the owner
-There are none.
+- Should a claim with nothing standing still count toward its order's 1,000 claims? For now it does,
+  since it stays saved and listed, and "counts as never made" is read as being about the money. A
+  crew whose order is full needs a new order to claim a rejected task again.
 
 ## Rules that must always hold
 1. A task that a combined rate includes is never paid separately as well, and nor is one that paid
@@ -9,19 +11,27 @@ There are none.
 2. Splitting the same work across several claims never changes the total paid, and nor does
    reordering or repeating them.
 3. When a later claim completes a combination, only the difference from earlier payments is due.
-4. Claimed work is paid in full unless the price book gives a reason, and supervisors see it.
+4. Claimed work is paid in full unless it's rejected or the price book gives a reason, and
+   supervisors see it.
 5. No crew is asked to pay back more than it was paid for the incident.
 6. A crew sees and claims only its own work, and only the owner sets prices and orders work.
 7. No payment takes a crew above the own prices of the tasks that it was first to claim in that
-   incident.
+   incident, among the claims that stand.
 8. A claim's payments come to the new total less what was paid before, and never pay one crew while
    taking from another.
-9. An incident's payments add up to its payable amount, and every new claim records that amount,
-   whichever program saves it.
+9. An incident's payments add up to the payable amount of its latest claim or rejection, and every
+   new one records that amount, whichever program saves it.
+10. Whatever was claimed and rejected, and in whatever order, each crew in an incident with a
+    rejection holds exactly what it would if the rejected tasks had never been claimed.
+11. No rejection is changed or deleted, whichever program writes to the database.
+12. A crew learns nothing of another crew's rejection, beyond its own payments and gaps in ids.
 
 ## Other rules
 - An incident is priced by the edition that was current at its first work order, and later orders can
-  only name that edition's tasks. Canceling its last order removes the incident.
+  only name that edition's tasks. Canceling its last order removes the incident, unless it has ever
+  had a claim.
+- An order can be canceled if nothing stands on its claims. Its claims, rejections and payments stay
+  listed.
 - Codes, shelters and incident references are 1 to 40 letters, digits, dots, hyphens or underscores.
   Shelters and references are kept in upper case, and a task's code has to match exactly.
 - The same incident reference at two shelters is two incidents.
@@ -42,16 +52,25 @@ There are none.
 - An ordered task, and each that it includes, is undone until it's claimed, or one that includes it
   is. Being excluded doesn't make it done.
 - A crew's first claim on an incident sets its turn to be paid, even if that claim was a duplicate
-  or was due nothing.
+  or was due nothing. A claim with nothing standing doesn't count.
 - Payments that were saved before there were ceilings stand, and those claims count toward ceilings.
   A crew that's over its ceiling doesn't pay back for that, and gets nothing more while it's over.
+  That ends at the incident's first rejection, which settles all of its claims by today's rules.
 - A lower total is paid back first by the crew that claims, and then by the others, the last paid
-  first. The first release's paybacks stand, even one from a crew that had only paid back last.
+  first. Until a rejection, the first release's paybacks stand, even one from a crew that had only
+  paid back last.
 - One claim's payments count as being paid in the order that they're listed. Paying back doesn't
   count as being paid, so it doesn't change which crew was paid last. A statement's `paid` lists the
   crews in that order too, the last paid first.
+- A rejection's payments don't count as being paid. Who was paid last, and who is in `paid` at all,
+  is as the standing claims would have left it. So `paid` can list a crew at 0.00 that has no saved
+  payment, and leave out one that has.
+- A rejection names tasks exactly as its claim lists them. Rejecting a task leaves standing any part
+  of it that the claim lists too, and a part that isn't listed can't be rejected.
+- In a rejection, `"tasks": null` is the same as leaving `tasks` out, and an empty list is refused.
+- Rejected codes are sorted by their bytes, so `Z` comes before `a`.
 - The first release's claims have no payable amount, and stay that way. Their incidents carry on,
-  but take no payment until a claim that has one. That release can't be run again.
+  but take no payment until a claim that has one, or a rejection. That release can't be run again.
 - A crew may infer what it can about others' work from its own payments, and from gaps in ids.
 - Accounts aren't deleted. To shut one out, the owner issues it a new token and keeps that.
   A write that's on its way is then refused, but a read or a save that has begun may finish.
