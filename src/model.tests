@@ -204,3 +204,26 @@ fn paybacks(earlier: [(Int, Money)], claimant: Int, fall: Money) -> List<(Int, M
 
   refunds
 }
+
+// ## Rejections
+
+// The payments that these claims would have led to, if they had been the only ones.
+pub fn payments_as_if(draft: Draft, standing: [Claim]) -> List<(Int, Money)> {
+  made = standing.filter(entry => not entry.tasks.is_empty())
+  var paid = List<(Int, Money)>()
+  for count in 1..=made.size { paid += payments(draft, made[..count], paid) }
+  paid
+}
+
+// What each crew that has been paid holds, the last paid first.
+pub fn holdings(paid: [(Int, Money)]) -> List<(Int, Money)> {
+  last_paid_first = paid.reversed().filter(payment => payment.1 > 0).map(payment => payment.0)
+  Set.of(last_paid_first).map(crew_id => (crew_id, held(paid, crew_id)))
+}
+
+// The payments that bring each crew from what it holds by `saved` to what it holds by `as_if`.
+pub fn corrections(saved: [(Int, Money)], as_if: [(Int, Money)]) -> List<(Int, Money)> {
+  changes = Set.of((saved + as_if).map(payment => payment.0).sorted())
+    .map(crew_id => (crew_id, held(as_if, crew_id) - held(saved, crew_id)))
+  changes.filter(change => change.1 < 0) + changes.filter(change => change.1 > 0)
+}
