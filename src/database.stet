@@ -131,5 +131,79 @@ pub Migrations is db.Schema {
           is not null
         """,
     ),
+    // `payable` and `paid_crews` are as the standing claims would have left them, with the crew
+    // that was paid last first. An older build would pay for rejected work again, so it must not
+    // start.
+    db.step(
+      "create_rejection",
+      """
+        alter table claim add unique (id, incident_id, crew_id);
+        create table rejection (
+          id bigserial primary key,
+          incident_id bigint not null,
+          claim_id bigint not null,
+          crew_id bigint not null,
+          tasks text[] not null,
+          reason text not null,
+          rejected_by bigint not null references account,
+          rejected_at timestamptz not null default now(),
+          payable numeric(15, 2) not null,
+          paid_crews bigint[] not null,
+          unique (claim_id, id),
+          foreign key (claim_id, incident_id, crew_id) references claim (id, incident_id, crew_id));
+        create index rejection_by_incident on rejection (incident_id, id);
+        create index rejection_by_crew on rejection (crew_id, id)
+        """,
+    ).block_rollback(),
+    db_rules.on_update("rejection_is_final", "rejection", "false"),
+    db_rules.on_delete("rejection_is_kept", "rejection", "false"),
+    // A crew still has one payment at most for a claim, and now one for each of its rejections.
+    db.step(
+      "add_payment_rejection",
+      """
+        alter table payment
+          add column rejection_id bigint,
+          add foreign key (claim_id, rejection_id) references rejection (claim_id, id),
+          drop constraint payment_incident_id_claim_id_crew_id_key;
+        create unique index payment_incident_id_claim_id_crew_id_key
+          on payment (incident_id, claim_id, crew_id, coalesce(rejection_id, 0))
+        """,
+    ),
+    // A claim names its incident's latest rejection, if there is one. That says which of the two
+    // came last, and refuses a claim that was settled by a build which knows of no rejections.
+    db.step("add_claim_last_rejection", "alter table claim add column last_rejection_id bigint"),
+    db_rules.on_insert(
+      "claim_follows_rejections",
+      "claim",
+      """
+        new.last_rejection_id
+          is not distinct from (select max(id) from rejection where incident_id = new.incident_id)
+        """,
+    ),
+    // These two take the places of incident_adds_up and payment_is_checked.
+    db_rules.always(
+      "incident_adds_up_to_latest",
+      "incident",
+      """
+        (case
+          when (select max(id) from rejection where incident_id = incident.id) is distinct from
+            (select last_rejection_id from claim where incident_id = incident.id order by id desc limit 1)
+          then (select payable from rejection where incident_id = incident.id order by id desc limit 1)
+          else (select payable from claim where incident_id = incident.id order by id desc limit 1)
+        end = (select coalesce(sum(amount), 0) from payment where incident_id = incident.id))
+        is not false
+        """,
+    ),
+    db_rules.on_insert(
+      "payment_is_checked_by_latest",
+      "payment",
+      """
+        (select payable from claim where incident_id = new.incident_id order by id desc limit 1)
+          is not null
+        or exists (select 1 from rejection where incident_id = new.incident_id)
+        """,
+    ),
+    db_rules.drop("incident_adds_up"),
+    db_rules.drop("payment_is_checked"),
   ]
 }

@@ -76,9 +76,13 @@ const first_release_rows: Sql = """
   insert into payment (incident_id, claim_id, crew_id, amount) values (1, 1, 2, 25)
   """
 
-test "an incident that the first release saved carries on, and is checked from its next claim" {
+fn with_first_release(scene: fn()) {
   steps = Migrations.steps[..first_release_steps]
-  test_db.run(server_main.main, steps, inserts: [first_release_rows], () => {
+  test_db.run(server_main.main, steps, inserts: [first_release_rows], scene)
+}
+
+test "an incident that the first release saved carries on, and is checked from its next claim" {
+  with_first_release(() => {
     shown = owner().get("/incidents/1")
     expect (shown.json_at("payable"), shown.json_at("paid.0.amount")) == ("25.00", "25.00")
     expect new_job("bo", ["a", "b"]).due_for(["a", "b"]) == "40.00"
@@ -157,8 +161,7 @@ table rule_against(dodge: Dodge, has_payable: Bool) -> Str {
 
 test "no write gets around the check of totals, whichever release saved the last claim" {
   (dodge, has_payable) = (each(Dodge.all), each(false, true))
-  steps = Migrations.steps[..first_release_steps]
-  test_db.run(server_main.main, steps, inserts: [first_release_rows], () => {
+  with_first_release(() => {
     bo = new_job("bo", ["a", "b"])
     if has_payable { expect bo.due_for(["a"]) == "0.00" }
 
@@ -175,5 +178,73 @@ test "a token that the first release stored for the first account ends, and othe
     expect scene.with_token("ann", "token of ann").get("/claims").status() == 200
     expect scene.execute("update account set token_hash = sha256('') where id = 1") fails _
     expect owner().get("/claims").status() == 200
+  })
+}
+
+// Rejects the first claim, which is crew 2's, with one payment to that crew.
+fn rejection(payable: Int, amount: Int) -> sql.Statement {
+  """
+    with added as (
+      insert into rejection
+        (incident_id, claim_id, crew_id, tasks, reason, rejected_by, payable, paid_crews)
+      values (1, 1, 2, array['a'], 'Wrong shelter', 1, {payable}, array[]::bigint[]) returning id)
+    insert into payment (incident_id, claim_id, rejection_id, crew_id, amount)
+    select 1, 1, id, 2, {amount} from added
+    """
+}
+
+// Another claim by crew 2, with one payment to it.
+fn claim_after(rejection_id: Int?, payable: Int, amount: Int) -> sql.Statement {
+  """
+    with added as (
+      insert into claim (incident_id, work_order_id, crew_id, tasks, due, payable, last_rejection_id)
+      values (1, 1, 2, array['a'], {amount}, {payable}, {rejection_id}) returning id)
+    insert into payment (incident_id, claim_id, crew_id, amount) select 1, id, 2, {amount} from added
+    """
+}
+
+test "payments have to add up to the latest claim or rejection, whichever release came before" {
+  has_payable = each(false, true)
+  with_first_release(() => {
+    bo = new_job("bo", ["a"])
+    if has_payable { expect bo.due_for(["a"]) == "0.00" }
+    stray: sql.Statement =
+      "insert into payment (incident_id, claim_id, crew_id, amount) values (1, 1, 3, 25)"
+
+    expect breaks_rule("incident_adds_up", rejection(payable: 25, amount: -25))
+    expect breaks_rule("incident_adds_up", rejection(payable: 0, amount: -24))
+    scene.execute(rejection(payable: 0, amount: -25))
+    expect breaks_rule("incident_adds_up", stray)
+
+    // The two that were refused used up an id each.
+    expect breaks_rule("incident_adds_up", claim_after(3, payable: 0, amount: 25))
+    scene.execute(claim_after(3, payable: 25, amount: 25))
+    expect breaks_rule("incident_adds_up", stray)
+  })
+}
+
+test "a claim that doesn't know of the latest rejection is refused, as an older build's would be" {
+  known: Int? = each(none, some(1), some(3))
+  with_first_release(() => {
+    scene.execute(rejection(payable: 10, amount: -15))
+    scene.execute(rejection(payable: 0, amount: -10))
+    expect breaks_rule("claim_follows_rejections", claim_after(known, payable: 0, amount: 0))
+  })
+}
+
+test "the database keeps a rejection as it was saved" {
+  with_first_release(() => {
+    scene.execute(rejection(payable: 0, amount: -25))
+    expect breaks_rule("rejection_is_final", "update rejection set reason = 'None'")
+    expect scene.execute("truncate rejection cascade") fails _
+
+    // No payment refers to this one, and it changes no total.
+    scene.execute("""
+      insert into rejection
+        (incident_id, claim_id, crew_id, tasks, reason, rejected_by, payable, paid_crews)
+      values (1, 1, 2, array['a'], 'Again', 1, 0, array[]::bigint[])
+      """)
+    expect breaks_rule("rejection_is_kept", "delete from rejection where id = 2")
+    expect test_db.rows("select id from rejection").size == 2
   })
 }
