@@ -7,5 +7,5 @@ limits src/main.stet
 
   // One file says which rows a statement can reach. Plain SQL can reach any (stet doc POSTGRES).
   only src/access may use server/tables
-  only src/ledger may use src/access.claims_on, src/access.payments_on
+  only src/ledger may use src/access.claims_on, src/access.payments_on, src/access.rejections_on
   nobody may use db.unchecked

@@ -13,7 +13,8 @@ import server/verbs
 
 // ## Callers
 // A handler that reads takes a SignedIn or a MaybeStaff for any account, and a Staff for a
-// supervisor or the owner. One that writes takes an Owner, or a Claimant for any account.
+// supervisor or the owner. One that writes takes an Owner, a Supervisor for either of those, or a
+// Claimant for any account.
 
 // In order of rank, since the library knows a role by its number.
 pub type Role = crew | supervisor | owner
@@ -55,6 +56,17 @@ pub Owner is verbs.Caller<Login> {
   fn admit(take by: SignedIn<Login>, _given: (), edit tx: Tx) -> Owner {
     check_token(edit tx, by.id)
     Owner {}
+  }
+}
+
+pub check Supervisor { pub readonly account_id: Int }
+
+pub Supervisor is verbs.Caller<Login> {
+  checks = ["token"]
+  role = Int(Role.supervisor)
+  fn admit(take by: SignedIn<Login>, _given: (), edit tx: Tx) -> Supervisor {
+    check_token(edit tx, by.id)
+    Supervisor { account_id: by.id.account_id }
   }
 }
 
@@ -120,6 +132,7 @@ pub type Claims {}
 Claims is tables.Shared { name = "claim" }
 
 pub fn all_claims(_: Owner) -> sql.Rows<Claims> { Claims.rows().read_only() }
+pub fn claims_to_reject(_: Supervisor) -> sql.Rows<Claims> { Claims.rows().read_only() }
 pub fn visible_claims(user: MaybeStaff<Login>) -> sql.Rows<Claims> { visible(Claims.rows(), user) }
 
 pub fn own_claims(crew: Claimant) -> sql.Writable<Claims, sql.Everyone> {
@@ -129,6 +142,18 @@ pub fn own_claims(crew: Claimant) -> sql.Writable<Claims, sql.Everyone> {
 // Every crew's, so package.stet lets only ledger.stet call this.
 pub fn claims_on(incident_id: Int) -> sql.Rows<Claims> {
   Claims.rows().where("incident_id = {incident_id}").read_only()
+}
+
+pub type Rejections {}
+Rejections is tables.Shared { name = "rejection" }
+
+pub fn rejections_to_add(_: Supervisor) -> sql.Writable<Rejections, sql.Everyone> {
+  Rejections.rows()
+}
+
+// Every crew's, so package.stet lets only ledger.stet call this.
+pub fn rejections_on(incident_id: Int) -> sql.Rows<Rejections> {
+  Rejections.rows().where("incident_id = {incident_id}").read_only()
 }
 
 pub type Payments {}

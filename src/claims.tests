@@ -3,7 +3,7 @@ import tasks
 import server/scenarios { TestClient, kill, start, wait }
 import ./price_book { Draft }
 import ./sample
-import ./scene { breaks_rule, new_job, owner, publish_book, with_book, with_tangled_book }
+import ./scene { breaks_rule, new_job, owner, paid, publish_book, with_book, with_tangled_book }
 
 with scenarios
 with Keys, keys.KeyChecks = scene.test_keys()
@@ -24,13 +24,6 @@ fn payments_of(claim_id: Int) -> List<(Int, Money)> {
 }
 
 fn payable() -> Text { owner().get("/incidents/1").json_at("payable") }
-
-data Paid is Json { crew_id: Int, amount: Money }
-
-fn paid() -> List<(Int, Money)> {
-  json.decode<List<Paid>>(owner().get("/incidents/1").json_at("paid"))
-    .map(balance => (balance.crew_id, balance.amount))
-}
 
 fn total_paid() -> Money { payments().sum(payment => payment.1) }
 

@@ -93,7 +93,8 @@ test "an incident that the first release saved carries on, and is checked from i
   })
 }
 
-test "a crew that was paid above its ceiling keeps that, and gets no more while it's over" {
+// The first release left crew 2 with 30.00 for glass, and crew 4 with 190.00 for ply at 40.00.
+fn with_overpaid_crew(scene: fn()) {
   book: Sql = """
     insert into price_book (contents) values ('\{
       "tasks": [
@@ -113,17 +114,36 @@ test "a crew that was paid above its ceiling keeps that, and gets no more while 
     insert into payment (incident_id, claim_id, crew_id, amount)
     values (1, 1, 2, 180), (1, 2, 2, -150), (1, 3, 4, 190)
     """
-  test_db.run(
-    server_main.main,
-    Migrations.steps[..first_release_steps],
-    inserts: [book, rows],
-    () => {
-      cy = scene.Account { id: 4, client: scene.with_token("cy", "token of cy") }
-      expect scene.Job { crew: cy, order_id: 3 }.due_for(["bolts"]) == "0.00"
-      expect owner().get("/incidents/1").json_at("paid")
-        == `[{"crew_id":2,"amount":40.00},{"crew_id":4,"amount":190.00}]`
-    },
-  )
+  steps = Migrations.steps[..first_release_steps]
+  test_db.run(server_main.main, steps, inserts: [book, rows], scene)
+}
+
+fn overpaid_job() -> scene.Job {
+  cy = scene.Account { id: 4, client: scene.with_token("cy", "token of cy") }
+  scene.Job { crew: cy, order_id: 3 }
+}
+
+test "a crew that was paid above its ceiling keeps that, and gets no more while it's over" {
+  with_overpaid_crew(() => {
+    expect overpaid_job().due_for(["bolts"]) == "0.00"
+    expect owner().get("/incidents/1").json_at("paid")
+      == `[{"crew_id":2,"amount":40.00},{"crew_id":4,"amount":190.00}]`
+  })
+}
+
+test "a rejection settles the first release's claims by today's rules" {
+  with_overpaid_crew(() => {
+    reply = scene.reject(overpaid_job().claim_id_for(["bolts"]))
+    expect scene.amounts_at(reply, "payments") == [(4, -150), (2, 140)]
+    expect reply.json_at("payable") == "220.00"
+  })
+}
+
+test "one of the first release's claims can be rejected, though none has a payable amount" {
+  with_overpaid_crew(() => {
+    expect scene.amounts_at(scene.reject(2), "payments") == [(4, -150), (2, 150)]
+    expect overpaid_job().due_for(["bolts"]) == "10.00"
+  })
 }
 
 type Dodge = omit_payable | null_payable | erase_payable | pay_old_claim | pay_backdated_claim

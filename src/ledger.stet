@@ -1,27 +1,59 @@
-// Reads what every crew has claimed and been paid for an incident, and records each new claim.
+// Reads what every crew has claimed and been paid for an incident, and records each new claim and
+// rejection.
 import json { Json }
+import sql { Row }
 import server/db { Tx }
 import server/row
-import ./access { Claimant }
+import ./access { Claimant, Supervisor }
 import ./price_book { Book, Code, Money }
+import ./replay { Correction, Standing }
 import ./settlement { Balance, History, Settlement, Work }
 import ./statement { Tally }
 import ./work_orders { WorkOrder }
 
+// ## Reading
+
+// The incident's claims, less the tasks that have been rejected.
+fn standing_on(incident_id: Int) -> sql.Rows<Standing> {
+  """
+    select id, crew_id, array(
+      select task from unnest(claim.tasks) as task where task <> all(array(
+        select unnest(rejection.tasks) from {access.rejections_on(incident_id)}
+        where claim_id = claim.id))) as tasks
+    from {access.claims_on(incident_id)}
+    """
+}
+
+pub fn standing_claims(edit tx: Tx, incident_id: Int) -> List<Standing> {
+  tx.all<Standing>("select * from {standing_on(incident_id)} order by id")
+}
+
 pub fn tallies(edit tx: Tx, incident_id: Int) -> List<Tally> {
   tx.all<Tally>("""
-    select task, count(*) as times from {access.claims_on(incident_id)}, unnest(claim.tasks) as task
+    select task, count(*) as times from {standing_on(incident_id)}, unnest(tasks) as task
     group by task order by task
     """)
 }
 
-// The crew that was paid last comes first. Paying back doesn't count as being paid.
+// The crew that was paid last comes first. Paying back doesn't count as being paid. The latest
+// rejection has the order up to then, so only the claims that follow it can change that.
 pub fn balances(edit tx: Tx, incident_id: Int) -> List<Balance> {
+  rejections = access.rejections_on(incident_id)
   tx.all<Balance>("""
-    select crew_id, sum(amount) as amount from {access.payments_on(incident_id)}
-    group by crew_id order by max(id) filter (where amount > 0) desc
+    with latest as (select id, paid_crews from {rejections} order by id desc limit 1)
+    select crew_id, sum(amount) as amount from (
+      select crew_id, 0 as amount, -place as recency
+      from latest, unnest(paid_crews) with ordinality as listed (crew_id, place)
+      union all
+      select crew_id, amount, case when amount > 0 and claim_id in (
+        select id from {access.claims_on(incident_id)}
+        where last_rejection_id is not distinct from (select id from latest)) then id end
+      from {access.payments_on(incident_id)}) as entry
+    group by crew_id having max(recency) is not null or sum(amount) <> 0 order by max(recency) desc
     """)
 }
+
+// ## Claims
 
 // A new claim's id, and what its own crew is due for it.
 pub data Receipt is Json { id: Int, due: Money }
@@ -34,7 +66,7 @@ pub fn record(edit tx: Tx, crew: Claimant, book: Book, order: WorkOrder, tasks: 
 
 fn history(edit tx: Tx, incident_id: Int) -> History {
   claimed = tx.all<Work>("""
-    select crew_id, task from {access.claims_on(incident_id)}, unnest(claim.tasks) as task
+    select crew_id, task from {standing_on(incident_id)}, unnest(tasks) as task
     group by crew_id, task order by min(id), task
     """)
   History { claimed, balances: balances(edit tx, incident_id) }
@@ -51,16 +83,68 @@ fn save(
   due = payments.filter(payment => payment.crew_id == order.crew_id).sum(payment => payment.amount)
 
   id = row.required(tx.execute_one<Int>("""
-    insert into {access.own_claims(crew)} (incident_id, work_order_id, crew_id, tasks, due, payable)
-    values ({order.incident_id}, {order.id}, {order.crew_id}, {tasks}::text[], {due}, {payable})
+    insert into {access.own_claims(crew)}
+      (incident_id, work_order_id, crew_id, tasks, due, payable, last_rejection_id)
+    values ({order.incident_id}, {order.id}, {order.crew_id}, {tasks}::text[], {due}, {payable},
+      (select max(id) from {access.rejections_on(order.incident_id)}))
     returning id
     """))
-  for payment in payments {
+  pay(edit tx, order.incident_id, id, none, payments)
+  Receipt { id, due }
+}
+
+fn pay(
+  edit tx: Tx,
+  incident_id: Int,
+  claim_id: Int,
+  rejection_id: Int?,
+  payments: [settlement.Payment],
+) {
+  for settlement.Payment { crew_id, amount } in payments {
     tx.execute("""
-      insert into {access.payments_on(order.incident_id)} (incident_id, claim_id, crew_id, amount)
-      values ({order.incident_id}, {id}, {payment.crew_id}, {payment.amount})
+      insert into {access.payments_on(incident_id)}
+        (incident_id, claim_id, rejection_id, crew_id, amount)
+      values ({incident_id}, {claim_id}, {rejection_id}, {crew_id}, {amount})
       """)
   }
+}
 
-  Receipt { id, due }
+// ## Rejections
+
+pub data Rejection {
+  incident_id: Int,
+  claim_id: Int,
+  crew_id: Int,
+  tasks: List<Code>,
+  reason: Text,
+}
+
+// A new rejection's id, and the incident's payable amount and new payments.
+pub data Outcome is Json { id: Int, payable: Money, payments: List<settlement.Payment> }
+
+// `claims` are the incident's standing claims, as this transaction has read them.
+pub fn reject(
+  edit tx: Tx,
+  by: Supervisor,
+  book: Book,
+  take claims: List<Standing>,
+  new: Rejection,
+) -> Outcome {
+  held = balances(edit tx, new.incident_id)
+  left = replay.without(claims, new.claim_id, new.tasks)
+  save_rejection(edit tx, by, new, replay.correct(book, left, held))
+}
+
+fn save_rejection(edit tx: Tx, by: Supervisor, new: Rejection, correction: Correction) -> Outcome {
+  Correction { payable, payments, .. } = correction
+  paid_crews = correction.balances.map(balance => balance.crew_id)
+  id = row.required(tx.execute_one<Int>("""
+    insert into {access.rejections_to_add(by)}
+      (incident_id, claim_id, crew_id, tasks, reason, rejected_by, payable, paid_crews)
+    values ({new.incident_id}, {new.claim_id}, {new.crew_id}, {new.tasks}::text[], {new.reason},
+      {by.account_id}, {payable}, {paid_crews}::bigint[])
+    returning id
+    """))
+  pay(edit tx, new.incident_id, new.claim_id, id, payments)
+  Outcome { id, payable, payments }
 }

@@ -8,12 +8,15 @@
 // - Splitting work changes its total, a crew is paid for another's work, or one pays back more than
 //   it got. See the claims in settlement.stet, and the one below that every claim is settled that
 //   way.
+// - Rejected work is paid for, or affects what any crew holds. A rejection settles the standing
+//   claims again in replay.stet, ledger.stet reads only those, and ledger.tests has a model check.
 // - Saved payments don't add up, or have no payable amount to add up to, or leave a crew below
-//   zero, or prices or payments change afterward. The rules in database.stet refuse that.
-// - A crew sees or claims another's work. Each statement takes its rows from access.stet, and
-//   main.tests tries each route.
-// - An account that was shut out saves something. A write takes an Owner or a Claimant, which
-//   checks the token again as it saves, and main.tests tries each route.
+//   zero, or prices, payments or rejections change afterward. The rules in database.stet refuse
+//   that.
+// - A crew sees or claims another's work, or sees its rejections. Each statement takes its rows
+//   from access.stet, and main.tests tries each route.
+// - An account that was shut out saves something. A write takes an Owner, a Supervisor or a
+//   Claimant, which checks the token again as it saves, and main.tests tries each route.
 
 import cores
 import keys
@@ -29,6 +32,7 @@ import ./database
 import ./editions
 import ./incidents
 import ./ledger
+import ./rejections
 import ./settlement
 import ./work_orders
 
@@ -50,6 +54,7 @@ claim never uses Db.write except [
   accounts.replace_token,
   editions.publish,
   ledger.save,
+  ledger.save_rejection,
   work_orders.add,
   work_orders.cancel,
 ]
@@ -59,6 +64,7 @@ fn add_routes(edit router: http.Router<Login>) {
   editions.add_routes(edit router)
   work_orders.add_routes(edit router)
   claims.add_routes(edit router)
+  rejections.add_routes(edit router)
   incidents.add_routes(edit router)
   router.health("/healthz", () => true)
 }

@@ -22,15 +22,26 @@ fn set_up_crew(name: Str) -> Customer {
   }
 
   supervisor = new_account("supervisor", "supervisor").client
+  for task in ["seals", "sweep"] {
+    claim_id = job.claim_id_for(["seals", "sweep"])
+    _ = supervisor.post("/rejections", scene.rejection_body(claim_id, [task]))
+  }
+
   Customer {
     people: [job.crew.client],
     staff: [owner(), supervisor],
-    staff_only: ["/accounts/*", "/incidents/*", "POST /price-books", "POST DELETE /work-orders/*"],
-    refused: [(supervisor, "POST DELETE /*")],
+    staff_only: [
+      "/accounts/*",
+      "/incidents/*",
+      "POST /price-books",
+      "POST /rejections",
+      "POST DELETE /work-orders/*",
+    ],
+    refused: [(supervisor, "POST DELETE /* except /rejections")],
   }
 }
 
-test "each route keeps crews apart, and supervisors only read" {
+test "each route keeps crews apart, and supervisors only read and reject" {
   set_time_limit(5m)
   access_test.run(with_server, set_up_crew, [:shared("GET /price-books/*")])
 }
@@ -82,6 +93,8 @@ fn valid_write(route: Str, job: scene.Job, partner: scene.Account) -> (scene.Acc
     "/work-orders" => (partner, route, scene.order_body(job.crew, ["wash"]))
     "/work-orders/:id" => (partner, "/work-orders/{job.order_id}", `{}`)
     "/claims" => (job.crew, route, job.claim_body(["glass"]))
+    "/rejections" =>
+      (new_account("sue", "supervisor"), route, scene.rejection_body(job.claim_id_for(["glass"])))
     else => panic("there's no request to try on {route}")
   }
 }

@@ -6,6 +6,15 @@ import ./settlement { Balance, History, Payment, Work }
 // What stands of a claim, which may be nothing.
 pub data Standing is Row { id: Int, crew_id: Int, tasks: List<Code> }
 
+// Takes these tasks off one of the claims, however often it lists them.
+pub fn without(take claims: List<Standing>, claim_id: Int, rejected: [Code]) -> List<Standing> {
+  for edit made in claims {
+    if made.id == claim_id { made.tasks.retain(task => not rejected.has(task)) }
+  }
+
+  claims
+}
+
 pub data Correction {
   payable: Money,           // The price of the work that stands.
   balances: List<Balance>,  // What each crew is to hold. The one that was paid last comes first.

@@ -1,6 +1,6 @@
 // What the tests of the routes share. They run the real server beside an empty database, on a
 // simulated network and a clock that starts on 2027-03-01.
-import json
+import json { Json }
 import keys { FakeKeys }
 import sql
 import server/db { Schema }
@@ -8,7 +8,7 @@ import server/scenarios { Reply, TestClient, as_user }
 import server/test_db
 import ./database
 import ./main as server_main
-import ./price_book { Draft }
+import ./price_book { Draft, Money }
 import ./sample
 
 const admin_token: Str = "the admin's token for tests"
@@ -109,3 +109,24 @@ pub fn Job.claim_body(self, tasks: [Text]) -> Text {
 pub fn Job.submit(self, tasks: [Text]) -> Reply { @crew.client.post("/claims", @claim_body(tasks)) }
 
 pub fn Job.due_for(self, tasks: [Text]) -> Text { @submit(tasks).json_at("due") }
+
+pub fn Job.claim_id_for(self, tasks: [Text]) -> Int { @submit(tasks).int_at("id") }
+
+// With no tasks, it rejects all that stands.
+pub fn rejection_body(claim_id: Int, tasks: [Text] = []) -> Text {
+  body = json.object().put("claim_id", claim_id).put("reason", "Wrong shelter")
+  if tasks.is_empty() { body.finish() } else { body.put("tasks", tasks).finish() }
+}
+
+pub fn reject(claim_id: Int, tasks: [Text] = []) -> Reply {
+  owner().post("/rejections", rejection_body(claim_id, tasks))
+}
+
+data Amount is Json { crew_id: Int, amount: Money }
+
+// Reads a list of payments or balances, as each one's crew and amount.
+pub fn amounts_at(reply: Reply, field: Str) -> List<(Int, Money)> {
+  json.decode<List<Amount>>(reply.json_at(field)).map(entry => (entry.crew_id, entry.amount))
+}
+
+pub fn paid() -> List<(Int, Money)> { amounts_at(owner().get("/incidents/1"), "paid") }

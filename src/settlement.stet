@@ -1,4 +1,5 @@
 // Works out the payments that one more claim on an incident leads to.
+import json { Json }
 import sql { Row }
 import ./price_book { Book, Code, Money }
 import ./pricing { price }
@@ -20,7 +21,7 @@ pub data History {
 }
 
 // A negative amount is owed back by the crew.
-pub data Payment { crew_id: Int, amount: Money }
+pub data Payment is Json { crew_id: Int, amount: Money }
 
 pub data Settlement {
   payable: Money,           // The price of all the incident's work, with this claim's.

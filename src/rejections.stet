@@ -1,0 +1,56 @@
+// Supervisors reject work that was wrongly claimed, and the incident is settled again without it.
+import error
+import json { Json }
+import sql { Row }
+import server/db { Tx }
+import server/http { Created }
+import server/verbs { Verbs }
+import ./access { Login, Supervisor }
+import ./api { Tasks }
+import ./editions
+import ./ledger { Outcome }
+import ./price_book { Code }
+
+pub fn add_routes(edit router: http.Router<Login>) { router.change("POST /rejections", add) }
+
+type Reason = Text where 1 <= it.char_count() <= 500
+
+data NewRejection is Json { claim_id: Int, reason: Reason, tasks: Tasks? = none }
+
+data Claim is Row { id: Int, incident_id: Int, price_book_id: Int, crew_id: Int, tasks: List<Code> }
+
+fn add(by: Supervisor, edit tx: Tx, new: NewRejection) -> Created<Outcome> {
+  made = error.found(tx.one<Claim>("""
+    select claim.*, incident.price_book_id
+    from {access.claims_to_reject(by)} join {access.incidents()} on incident.id = claim.incident_id
+    where claim.id = {new.claim_id}
+    """))
+  claims = ledger.standing_claims(edit tx, made.incident_id)
+  standing = claims.first_where(other => other.id == made.id)
+    else panic("an incident has each of its claims")
+
+  rejection = ledger.Rejection {
+    incident_id: made.incident_id,
+    claim_id: made.id,
+    crew_id: made.crew_id,
+    tasks: tasks_to_reject(new.tasks, made.tasks, standing.tasks),
+    reason: new.reason,
+  }
+
+  book = editions.load(edit tx, made.price_book_id)
+  Created(ledger.reject(edit tx, by, book, claims, rejection))
+}
+
+// `listed` has all of the claim's tasks. The result is sorted, without repeats.
+fn tasks_to_reject(named: Tasks?, listed: [Code], standing: [Code]) -> List<Code> {
+  tasks = if named is some(codes) { codes[..] } else { standing }
+  if tasks.find_where(code => not listed.has(code)) is some(at) {
+    fail api.refuse("tasks[{at}]", "isn't a task of this claim", code: "not_claimed")
+  }
+
+  if standing.is_empty() or not tasks.all(code => standing.has(code)) {
+    fail error.conflict("that work has already been rejected", code: "already_rejected")
+  }
+
+  Set.of(tasks).keys().sorted()
+}

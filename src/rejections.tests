@@ -1,0 +1,151 @@
+import keys
+import server/scenarios { Reply }
+import server/test_db
+import ./scene {
+  amounts_at, new_account, new_job, owner, paid, reject, rejection_body, with_tangled_book,
+}
+
+with scenarios
+with Keys, keys.KeyChecks = scene.test_keys()
+
+fn shown(field: Str) -> Text { owner().get("/incidents/1").json_at(field) }
+
+fn refusal(reply: Reply) -> (Int, Text) { (reply.status(), reply.text_at("code")) }
+
+fn rows_saved() -> (Int, Int) {
+  (test_db.rows("select id from rejection").size, test_db.rows("select id from payment").size)
+}
+
+test "rejected work is paid back and undone, and can be claimed again" {
+  with_tangled_book(() => {
+    (ann, sue) = (new_job("ann", ["glass"]), new_account("sue", "supervisor"))
+    reply = sue.client.post("/rejections", rejection_body(ann.claim_id_for(["glass"])))
+    expect (reply.status(), reply.body)
+      == (201, `{"id":1,"payable":0.00,"payments":[{"crew_id":2,"amount":-180.00}]}`)
+    expect ["claimed", "undone", "paid"].map(field => shown(field))
+      == ["0.00", `["glass","sweep"]`, "[]"]
+    expect ann.due_for(["glass"]) == "180.00"
+  })
+}
+
+test "the crew that really did the work is paid once the wrong claim is rejected" {
+  with_tangled_book(() => {
+    (ann, bo) = (new_job("ann", ["glass"]), new_job("bo", ["glass"]))
+    expect [bo.due_for(["glass"]), ann.due_for(["glass"])] == ["180.00", "0.00"]
+
+    reply = reject(1)
+    expect amounts_at(reply, "payments") == [(bo.crew.id, -180), (ann.crew.id, 180)]
+    expect (reply.json_at("payable"), shown("reductions")) == ("180.00", "[]")
+    expect paid() == [(ann.crew.id, 180)]
+  })
+}
+
+test "part of a claim can be rejected, and then the rest, but nothing twice" {
+  with_tangled_book(() => {
+    (ann, bo) = (new_job("ann", ["seat", "bin"]), new_job("bo", ["bolts"]))
+    expect [ann.due_for(["seat", "bin", "bin"]), bo.due_for(["bolts"])] == ["120.00", "10.00"]
+    expect paid() == [(ann.crew.id, 190), (bo.crew.id, 10)]
+
+    expect amounts_at(reject(1, ["bin"]), "payments") == [(ann.crew.id, -90)]
+    expect ["payable", "claimed"].map(field => shown(field)) == ["110.00", "110.00"]
+
+    before = rows_saved()
+    expect refusal(reject(1, ["seat", "bin"])) == (409, "already_rejected")
+    expect refusal(reject(1, ["seat", "bolts"])) == (422, "not_claimed")
+    expect reject(1, ["bin", "bolts"]).text_at("field") == "tasks[1]"
+    expect rows_saved() == before
+
+    expect amounts_at(reject(1), "payments") == [(ann.crew.id, -100)]
+    expect refusal(reject(1)) == (409, "already_rejected")
+  })
+}
+
+test "a rejection can raise the total, and a crew can't reject even its own claim" {
+  with_tangled_book(() => {
+    (ann, bo) = (new_job("ann", ["glass"]), new_job("bo", ["board"]))
+    expect [ann.due_for(["glass"]), bo.due_for(["board"])] == ["180.00", "0.00"]
+    expect bo.crew.client.post("/rejections", rejection_body(each(2, 99))).status() == 403
+
+    reply = reject(2)
+    expect amounts_at(reply, "payments") == [(ann.crew.id, 150)]
+    expect reply.json_at("payable") == "180.00"
+  })
+}
+
+test "who was paid last follows from the standing claims, for later claims too" {
+  with_tangled_book(() => {
+    (ann, bo) = (new_job("ann", ["roof"]), new_job("bo", ["roof"]))
+    (cy, di) = (new_job("cy", ["glass"]), new_job("di", ["refit"]))
+    expect [ann.due_for(["roof"]), bo.due_for(["roof"]), cy.due_for(["glass"])]
+      == ["300.00", "0.00", "180.00"]
+
+    expect amounts_at(reject(1), "payments") == [(ann.crew.id, -300), (bo.crew.id, 300)]
+    expect paid() == [(cy.crew.id, 180), (bo.crew.id, 300)]
+    expect di.due_for(["refit"]) == "0.00"
+    expect paid() == [(cy.crew.id, 100), (bo.crew.id, 300)]
+  })
+}
+
+test "a crew that would have been paid and paid it all back is listed, though it never was" {
+  with_tangled_book(() => {
+    (ann, bo) = (new_job("ann", ["sweep"]), new_job("bo", ["sweep", "board"]))
+    cy = new_job("cy", ["glass"])
+    expect [
+      ann.due_for(["sweep"]),
+      bo.due_for(["sweep"]),
+      cy.due_for(["glass"]),
+      bo.due_for(["board"]),
+    ] == ["25.00", "0.00", "155.00", "0.00"]
+    expect paid() == [(cy.crew.id, 30), (ann.crew.id, 25)]
+
+    expect amounts_at(reject(1), "payments") == [(ann.crew.id, -25), (cy.crew.id, 25)]
+    expect paid() == [(cy.crew.id, 55), (bo.crew.id, 0)]
+  })
+}
+
+test "a task stands on other claims, and a retry saves nothing more" {
+  with_tangled_book(() => {
+    ann = new_job("ann", ["seat"])
+    expect [ann.due_for(["seat"]), ann.due_for(["seat"])] == ["100.00", "0.00"]
+    expect reject(1).body == `{"id":1,"payable":100.00,"payments":[]}`
+
+    client = owner().with_header("idempotency-key", "k")
+    first = client.post("/rejections", rejection_body(2))
+    expect amounts_at(first, "payments") == [(ann.crew.id, -100)]
+
+    again = client.post("/rejections", rejection_body(2))
+    expect (again.status(), again.body) == (201, first.body)
+    expect rows_saved() == (2, 2)
+  })
+}
+
+test "whatever fails, a rejection that's retried is saved once, with its payment" {
+  set_time_limit(5m)
+  with_tangled_book(() => {
+    body = rejection_body(new_job("ann", ["glass"]).claim_id_for(["glass"]))
+    client = owner().with_header("idempotency-key", "k")
+    _ = simulate(() => client.post("/rejections", body))
+    expect amounts_at(client.post("/rejections", body), "payments") == [(2, -180)]
+    expect rows_saved() == (1, 2)
+  })
+}
+
+test "a rejection needs a claim, a reason of 1 to 500 characters, and 1 to 100 tasks if any" {
+  with_tangled_book(() => {
+    _ = new_job("ann", ["glass"]).submit(["glass"])
+    expect reject(2).status() == 404
+    expect refusal(reject(1, ["sweep"])) == (422, "not_claimed")
+    expect reject(1, List.filled(101, "glass")).status() == 400
+    for rest in ["", `,"reason":""`, `,"reason":"a\u0000"`, `,"reason":"a","tasks":[]`] {
+      expect owner().post("/rejections", `{"claim_id":1` + rest + `}`).status() == 400
+    }
+
+    for (length, status) in [(501, 400), (500, 201)] {
+      body = json.object().put("claim_id", 1).put("reason", "é".repeat(length))
+      expect owner()
+          .post("/rejections", body.put("tasks", List.filled(100, "glass")).finish())
+          .status()
+        == status
+    }
+  })
+}
