@@ -151,6 +151,10 @@ pub fn rejections_to_add(_: Supervisor) -> sql.Writable<Rejections, sql.Everyone
   Rejections.rows()
 }
 
+pub fn visible_rejections(user: MaybeStaff<Login>) -> sql.Rows<Rejections> {
+  visible(Rejections.rows(), user)
+}
+
 // Every crew's, so package.stet lets only ledger.stet call this.
 pub fn rejections_on(incident_id: Int) -> sql.Rows<Rejections> {
   Rejections.rows().where("incident_id = {incident_id}").read_only()

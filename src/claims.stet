@@ -51,15 +51,32 @@ data Claim is Json, Row {
   work_order_id: Int,
   crew_id: Int,
   tasks: List<Text>,
+  rejected: List<Text>,
   due: Money,
   claimed_at: Moment,
 }
 
 fn list(user: MaybeStaff<Login>, filter: Filter, paging: Paging) -> Page<Claim> {
-  db.page<Claim>(filter.apply(access.visible_claims(user)), "id", paging.page())
+  claims: sql.Rows<Claim> = """
+    select claim.*, array(
+      select distinct task collate "C"
+      from {access.visible_rejections(user)}, unnest(rejection.tasks) as task
+      where claim_id = claim.id order by 1) as rejected
+    from {access.visible_claims(user)}
+    """
+  db.page<Claim>(filter.apply(claims), "id", paging.page())
 }
 
-data Payment is Json, Row { id: Int, incident_id: Int, claim_id: Int, crew_id: Int, amount: Money }
+data Payment is Row {
+  id: Int,
+  incident_id: Int,
+  claim_id: Int,
+  rejection_id: Int?,
+  crew_id: Int,
+  amount: Money,
+}
+
+Payment is Json { writes_null = true }
 
 fn list_payments(user: MaybeStaff<Login>, filter: Filter, paging: Paging) -> Page<Payment> {
   db.page<Payment>(filter.apply(access.visible_payments(user)), "id", paging.page())

@@ -10,7 +10,7 @@ import ./access { Login }
 import ./api { Paging }
 import ./editions
 import ./ledger
-import ./price_book { Code }
+import ./price_book { Code, Money }
 import ./settlement { Balance }
 import ./statement { Statement }
 
@@ -31,7 +31,13 @@ fn list(_: Staff<Login>, search: Search, paging: Paging) -> Page<Incident> {
   db.page<Incident>(rows, "id", paging.page())
 }
 
-data Report is Json { about: Flat<Incident>, statement: Flat<Statement>, paid: List<Balance> }
+// The statement and `paid` are of the claims that stand, and `rejected` is the rest.
+data Report is Json {
+  about: Flat<Incident>,
+  statement: Flat<Statement>,
+  rejected: Money,
+  paid: List<Balance>,
+}
 
 fn show(staff: Staff<Login>, edit tx: Tx, id: Int) -> Report {
   incident = error.found(tx.find<Incident>(access.incidents(), id))
@@ -43,6 +49,7 @@ fn show(staff: Staff<Login>, edit tx: Tx, id: Int) -> Report {
   Report {
     about: Flat(incident),
     statement: Flat(Statement(book, ordered, tallies)),
+    rejected: statement.at_own_prices(book, ledger.rejected_tallies(edit tx, id)),
     paid: ledger.balances(edit tx, id),
   }
 }

@@ -35,6 +35,15 @@ pub fn tallies(edit tx: Tx, incident_id: Int) -> List<Tally> {
     """)
 }
 
+pub fn rejected_tallies(edit tx: Tx, incident_id: Int) -> List<Tally> {
+  tx.all<Tally>("""
+    select task, count(*) as times
+    from {access.rejections_on(incident_id)} join {access.claims_on(incident_id)} on claim.id = claim_id,
+      unnest(claim.tasks) as task
+    where task = any(rejection.tasks) group by task
+    """)
+}
+
 // The crew that was paid last comes first. Paying back doesn't count as being paid. The latest
 // rejection has the order up to then, so only the claims that follow it can change that.
 pub fn balances(edit tx: Tx, incident_id: Int) -> List<Balance> {

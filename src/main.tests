@@ -17,14 +17,15 @@ fn set_up_crew(name: Str) -> Customer {
   job = new_job(name, ["glass", "wash"], incident: name)
   _ = scene.order(job.crew, ["graffiti"], incident: name)
   for task in ["sweep", "wash"] { _ = job.submit([task]) }
-  for list in ["/work-orders", "/claims", "/payments"] {
-    _ = job.crew.client.get("{list}?after={job.crew.client.get("{list}?limit=1").text_at("next")}")
-  }
 
   supervisor = new_account("supervisor", "supervisor").client
   for task in ["seals", "sweep"] {
     claim_id = job.claim_id_for(["seals", "sweep"])
     _ = supervisor.post("/rejections", scene.rejection_body(claim_id, [task]))
+  }
+
+  for list in ["/work-orders", "/claims", "/rejections", "/payments"] {
+    _ = job.crew.client.get("{list}?after={job.crew.client.get("{list}?limit=1").text_at("next")}")
   }
 
   Customer {
@@ -81,6 +82,23 @@ test "a crew can't tell what was ordered from another, even on an incident they 
 
     expect bo.submit(["glass"]).status() == 422
     expect bo.due_for(["wash"]) == "30.00"
+  })
+}
+
+test "a crew can't tell that another's work was rejected, if that pays it nothing" {
+  set_time_limit(5m)
+  task: Text = each("wash", "roof")
+  two_worlds.run(with_book, worlds => {
+    (ann, bo) = (new_job("ann", ["wash", "roof"]), new_job("bo", ["wash"]))
+    _ = bo.submit(["wash"])
+    claim_id = ann.claim_id_for(["wash", "roof"])
+    _ = worlds.secretly(
+      owner: ann.crew.client,
+      outsiders: [bo.crew.client],
+      () => scene.reject(claim_id, [task]),
+    )
+
+    expect bo.due_for(["wash"]) == "0.00"
   })
 }
 

@@ -2,16 +2,19 @@
 import error
 import json { Json }
 import sql { Row }
-import server/db { Tx }
-import server/http { Created }
+import server/db { Page, Tx }
+import server/http { Created, MaybeStaff }
 import server/verbs { Verbs }
 import ./access { Login, Supervisor }
-import ./api { Tasks }
+import ./api { Filter, Paging, Tasks }
 import ./editions
 import ./ledger { Outcome }
 import ./price_book { Code }
 
-pub fn add_routes(edit router: http.Router<Login>) { router.change("POST /rejections", add) }
+pub fn add_routes(edit router: http.Router<Login>) {
+  router.change("POST /rejections", add)
+  router.read("GET /rejections", list)
+}
 
 type Reason = Text where 1 <= it.char_count() <= 500
 
@@ -53,4 +56,19 @@ fn tasks_to_reject(named: Tasks?, listed: [Code], standing: [Code]) -> List<Code
   }
 
   Set.of(tasks).keys().sorted()
+}
+
+data Rejection is Json, Row {
+  id: Int,
+  incident_id: Int,
+  claim_id: Int,
+  crew_id: Int,
+  tasks: List<Text>,
+  reason: Text,
+  rejected_by: Int,
+  rejected_at: Moment,
+}
+
+fn list(user: MaybeStaff<Login>, filter: Filter, paging: Paging) -> Page<Rejection> {
+  db.page<Rejection>(filter.apply(access.visible_rejections(user)), "id", paging.page())
 }

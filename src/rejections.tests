@@ -22,8 +22,18 @@ test "rejected work is paid back and undone, and can be claimed again" {
     reply = sue.client.post("/rejections", rejection_body(ann.claim_id_for(["glass"])))
     expect (reply.status(), reply.body)
       == (201, `{"id":1,"payable":0.00,"payments":[{"crew_id":2,"amount":-180.00}]}`)
-    expect ["claimed", "undone", "paid"].map(field => shown(field))
-      == ["0.00", `["glass","sweep"]`, "[]"]
+    expect ["claimed", "rejected", "undone", "paid"].map(field => shown(field))
+      == ["0.00", "180.00", `["glass","sweep"]`, "[]"]
+
+    claims = ann.crew.client.get("/claims")
+    expect ["tasks", "due", "rejected"].map(field => claims.json_at("items.0.{field}"))
+      == [`["glass"]`, "180.00", `["glass"]`]
+    expect ann.crew.client.get("/rejections")
+      .json_at("items.0")
+      .starts_with(
+        `{"id":1,"incident_id":1,"claim_id":1,"crew_id":2,"tasks":["glass"],"reason":"Wrong shelter",`
+          + `"rejected_by":3,"rejected_at":"2027-03-01T`
+      )
     expect ann.due_for(["glass"]) == "180.00"
   })
 }
@@ -37,6 +47,11 @@ test "the crew that really did the work is paid once the wrong claim is rejected
     expect amounts_at(reply, "payments") == [(bo.crew.id, -180), (ann.crew.id, 180)]
     expect (reply.json_at("payable"), shown("reductions")) == ("180.00", "[]")
     expect paid() == [(ann.crew.id, 180)]
+
+    expect ann.crew.client.get("/rejections").json_at("items") == "[]"
+    expect ann.crew.client.get("/payments").json_at("items")
+      == `[{"id":3,"incident_id":1,"claim_id":1,"rejection_id":1,"crew_id":2,"amount":180.00}]`
+    expect bo.crew.client.get("/payments").json_at("items.0.rejection_id") == "null"
   })
 }
 
@@ -47,7 +62,8 @@ test "part of a claim can be rejected, and then the rest, but nothing twice" {
     expect paid() == [(ann.crew.id, 190), (bo.crew.id, 10)]
 
     expect amounts_at(reject(1, ["bin"]), "payments") == [(ann.crew.id, -90)]
-    expect ["payable", "claimed"].map(field => shown(field)) == ["110.00", "110.00"]
+    expect ["payable", "claimed", "rejected"].map(field => shown(field))
+      == ["110.00", "110.00", "200.00"]
 
     before = rows_saved()
     expect refusal(reject(1, ["seat", "bin"])) == (409, "already_rejected")
@@ -56,6 +72,8 @@ test "part of a claim can be rejected, and then the rest, but nothing twice" {
     expect rows_saved() == before
 
     expect amounts_at(reject(1), "payments") == [(ann.crew.id, -100)]
+    expect owner().get("/rejections").json_at("items.1.tasks") == `["seat"]`
+    expect owner().get("/claims").json_at("items.0.rejected") == `["bin","seat"]`
     expect refusal(reject(1)) == (409, "already_rejected")
   })
 }
@@ -146,6 +164,30 @@ test "a rejection needs a claim, a reason of 1 to 500 characters, and 1 to 100 t
           .post("/rejections", body.put("tasks", List.filled(100, "glass")).finish())
           .status()
         == status
+    }
+  })
+}
+
+test "rejections are paged and filtered like claims, with their tasks sorted and each once" {
+  with_tangled_book(() => {
+    (ann, bo) = (new_job("ann", ["seat", "bin"]), new_job("bo", ["roof"], incident: "LATER"))
+    _ = reject(ann.claim_id_for(["seat", "bin", "seat"]), ["seat", "seat", "bin"])
+    _ = reject(bo.claim_id_for(["roof"]))
+    _ = reject(ann.claim_id_for(["seat", "bin", "seat"]))
+
+    sue = new_account("sue", "supervisor").client
+    for (client, query, ids) in [
+      (sue, "", "1 2 3"),
+      (sue, "incident_id=2", "2"),
+      (sue, "crew_id={ann.crew.id}", "1 3"),
+      (sue, "after={sue.get("/rejections?limit=1").text_at("next")}&limit=1", "2"),
+      (bo.crew.client, "", "2"),
+      (bo.crew.client, "incident_id=1", ""),
+      (bo.crew.client, "crew_id={ann.crew.id}", ""),
+    ] {
+      items = json.decode<List<Rejection>>(client.get("/rejections?{query}").json_at("items"))
+      expect items.map(item => "{item.id}").join(" ") == ids
+      expect items.all(item => item.incident_id == 2 or item.tasks == ["bin", "seat"])
     }
   })
 }

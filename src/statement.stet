@@ -121,6 +121,14 @@ pub fn Statement.new(book: Book, ordered: [Code], tallies: [Tally]) -> Statement
   }
 }
 
+// Counts tasks as a statement's `claimed` does.
+pub fn at_own_prices(book: Book, tallies: [Tally]) -> Money {
+  claim result == tallies.sum(tally => book.full_price([tally.task]) * tally.times)
+
+  tasks = Map.of(book.tasks, task => (task.code, task.price))
+  tallies.sum(tally => tasks[tally.task] * tally.times)
+}
+
 // Its reason and its cause are true of its tasks, and its amount is what they account for.
 pub spec fn Reduction.is_borne_out(self, book: Book, tallies: [Tally], bill: Bill) -> Bool {
   price = book.full_price(@tasks)
