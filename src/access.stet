@@ -114,18 +114,25 @@ pub fn incidents_to_change(_: Owner) -> sql.Writable<Incidents, sql.Everyone> { 
 pub type WorkOrders {}
 WorkOrders is tables.Shared { name = "work_order" }
 
-pub fn all_work_orders(_: Staff<Login>) -> sql.Rows<WorkOrders> { WorkOrders.rows().read_only() }
+// No caller reaches an order once it's canceled.
+fn current_work_orders() -> sql.Writable<WorkOrders, sql.Everyone> {
+  WorkOrders.rows().where("canceled_at is null")
+}
+
+pub fn all_work_orders(_: Staff<Login>) -> sql.Rows<WorkOrders> {
+  current_work_orders().read_only()
+}
 
 pub fn work_orders_to_change(_: Owner) -> sql.Writable<WorkOrders, sql.Everyone> {
-  WorkOrders.rows()
+  current_work_orders()
 }
 
 pub fn visible_work_orders(user: MaybeStaff<Login>) -> sql.Rows<WorkOrders> {
-  visible(WorkOrders.rows(), user)
+  visible(current_work_orders(), user)
 }
 
 pub fn own_work_orders(crew: Claimant) -> sql.Rows<WorkOrders> {
-  own(WorkOrders.rows(), crew.login).read_only()
+  own(current_work_orders(), crew.login).read_only()
 }
 
 pub type Claims {}

@@ -205,5 +205,7 @@ pub Migrations is db.Schema {
     ),
     db_rules.drop("incident_adds_up"),
     db_rules.drop("payment_is_checked"),
+    // A canceled order's row is kept if claims refer to it.
+    db.step("add_order_canceled", "alter table work_order add column canceled_at timestamptz"),
   ]
 }

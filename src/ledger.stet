@@ -28,6 +28,15 @@ pub fn standing_claims(edit tx: Tx, incident_id: Int) -> List<Standing> {
   tx.all<Standing>("select * from {standing_on(incident_id)} order by id")
 }
 
+pub fn has_standing_work(edit tx: Tx, incident_id: Int, order_id: Int) -> Bool {
+  tx.one<Int>("""
+    select id from {standing_on(incident_id)} where cardinality(tasks) > 0
+      and id in (select id from {access.claims_on(incident_id)} where work_order_id = {order_id})
+    limit 1
+    """)
+    is not none
+}
+
 pub fn tallies(edit tx: Tx, incident_id: Int) -> List<Tally> {
   tx.all<Tally>("""
     select task, count(*) as times from {standing_on(incident_id)}, unnest(tasks) as task

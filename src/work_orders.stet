@@ -9,6 +9,7 @@ import server/verbs { Verbs }
 import ./access { Login, Owner, WorkOrders }
 import ./api { Added, Paging, Tasks }
 import ./editions
+import ./ledger
 import ./price_book { Code }
 
 pub fn add_routes(edit router: http.Router<Login>) {
@@ -64,17 +65,22 @@ fn find_or_open_incident(owner: Owner, edit tx: Tx, order: NewWorkOrder) -> Inci
     """))
 }
 
-// An incident goes with its last order, so that ordering it again takes the current prices.
+// An incident goes with its last order, so that ordering it again takes the current prices. But
+// claims are kept, so they keep their order's row and their incident.
 fn cancel(owner: Owner, edit tx: Tx, id: Int) {
-  if tx.one<Int>("select id from {access.all_claims(owner)} where work_order_id = {id} limit 1")
-      is not none {
-    fail error.conflict("work has been claimed on this order", code: "already_claimed")
+  (orders, claims) = (access.work_orders_to_change(owner), access.all_claims(owner))
+  incident_id = error.found(tx.one<Int>("select incident_id from {orders} where id = {id}"))
+  if tx.one<Int>("select id from {claims} where work_order_id = {id} limit 1") is not none {
+    if ledger.has_standing_work(edit tx, incident_id, id) {
+      fail error.conflict("work has been claimed on this order", code: "already_claimed")
+    }
+
+    return tx.execute("update {orders} set canceled_at = now() where id = {id}")
   }
 
-  orders = access.work_orders_to_change(owner)
-  incident_id =
-    error.found(tx.execute_one<Int>("delete from {orders} where id = {id} returning incident_id"))
-  if tx.one<Int>("select id from {orders} where incident_id = {incident_id} limit 1") is none {
+  tx.execute("delete from {orders} where id = {id}")
+  if tx.one<Int>("select id from {orders} where incident_id = {incident_id} limit 1") is none
+      and tx.one<Int>("select id from {claims} where incident_id = {incident_id} limit 1") is none {
     tx.execute("delete from {access.incidents_to_change(owner)} where id = {incident_id}")
   }
 }

@@ -4,7 +4,9 @@ import server/scenarios
 import server/test_db
 import ./price_book { Draft }
 import ./sample
-import ./scene { new_account, new_job, order, owner, publish_book, with_book, with_server }
+import ./scene {
+  new_account, new_job, order, owner, publish_book, with_book, with_server, with_tangled_book,
+}
 
 with scenarios
 with Keys, keys.KeyChecks = scene.test_keys()
@@ -93,9 +95,58 @@ test "an incident whose orders were all canceled starts again at the current pri
   })
 }
 
+test "an order can be canceled once nothing stands on it, and its incident stays" {
+  with_tangled_book(() => {
+    job = new_job("ann", ["seat"])
+    path = "/work-orders/{job.order_id}"
+    for claim_id in [job.claim_id_for(["seat"]), job.claim_id_for(["seat"])] {
+      expect owner().delete(path).text_at("code") == "already_claimed"
+      expect scene.reject(claim_id).status() == 201
+    }
+
+    expect owner().delete(path).status() == 204
+    replies = [
+      owner().get(path),
+      job.crew.client.get(path),
+      job.submit(["seat"]),
+      owner().delete(path),
+    ]
+    expect replies.all(reply => reply.status() == 404)
+    expect ["/work-orders", "/incidents"].map(list => owner().get(list).int_at("items.size"))
+      == [0, 1]
+    expect ["ordered", "undone", "rejected"].map(
+      field => owner().get("/incidents/1").json_at(field)
+    ) == ["0.00", "[]", "200.00"]
+    expect ["/work-orders", "/claims", "/rejections", "/payments"].map(
+      list => job.crew.client.get(list).int_at("items.size")
+    ) == [0, 2, 2, 2]
+    expect scene.reject(1).text_at("code") == "already_rejected"
+
+    // It also outlasts a later order that's canceled with no claims.
+    _ = publish_book(Draft { tasks: [sample.task("seat", 150)] })
+    if each(false, true) {
+      expect owner().delete("/work-orders/{new_job("cy", ["seat"]).order_id}").status() == 204
+    }
+
+    expect new_job("bo", ["seat"]).due_for(["seat"]) == "100.00"
+  })
+}
+
+test "an order stays while part of a claim stands, whatever stands on other orders" {
+  with_book(() => {
+    (ann, bo) = (new_job("ann", ["glass", "wash"]), new_job("bo", ["glass"]))
+    _ = (ann.submit(["glass", "wash"]), bo.submit(["glass"]))
+    for (task, status) in [("glass", 409), ("wash", 204)] {
+      _ = scene.reject(1, [task])
+      expect owner().delete("/work-orders/{ann.order_id}").status() == status
+    }
+  })
+}
+
 test "of a claim and a cancellation that arrive at once, only one is saved" {
   with_book(() => {
     job = new_job("ann", ["glass"])
+    if each(false, true) { _ = scene.reject(job.claim_id_for(["glass"])) }
     statuses = tasks.map_index(2, at => {
       reply = if at == 0 {
         job.submit(["glass"])
