@@ -1,4 +1,5 @@
-// Draws editions, orders and several crews' claims, and compares the server with the model.
+// Draws editions, orders, several crews' claims and rejections, and compares the server with the
+// model.
 import keys
 import random { Rng }
 import tasks
@@ -15,7 +16,7 @@ with Keys, keys.KeyChecks = scene.test_keys()
 // Each is a shelter and a reference. The first is drawn most often, so that its story is long.
 const places: List<(Text, Text)> = [("S-1", "STORM"), ("S-1", "CRASH"), ("S-2", "STORM")]
 
-data Order { job: Job, place: Size, incident_id: Int, edition: Draft, tasks: List<Code> }
+data Order { job: Job, incident_id: Int, edition: Draft, tasks: List<Code> }
 
 data Claim is Json {
   id: Int,
@@ -23,18 +24,32 @@ data Claim is Json {
   work_order_id: Int,
   crew_id: Int,
   tasks: List<Code>,
+  rejected: List<Code> = [],
   due: Money,
 }
 
-data Payment is Json { incident_id: Int, claim_id: Int, crew_id: Int, amount: Money }
-data Paid is Json { crew_id: Int, amount: Money }
+fn Claim.standing(self) -> List<Code> { @tasks.filter(code => not @rejected.has(code)) }
+
+data Rejected is Json { id: Int, incident_id: Int, claim_id: Int, crew_id: Int, tasks: List<Code> }
+
+data Payment is Json {
+  incident_id: Int,
+  claim_id: Int,
+  rejection_id: Int? = none,
+  crew_id: Int,
+  amount: Money,
+}
+
+data Incident { id: Int, place: Size, edition: Draft }
 
 // What the server should hold. Only the ids come from its replies.
 data World {
   crews: List<Account>,
   edition: Draft,
+  incidents: List<Incident> = [],
   orders: List<Order> = [],
   claims: List<Claim> = [],
+  rejections: List<Rejected> = [],
   payments: List<Payment> = [],
 }
 
@@ -43,8 +58,16 @@ fn World.new(edit rng: Rng) -> World {
   World { crews, edition: publish(edit rng) }
 }
 
-fn World.claimed_on(self, incident_id: Int) -> List<Code> {
-  @claims.filter(saved => saved.incident_id == incident_id).flat_map(saved => saved.tasks)
+fn World.standing_on(self, incident_id: Int) -> List<model.Claim> {
+  @claims
+    .filter(saved => saved.incident_id == incident_id and not saved.standing().is_empty())
+    .map(saved => model.Claim { crew_id: saved.crew_id, tasks: saved.standing() })
+}
+
+fn World.paid_on(self, incident_id: Int) -> List<(Int, Money)> {
+  @payments
+    .filter(saved => saved.incident_id == incident_id)
+    .map(saved => (saved.crew_id, saved.amount))
 }
 
 // ## Actions
@@ -59,17 +82,21 @@ fn World.order(edit self, crew: Account, place: Size, codes: [Code]) {
   (shelter, reference) = places[place]
   order_id = scene.order(crew, codes, shelter, reference).int_at("id")
   incident_id = owner().get("/work-orders/{order_id}").int_at("incident_id")
-  expect @orders.all(other => (other.incident_id == incident_id) == (other.place == place))
+  expect @incidents.all(other => (other.id == incident_id) == (other.place == place))
 
-  edition = @orders.first_where(other => other.place == place)?.edition else @edition
-  @orders.push(Order { job: Job { crew, order_id }, place, incident_id, edition, tasks: codes })
+  edition = @incidents.first_where(other => other.place == place)?.edition else @edition
+  @incidents.push_unique(Incident { id: incident_id, place, edition })
+  @orders.push(Order { job: Job { crew, order_id }, incident_id, edition, tasks: codes })
 }
 
 fn World.cancel(edit self, order: Order) {
   id = order.job.order_id
-  is_claimed = @claims.any(saved => saved.work_order_id == id)
+  is_claimed = @claims.any(saved => saved.work_order_id == id and not saved.standing().is_empty())
   expect owner().delete("/work-orders/{id}").status() == if is_claimed { 409 } else { 204 }
   if not is_claimed { @orders.retain(other => other.job.order_id != id) }
+
+  in_use = @orders.map(other => other.incident_id) + @claims.map(saved => saved.incident_id)
+  @incidents.retain(incident => in_use.has(incident.id))
 }
 
 fn World.submit(edit self, order: Order, codes: [Code]) {
@@ -81,13 +108,8 @@ fn World.submit(edit self, order: Order, codes: [Code]) {
 
 fn World.settle(edit self, order: Order, codes: [Code], receipt: Receipt) {
   (incident_id, claimant) = (order.incident_id, order.job.crew.id)
-  earlier = @payments
-    .filter(saved => saved.incident_id == incident_id)
-    .map(saved => (saved.crew_id, saved.amount))
-  claims = @claims
-      .filter(saved => saved.incident_id == incident_id)
-      .map(saved => model.Claim { crew_id: saved.crew_id, tasks: saved.tasks })
-    + [model.Claim { crew_id: claimant, tasks: codes }]
+  earlier = model.payments_as_if(order.edition, @standing_on(incident_id))
+  claims = @standing_on(incident_id) + [model.Claim { crew_id: claimant, tasks: codes }]
 
   var due: Money = 0
   for (crew_id, amount) in model.payments(order.edition, claims, earlier) {
@@ -104,6 +126,45 @@ fn World.settle(edit self, order: Order, codes: [Code], receipt: Receipt) {
     tasks: codes,
     due,
   })
+}
+
+// With no codes, it rejects all that stands.
+fn World.reject(edit self, at: Size, codes: [Code]) {
+  made = copy @claims[at]
+  reply = scene.reject(made.id, codes)
+  chosen = Set.of((if codes.is_empty() { made.standing() } else { copy codes }).sorted()).keys()
+  is_listed = chosen.all(code => made.tasks.has(code))
+  stands = not chosen.is_empty() and chosen.all(code => made.standing().has(code))
+  expect reply.status() == if stands { 201 } else if is_listed { 409 } else { 422 }
+  if not stands { return }
+
+  @claims[at].rejected = (made.rejected + chosen).sorted()
+  Claim { id: claim_id, incident_id, crew_id, .. } = made
+  incident = @incidents.first_where(other => other.id == incident_id) else panic("it has a claim")
+  standing = @standing_on(incident_id)
+  corrections =
+    model.corrections(@paid_on(incident_id), model.payments_as_if(incident.edition, standing))
+  expect scene.amounts_at(reply, "payments") == corrections
+  expect reply.json_at("payable")
+    == model.total(incident.edition, standing.flat_map(left => left.tasks)).text()
+
+  id = reply.int_at("id")
+  @rejections.push(Rejected { id, incident_id, claim_id, crew_id, tasks: chosen })
+  for (paid_crew, amount) in corrections {
+    @payments.push(Payment { incident_id, claim_id, rejection_id: id, crew_id: paid_crew, amount })
+  }
+}
+
+fn World.reject_something(edit self, edit rng: Rng) {
+  if @claims.is_empty() { return }
+
+  at = rng.below(@claims.size)
+  listed = copy @claims[at].tasks
+  match rng.below(6) {
+    0 => @reject(at, draw.some_codes(edit rng, 1))
+    1 | 2 => @reject(at, List.filled_by(1 + rng.below(2), _ => listed[rng.below(listed.size)]))
+    else => @reject(at, [])
+  }
 }
 
 fn World.act(edit self, edit rng: Rng) {
@@ -131,25 +192,29 @@ fn World.act(edit self, edit rng: Rng) {
 // ## Comparisons
 
 fn World.expect_statements(self) {
-  for incident_id, orders in @orders.group_by(order => order.incident_id) {
-    reply = owner().get("/incidents/{incident_id}")
+  expect owner().get("/incidents").int_at("items.size") == @incidents.size
+  for Incident { id, edition, .. } in @incidents {
+    reply = owner().get("/incidents/{id}")
     shown = json.decode<Statement>(reply.body)
-    ordered = orders.flat_map(order => order.tasks)
-    model.expect_statement(shown, orders[0].edition, ordered, @claimed_on(incident_id))
+    ordered = @orders.filter(order => order.incident_id == id).flat_map(order => order.tasks)
+    standing = @standing_on(id)
+    model.expect_statement(shown, edition, ordered, standing.flat_map(made => made.tasks))
 
-    paid = json.decode<List<Paid>>(reply.json_at("paid"))
-    expect paid.sum(balance => balance.amount) == shown.payable
+    all = @claims.filter(saved => saved.incident_id == id).flat_map(saved => saved.tasks)
+    expect reply.json_at("rejected") == (model.full_price(edition, all) - shown.claimed).text()
 
-    by_crew =
-      @payments.filter(saved => saved.incident_id == incident_id).group_by(saved => saved.crew_id)
-    expect paid.map(balance => (balance.crew_id, balance.amount)).sorted()
-      == by_crew.map((crew_id, own) => (crew_id, own.sum(saved => saved.amount))).sorted()
+    as_if = model.payments_as_if(edition, standing)
+    paid = scene.amounts_at(reply, "paid")
+    expect paid == model.holdings(as_if) and paid.sum(balance => balance.1) == shown.payable
+    expect model.corrections(@paid_on(id), as_if) == []
   }
 }
 
 fn World.expect_lists(self, client: TestClient, sees_crew: fn(Int) -> Bool) {
   expect json.decode<List<Claim>>(client.get("/claims").json_at("items"))
     == @claims.filter(saved => sees_crew(saved.crew_id))
+  expect json.decode<List<Rejected>>(client.get("/rejections").json_at("items"))
+    == @rejections.filter(saved => sees_crew(saved.crew_id))
   expect json.decode<List<Payment>>(client.get("/payments").json_at("items"))
     == @payments.filter(saved => sees_crew(saved.crew_id))
 }
@@ -172,6 +237,22 @@ test "the server agrees with the model on drawn books, orders and claims" (seed:
   })
 }
 
+test "the server agrees with the model when claims are rejected along the way" (seed: u64) {
+  set_time_limit(5m)
+  with_server(() => {
+    var rng = random.new(seed)
+    var world = World(edit rng)
+    for _ in 0..6 {
+      for _ in 0..5 { world.act(edit rng) }
+      for _ in 0..2 { world.reject_something(edit rng) }
+      if rng.below(2) == 0 and world.orders.first() is some(order) { world.cancel(copy order) }
+      world.expect_statements()
+    }
+
+    world.expect_everything()
+  })
+}
+
 test "claims that race are settled as if they had come one by one, in order of id" (seed: u64) {
   set_time_limit(5m)
   with_server(() => {
@@ -190,5 +271,30 @@ test "claims that race are settled as if they had come one by one, in order of i
     }
 
     world.expect_everything()
+  })
+}
+
+test "rejections that race claims and each other leave what the standing claims would" (seed: u64) {
+  set_time_limit(5m)
+  with_server(() => {
+    var rng = random.new(seed)
+    var world = World(edit rng)
+    for crew in copy world.crews { world.order(crew, 0, draw.codes) }
+    for order in copy world.orders { world.submit(order, draw.some_codes(edit rng, 2)) }
+
+    // Two supervisors reject the first claim, a third rejects the next, and every crew claims more.
+    targets = [0, 0, 1].map(at => world.claims[at].id)
+    more = world.orders.map(order => (order.job, draw.some_codes(edit rng, 2)))
+    (rejected, claimed) = tasks.all(
+      () => tasks.map(targets, id => scene.reject(id).status()),
+      () => tasks.map(more, ((job, codes)) => (job.claim_id_for(codes), job.crew.id, codes)),
+    )
+    expect rejected == [201, 409, 201] or rejected == [409, 201, 201]
+
+    standing = world.standing_on(1)[2..]
+      + claimed.sorted().map(((_, crew_id, codes)) => model.Claim { crew_id, tasks: codes })
+    as_if = model.payments_as_if(world.edition, standing)
+    expect scene.paid() == model.holdings(as_if)
+    expect model.corrections(scene.amounts_at(owner().get("/payments"), "items"), as_if) == []
   })
 }
