@@ -41,8 +41,12 @@ pub type Flaw =
 // Why a draft was refused, and the code of the task or combination that's at fault.
 pub data Refusal { code: Text, flaw: Flaw }
 
+// Where in its book's tasks to find those that a task includes and excludes.
+pub data Links { includes: List<Size>, excludes: List<Size> }
+
 pub type Book {
   pub readonly tasks: List<Task>,
+  pub readonly links: List<Links>,               // One for each task.
   pub readonly combinations: List<Combination>,  // Of two that share a task, the first is used.
 }
   // No task has the code of an earlier one, or includes or excludes it. So one pass can price them.
@@ -52,6 +56,15 @@ pub type Book {
   claim every task in @tasks {
     not task.includes.has(task.code) and not task.excludes.has(task.code)
   }
+  claim @links.size == @tasks.size and every at, task in @tasks {
+    are_positions_of(@links[at].includes, task.includes, @tasks)
+      and are_positions_of(@links[at].excludes, task.excludes, @tasks)
+  }
+
+pub spec fn are_positions_of(positions: [Size], codes: [Code], tasks: [Task]) -> Bool {
+  positions.size == codes.size
+    and every i, at in positions { at < tasks.size and tasks[at].code == codes[i] }
+}
 
 pub spec fn Task.names(self, code: Code) -> Bool {
   @code == code or @includes.has(code) or @excludes.has(code)
@@ -79,7 +92,21 @@ pub fn Book.new(draft: Draft) -> Book {
   check_distinct(draft.tasks.map(task => task.code))
   tasks = by_precedence(draft.tasks)
   check_precedence(tasks)
-  Book { tasks, combinations: by_preference(draft.combinations) }
+  Book { links: link(tasks), tasks, combinations: by_preference(draft.combinations) }
+}
+
+fn link(tasks: [Task]) -> List<Links> {
+  var positions = Map<Code, Size>()
+  for at, task in tasks { positions[task.code] = at }
+
+  tasks.map(task => Links {
+    includes: positions_of(task.code, task.includes, positions),
+    excludes: positions_of(task.code, task.excludes, positions),
+  })
+}
+
+fn positions_of(code: Str, listed: [Code], positions: Map<Code, Size>) -> List<Size> {
+  listed.map(task => positions.get(task) else fail Refusal { code, flaw: :unknown_task })
 }
 
 fn by_preference(written: [Combination]) -> List<Combination> {

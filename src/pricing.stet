@@ -4,7 +4,7 @@ import ./verdicts { Verdicts, is_justified, is_respected, judge, payer_of }
 
 pub data Bill {
   verdicts: Verdicts,
-  separate: List<Task>,             // These are paid at their own prices.
+  separate: List<read Task>,        // These are paid at their own prices.
   combinations: List<Combination>,  // These pay for the other payable tasks.
 }
 
@@ -15,6 +15,8 @@ pub fn Bill.total(self) -> Money {
 }
 
 pub fn price(book: Book, claimed: [Code]) -> Bill {
+  from book
+
   claim every task in book.tasks { is_respected(task, result.verdicts) }
   claim every task in book.tasks {
     if claimed.has(task.code) { result.verdicts.has(task.code) }
@@ -42,6 +44,8 @@ fn in_book_order(book: Book, claimed: [Code]) -> List<Code> {
 }
 
 fn price_in_order(book: Book, claimed: [Code]) -> Bill {
+  from book
+
   combine(book, judge(book, Set.of(claimed)))
 }
 
@@ -80,7 +84,11 @@ fn combine(book: Book, take judged: Verdicts) -> Bill {
     }
   }
 
-  separate = book.tasks.filter(task => is_free(task.code, judged, combined))
+  var separate = List<read Task>()
+  for task in book.tasks {
+    if is_free(task.code, judged, combined) { separate.push(task) }
+  }
+
   Bill { verdicts: judged, separate, combinations }
 }
 

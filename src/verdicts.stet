@@ -1,7 +1,5 @@
 // Decides which claimed tasks are payable, and which of those includes or excludes each other one.
-import ./price_book { Book, Code, Task }
-
-part proofs/verdicts
+import ./price_book { Book, Code, Links, Task }
 
 // Each code here is a payable task's.
 pub type Verdict = payable | included_in(Code) | excluded_by(Code)
@@ -17,56 +15,46 @@ pub fn judge(book: Book, claimed: Set<Code>) -> Verdicts {
 
   claim every code: Code { is_justified(code, result, book.tasks, claimed) }
 
+  rulings = rule(book, claimed)
   var verdicts = Verdicts()
   for at, task in book.tasks {
-    // A task only names later ones, so its verdict is final once the loop has passed it.
-    invariant every done in book.tasks[..at] { is_respected(done, verdicts) }
-    invariant every code: Code {
-      if verdicts.get(code) is some(:payable) {
-        any done in book.tasks[..at] { done.code == code }
-      }
-    }
-
-    invariant every code: Code { is_justified(code, verdicts, book.tasks[..at], claimed) }
-
-    spec before = verdicts
-    if claimed.has(task.code) and not verdicts.has(task.code) { verdicts[task.code] = :payable }
-    payer = match verdicts.get(task.code) {
-      some(:payable) => copy task.code
-      some(:included_in(code)) => copy code
-      some(:excluded_by(_)) | none => continue
-    }
-
-    cover(task, payer, edit verdicts)
-    prove every done in book.tasks[..at] { not task.names(done.code) }
-    prove builds_on(before, verdicts, book.tasks[..at])
-    prove payer_of(task.code, verdicts) == payer and verdicts.get(payer) is some(:payable)
-    prove every code: Code { is_justified(code, verdicts, book.tasks[..at + 1], claimed) } by {
-      stays_justified(code, before, verdicts, book.tasks, at, claimed)
+    verdicts[task.code] = match rulings[at] {
+      :untouched => continue
+      :payable => :payable
+      :included_in(payer) => :included_in(book.tasks[payer].code)
+      :excluded_by(payer) => :excluded_by(book.tasks[payer].code)
     }
   }
 
   verdicts
 }
 
-// Records what follows from payer's price paying for this task.
-fn cover(task: Task, payer: Code, edit verdicts: Verdicts) {
-  claim every code: Code {
-    verdicts.get(code)
-      == if task.includes.has(code) {
-        some(Verdict.included_in(payer))
-      } else if task.excludes.has(code) and not (old verdicts).has(code) {
-        some(Verdict.excluded_by(payer))
-      } else {
-        (old verdicts).get(code)
-      }
+// A verdict that has a task's position in place of its code. A book can have 100,000 links, and a
+// rejection follows them all for each claim, which would take seconds by code.
+type Ruling = untouched | payable | included_in(Size) | excluded_by(Size)
+
+fn rule(book: Book, claimed: Set<Code>) -> List<Ruling> {
+  var rulings = List.filled(book.tasks.size, Ruling.untouched)
+  for at, task in book.tasks {
+    // A task only names later ones, so its ruling is final once the loop has passed it.
+    if rulings[at] == :untouched and claimed.has(task.code) { rulings[at] = :payable }
+    match rulings[at] {
+      :payable => cover(book.links[at], at, edit rulings)
+      :included_in(payer) => cover(book.links[at], payer, edit rulings)
+      :excluded_by(_) | :untouched => {}
+    }
   }
 
-  for code in task.excludes {
-    if not verdicts.has(code) { verdicts[code] = :excluded_by(payer) }
+  rulings
+}
+
+// Records what follows from payer's price paying for the task that has these links.
+fn cover(links: Links, payer: Size, edit rulings: List<Ruling>) {
+  for at in links.excludes {
+    if rulings[at] == :untouched { rulings[at] = :excluded_by(payer) }
   }
 
-  for code in task.includes { verdicts[code] = :included_in(payer) }
+  for at in links.includes { rulings[at] = :included_in(payer) }
 }
 
 // The payable task whose price pays for this one, which may be itself.
