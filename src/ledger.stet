@@ -13,13 +13,15 @@ import ./work_orders { WorkOrder }
 
 // ## Reading
 
-// The incident's claims, less the tasks that have been rejected.
+// The incident's claims, less the tasks that have been rejected. Most have no rejection, and
+// taking those apart too would slow every claim.
 fn standing_on(incident_id: Int) -> sql.Rows<Standing> {
+  rejections = access.rejections_on(incident_id)
   """
-    select id, crew_id, array(
-      select task from unnest(claim.tasks) as task where task <> all(array(
-        select unnest(rejection.tasks) from {access.rejections_on(incident_id)}
-        where claim_id = claim.id))) as tasks
+    select id, crew_id,
+      case when id not in (select claim_id from {rejections}) then tasks else array(
+        select task from unnest(claim.tasks) as task where task <> all(array(
+          select unnest(rejection.tasks) from {rejections} where claim_id = claim.id))) end as tasks
     from {access.claims_on(incident_id)}
     """
 }
