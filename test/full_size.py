@@ -56,6 +56,10 @@ def new_job(incident, tasks):
     return claim
 
 
+def reject(claim_id, server=0):
+    return call(OWNER, "/rejections", {"claim_id": claim_id, "reason": "r" * 500}, server)
+
+
 def check_total(incident, expected):
     [found] = call(OWNER, f"/incidents?incident={incident}")["items"]
     report = call(OWNER, f"/incidents/{found['id']}")
@@ -125,6 +129,40 @@ def busy_incident(mains):
     check_total("BUSY", 2 * MAX_PRICE)
 
 
+def long_incident(mains):
+    """Nine in ten of its 1,000 claims add a task, so a rejection prices all of the book each time."""
+    first = new_job("LONG", mains)(mains[:1])["id"]
+
+    # These are for 100 parts each, and all are included in the first claim's task.
+    subprocess.run(["psql", "-q", os.environ["DATABASE_URL"], "-c", f"""
+        insert into claim (incident_id, work_order_id, crew_id, tasks, due, payable)
+        select incident_id, work_order_id, crew_id, array(
+          select 'task-' || lpad(least(greatest(newest - back, 100), 999)::text, 8, '0')
+          from generate_series(0, 99) as back), 0, payable
+        from claim, generate_series(100, 1097) as newest where id = {first} order by newest
+        """], check=True)
+    claim = new_job("LONG", mains)
+    last = timed("claim for the 1,000th time", lambda: claim(mains))["id"]
+
+    outcome = timed("reject that claim", lambda: reject(last))
+    assert [payment["amount"] for payment in outcome["payments"]] == [-MAX_PRICE]
+    assert timed("show its statement", lambda: check_total("LONG", MAX_PRICE))["rejected"] == 100 * MAX_PRICE
+
+    # A rejection takes longer than a claim, and mustn't lose every race to one.
+    crews = [new_job("LONG", mains) for _ in range(4)]
+    with ThreadPoolExecutor(len(crews) + 2) as pool:
+        rejections = [pool.submit(reject, first + 1 + server, server) for server in range(2)]
+
+        def keep_claiming(claim):
+            claim(mains)
+            while not all(rejection.done() for rejection in rejections):
+                claim(mains)
+
+        timed("reject two more while crews claim", lambda: list(pool.map(keep_claiming, crews)))
+    assert [rejection.result()["payments"] for rejection in rejections] == [[], []]
+    check_total("LONG", 2 * MAX_PRICE)
+
+
 def many_crews():
     """A claim takes back the pay of a crew for each task, and the next one pays them all again."""
     parts = [f"part-{number}" for number in range(978)]
@@ -139,9 +177,14 @@ def many_crews():
     timed(f"{len(parts)} crews claim", lambda: [new_job("MANY", [part])([part]) for part in parts])
     board, ply = new_job("MANY", ["board"]), new_job("MANY", ["ply"])
     assert timed("all of them pay back", lambda: board(["board"]))["due"] == 0
-    assert timed("all of them are paid again", lambda: ply(["ply"]))["due"] == 40
+    receipt = timed("all of them are paid again", lambda: ply(["ply"]))
+    assert receipt["due"] == 40
     report = check_total("MANY", len(parts) * MAX_PRICE + 40)
     assert [crew["amount"] for crew in report["paid"]] == [MAX_PRICE] * len(parts) + [40]
+
+    outcome = timed("a rejection takes it all back", lambda: reject(receipt["id"]))
+    assert len(outcome["payments"]) == len(parts) + 1
+    check_total("MANY", 30)
 
 
 servers = []
@@ -151,7 +194,9 @@ try:
         servers.append(subprocess.Popen([os.environ["PROGRAM"]], env=settings))
         wait_until_ready(server)
     racing_crews()
-    busy_incident(largest_book())
+    mains = largest_book()
+    busy_incident(mains)
+    long_incident(mains)
     many_crews()
 finally:
     for process in servers:
