@@ -56,10 +56,14 @@ pub type Book {
   claim every task in @tasks {
     not task.includes.has(task.code) and not task.excludes.has(task.code)
   }
-  claim @links.size == @tasks.size and every at, task in @tasks {
-    are_positions_of(@links[at].includes, task.includes, @tasks)
-      and are_positions_of(@links[at].excludes, task.excludes, @tasks)
+  claim are_links_of(@links, @tasks)
+
+pub spec fn are_links_of(links: [Links], tasks: [Task]) -> Bool {
+  links.size == tasks.size and every at, task in tasks {
+    are_positions_of(links[at].includes, task.includes, tasks)
+      and are_positions_of(links[at].excludes, task.excludes, tasks)
   }
+}
 
 pub spec fn are_positions_of(positions: [Size], codes: [Code], tasks: [Task]) -> Bool {
   positions.size == codes.size
@@ -96,8 +100,16 @@ pub fn Book.new(draft: Draft) -> Book {
 }
 
 fn link(tasks: [Task]) -> List<Links> {
+  claim if succeeds { are_links_of(result, tasks) }
+
   var positions = Map<Code, Size>()
-  for at, task in tasks { positions[task.code] = at }
+  for at, task in tasks {
+    invariant every code: Code {
+      if positions.get(code) is some(found) { found < tasks.size and tasks[found].code == code }
+    }
+
+    positions[task.code] = at
+  }
 
   tasks.map(task => Links {
     includes: positions_of(task.code, task.includes, positions),
@@ -106,6 +118,10 @@ fn link(tasks: [Task]) -> List<Links> {
 }
 
 fn positions_of(code: Str, listed: [Code], positions: Map<Code, Size>) -> List<Size> {
+  claim if succeeds {
+    result.size == listed.size and every i, at in result { positions.get(listed[i]) == at }
+  }
+
   listed.map(task => positions.get(task) else fail Refusal { code, flaw: :unknown_task })
 }
 
@@ -237,6 +253,12 @@ fn place(code: Code, edit waiting: Map<Code, Task>, edit last_first: List<Task>)
 
 // In the order that by_precedence gives, a task can only name an earlier one by closing a circle.
 fn check_precedence(tasks: [Task]) {
+  claim if succeeds {
+    every later in 0..tasks.size {
+      every earlier in 0..later { not tasks[later].names(tasks[earlier].code) }
+    }
+  }
+
   var seen = Set<Code>()
   for at, task in tasks {
     invariant every earlier in 0..at { seen.has(tasks[earlier].code) }

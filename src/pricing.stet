@@ -85,7 +85,16 @@ fn combine(book: Book, take judged: Verdicts) -> Bill {
   }
 
   var separate = List<read Task>()
-  for task in book.tasks {
+  for at, task in book.tasks {
+    invariant separate == book.tasks[..at].filter(done => is_free(done.code, judged, combined))
+    invariant separate.sum(done => done.price)
+        + book.tasks[..at].sum(done => if combined.has(done.code) { done.price } else { 0 })
+      == book.tasks[..at].sum(done => if judged.get(done.code) == :payable {
+        done.price
+      } else {
+        0
+      })
+
     if is_free(task.code, judged, combined) { separate.push(task) }
   }
 

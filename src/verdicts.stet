@@ -1,6 +1,8 @@
 // Decides which claimed tasks are payable, and which of those includes or excludes each other one.
 import ./price_book { Book, Code, Links, Task }
 
+part proofs/verdicts
+
 // Each code here is a payable task's.
 pub type Verdict = payable | included_in(Code) | excluded_by(Code)
 
@@ -18,12 +20,22 @@ pub fn judge(book: Book, claimed: Set<Code>) -> Verdicts {
   rulings = rule(book, claimed)
   var verdicts = Verdicts()
   for at, task in book.tasks {
+    invariant says_the_same(verdicts, rulings, book.tasks, at)
+
     verdicts[task.code] = match rulings[at] {
       :untouched => continue
       :payable => :payable
       :included_in(payer) => :included_in(book.tasks[payer].code)
       :excluded_by(payer) => :excluded_by(book.tasks[payer].code)
     }
+  }
+
+  prove every at in 0..book.tasks.size { is_respected(book.tasks[at], verdicts) } by {
+    respected_by_code(book, rulings, verdicts, at)
+  }
+
+  prove every code: Code { is_justified(code, verdicts, book.tasks, claimed) } by {
+    justified_by_code(book, rulings, verdicts, claimed, code)
   }
 
   verdicts
@@ -34,14 +46,35 @@ pub fn judge(book: Book, claimed: Set<Code>) -> Verdicts {
 type Ruling = untouched | payable | included_in(Size) | excluded_by(Size)
 
 fn rule(book: Book, claimed: Set<Code>) -> List<Ruling> {
+  claim result.size == book.tasks.size
+  claim every at in 0..result.size { is_respected_at(at, result, book.links) }
+  claim every at in 0..result.size { has_cause(at, result, book, claimed, result.size) }
+  claim every at, task in book.tasks {
+    if claimed.has(task.code) { result[at] != :untouched }
+  }
+
   var rulings = List.filled(book.tasks.size, Ruling.untouched)
   for at, task in book.tasks {
     // A task only names later ones, so its ruling is final once the loop has passed it.
+    invariant rulings.size == book.tasks.size
+    invariant every done in 0..at { is_respected_at(done, rulings, book.links) }
+    invariant every other in 0..rulings.size { has_cause(other, rulings, book, claimed, at) }
+    invariant every done in 0..at {
+      if claimed.has(book.tasks[done].code) { rulings[done] != :untouched }
+    }
+
+    spec before = rulings
+    proof links_lead_on(book, at)
     if rulings[at] == :untouched and claimed.has(task.code) { rulings[at] = :payable }
     match rulings[at] {
       :payable => cover(book.links[at], at, edit rulings)
       :included_in(payer) => cover(book.links[at], payer, edit rulings)
       :excluded_by(_) | :untouched => {}
+    }
+
+    prove every done in 0..at { rulings[done] == before[done] }
+    prove every other in 0..rulings.size { has_cause(other, rulings, book, claimed, at + 1) } by {
+      keeps_its_cause(other, before, rulings, book, claimed, at)
     }
   }
 
@@ -50,6 +83,18 @@ fn rule(book: Book, claimed: Set<Code>) -> List<Ruling> {
 
 // Records what follows from payer's price paying for the task that has these links.
 fn cover(links: Links, payer: Size, edit rulings: List<Ruling>) {
+  proved require every at in links.includes + links.excludes { at < rulings.size }
+  claim rulings.size == (old rulings).size and every at in 0..rulings.size {
+    rulings[at]
+      == if links.includes.has(at) {
+        Ruling.included_in(payer)
+      } else if links.excludes.has(at) and (old rulings)[at] == :untouched {
+        Ruling.excluded_by(payer)
+      } else {
+        (old rulings)[at]
+      }
+  }
+
   for at in links.excludes {
     if rulings[at] == :untouched { rulings[at] = :excluded_by(payer) }
   }

@@ -1,0 +1,132 @@
+part of verdicts
+
+// ## By position
+// These are like payer_of, is_respected and is_justified.
+
+spec fn payer_at(at: Int, rulings: [Ruling]) -> Int? {
+  match rulings.get(at) {
+    some(:payable) => at
+    some(:included_in(payer)) => Int(payer)
+    else => none
+  }
+}
+
+spec fn is_respected_at(at: Int, rulings: [Ruling], links: [Links]) -> Bool {
+  own = links.get(at) else return false
+  if payer_at(at, rulings) is none { return true }
+  (every other in own.includes { rulings.get(other) is some(:included_in(_)) })
+    and every other in own.excludes {
+      rulings.get(other) is some(:included_in(_) | :excluded_by(_))
+    }
+}
+
+// The cause is among the book's first `done` tasks.
+spec fn has_cause(at: Size, rulings: [Ruling], book: Book, claimed: Set<Code>, done: Size) -> Bool {
+  if at >= rulings.size or rulings.size != book.tasks.size or done > rulings.size { return false }
+  match rulings[at] {
+    :untouched => true
+    :payable => at < done and claimed.has(book.tasks[at].code)
+    :included_in(payer) => payer < done and rulings[payer] == :payable and any cause in 0..done {
+      book.links[cause].includes.has(at) and payer_at(cause, rulings) == payer
+    }
+    :excluded_by(payer) => payer < done and rulings[payer] == :payable and any cause in 0..done {
+      book.links[cause].excludes.has(at) and payer_at(cause, rulings) == payer
+    }
+  }
+}
+
+proof fn links_lead_on(book: Book, at: Size) {
+  require at < book.tasks.size
+
+  claim every other in book.links[at].includes { at < other < book.tasks.size }
+  claim every other in book.links[at].excludes { at < other < book.tasks.size }
+}
+
+proof fn keeps_its_cause(
+  at: Size,
+  before: [Ruling],
+  after: [Ruling],
+  book: Book,
+  claimed: Set<Code>,
+  done: Size,
+) {
+  require before.size == after.size and done < after.size
+  require has_cause(at, before, book, claimed, done)
+  require every earlier in 0..done { after[earlier] == before[earlier] }
+
+  claim if after[at] == before[at] { has_cause(at, after, book, claimed, done + 1) }
+}
+
+// ## From positions to codes
+
+spec fn verdict_for(ruling: Ruling, tasks: [Task]) -> Verdict? {
+  match ruling {
+    :untouched => none
+    :payable => Verdict.payable
+    :included_in(payer) => Verdict.included_in((try tasks.get(payer)).code)
+    :excluded_by(payer) => Verdict.excluded_by((try tasks.get(payer)).code)
+  }
+}
+
+// The verdicts are the rulings on the first `done` tasks, and there are no others.
+spec fn says_the_same(verdicts: Verdicts, rulings: [Ruling], tasks: [Task], done: Size) -> Bool {
+  done <= tasks.size
+    and rulings.size == tasks.size
+    and (every at in 0..done {
+      verdicts.get(tasks[at].code) == verdict_for(rulings[at], tasks)
+        and verdicts.has(tasks[at].code) == (rulings[at] != :untouched)
+    })
+    and every code: Code {
+      if verdicts.has(code) {
+        any at in 0..done { tasks[at].code == code }
+      }
+    }
+}
+
+proof fn respected_by_code(book: Book, rulings: [Ruling], verdicts: Verdicts, at: Size) {
+  require says_the_same(verdicts, rulings, book.tasks, book.tasks.size)
+  require at < book.tasks.size and is_respected_at(at, rulings, book.links)
+
+  claim is_respected(book.tasks[at], verdicts)
+
+  spec task = book.tasks[at]
+  spec links = book.links[at]
+  if payer_at(at, rulings) is not none {
+    prove every i in 0..task.includes.size {
+      rulings[links.includes[i]] is :included_in(_)
+        and verdicts.get(task.includes[i]) is some(:included_in(_))
+    }
+
+    prove every i in 0..task.excludes.size {
+      rulings[links.excludes[i]] is :included_in(_) | :excluded_by(_)
+        and verdicts.get(task.excludes[i]) is some(:included_in(_) | :excluded_by(_))
+    }
+  }
+}
+
+proof fn justified_by_code(
+  book: Book,
+  rulings: [Ruling],
+  verdicts: Verdicts,
+  claimed: Set<Code>,
+  code: Code,
+) {
+  require says_the_same(verdicts, rulings, book.tasks, book.tasks.size)
+  require every at in 0..rulings.size { has_cause(at, rulings, book, claimed, rulings.size) }
+
+  claim is_justified(code, verdicts, book.tasks, claimed)
+
+  if book.tasks.find_where(task => task.code == code) is some(at) {
+    prove has_cause(at, rulings, book, claimed, rulings.size)
+    prove every cause in 0..rulings.size {
+      (not book.links[cause].includes.has(at) or book.tasks[cause].includes.has(code))
+        and (not book.links[cause].excludes.has(at) or book.tasks[cause].excludes.has(code))
+    }
+
+    prove every cause in 0..rulings.size {
+      if payer_at(cause, rulings) is some(payer) {
+        payer_of(book.tasks[cause].code, verdicts) == book.tasks.get(payer)?.code
+      }
+    }
+  }
+}
