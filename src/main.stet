@@ -9,7 +9,8 @@
 //   it got. See the claims in settlement.stet, and the one below that every claim is settled that
 //   way.
 // - Rejected work is paid for, or affects what any crew holds. A rejection settles the standing
-//   claims again in replay.stet, ledger.stet reads only those, and ledger.tests has a model check.
+//   claims again, and ledger.stet reads only those. See the claims in replay.stet and the one
+//   below. ledger.tests compares the server with a model.
 // - Saved payments don't add up, or have no payable amount to add up to, or leave a crew below
 //   zero, or prices, payments or rejections change afterward. The rules in database.stet refuse
 //   that.
@@ -33,6 +34,7 @@ import ./editions
 import ./incidents
 import ./ledger
 import ./rejections
+import ./replay
 import ./settlement
 import ./work_orders
 
@@ -45,6 +47,19 @@ claim before ledger.save(_, _, order, tasks, settled) inside db.change {
       and last ledger.history(_, incident_id) returned earlier
       and incident_id == order.incident_id
       and settled == settlement.settle(book, earlier, order.crew_id, tasks)
+  }
+}
+
+// Whichever route saves a rejection, it's settled from its incident's standing claims, less just
+// the rejected tasks, and from what each crew held, as they were read in the same transaction.
+claim before ledger.save_rejection(_, _, new, correction) inside db.change {
+  any editions.load(_, _) returned book {
+    last ledger.standing_claims(_, claims_on) returned standing
+      and last ledger.balances(_, balances_on) returned held
+      and claims_on == new.incident_id
+      and balances_on == new.incident_id
+      and correction
+        == replay.correct(book, replay.without(standing, new.claim_id, new.tasks), held)
   }
 }
 

@@ -46,6 +46,13 @@ fn add(by: Supervisor, edit tx: Tx, new: NewRejection) -> Created<Outcome> {
 
 // `listed` has all of the claim's tasks. The result is sorted, without repeats.
 fn tasks_to_reject(named: Tasks?, listed: [Code], standing: [Code]) -> List<Code> {
+  claim if succeeds {
+    not result.is_empty() and every code: Code {
+      result.has(code)
+        == (standing.has(code) and if named is some(codes) { codes.has(code) } else { true })
+    }
+  }
+
   tasks = if named is some(codes) { codes[..] } else { standing }
   if tasks.find_where(code => not listed.has(code)) is some(at) {
     fail api.refuse("tasks[{at}]", "isn't a task of this claim", code: "not_claimed")

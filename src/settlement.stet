@@ -212,17 +212,17 @@ spec fn stays_in_credit(crew_id: Int, balances: [Balance], payments: [Payment]) 
   held_after(crew_id, balances, payments) >= 0
 }
 
-spec fn held_after(crew_id: Int, balances: [Balance], payments: [Payment]) -> Money {
+pub spec fn held_after(crew_id: Int, balances: [Balance], payments: [Payment]) -> Money {
   balances.sum(balance => if balance.crew_id == crew_id { balance.amount } else { 0 })
     + payments.sum(payment => if payment.crew_id == crew_id { payment.amount } else { 0 })
 }
 
 // The own prices of the tasks that this crew was first to claim.
-spec fn ceiling_of(crew_id: Int, book: Book, claimed: [Work]) -> Money {
+pub spec fn ceiling_of(crew_id: Int, book: Book, claimed: [Work]) -> Money {
   book.tasks.sum(task => if first_to_claim(task.code, claimed) == crew_id { task.price } else { 0 })
 }
 
-spec fn first_to_claim(code: Code, claimed: [Work]) -> Int? {
+pub spec fn first_to_claim(code: Code, claimed: [Work]) -> Int? {
   claimed.first_where(work => work.task == code)?.crew_id
 }
 
