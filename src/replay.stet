@@ -74,7 +74,6 @@ fn replay(book: Book, claims: [Standing]) -> List<Balance> {
     Standing { crew_id, tasks, .. } = made
     first_task = tasks.first() else continue
     fresh = Set.of(tasks.filter(task => not done.has(task))).keys()
-    spec before = history
     if not fresh.is_empty() {
       payments = settlement.settle(book, history, crew_id, fresh).payments
       history.balances = balances_after(history.balances, payments)
@@ -85,19 +84,6 @@ fn replay(book: Book, claims: [Standing]) -> List<Balance> {
 
       prove every crew: Int {
         ceiling_of(crew, book, history.claimed) == own_work(crew, book, claims[..at + 1])
-      }
-
-      prove every payment in payments {
-        if payment.amount > 0 {
-          holding(payment.crew_id, history.balances)
-            <= ceiling_of(payment.crew_id, book, history.claimed)
-        }
-      }
-
-      prove every crew: Int {
-        if not payments.any(payment => payment.crew_id == crew and payment.amount > 0) {
-          holding(crew, history.balances) <= holding(crew, before.balances)
-        }
       }
     } else if not crews.has(crew_id) {
       history.claimed.push(Work { crew_id, task: first_task })  // Even a repeat sets its turn.

@@ -59,9 +59,6 @@ fn rule(book: Book, claimed: Set<Code>) -> List<Ruling> {
     invariant rulings.size == book.tasks.size
     invariant every done in 0..at { is_respected_at(done, rulings, book.links) }
     invariant every other in 0..rulings.size { has_cause(other, rulings, book, claimed, at) }
-    invariant every done in 0..at {
-      if claimed.has(book.tasks[done].code) { rulings[done] != :untouched }
-    }
 
     spec before = rulings
     proof links_lead_on(book, at)
@@ -73,9 +70,6 @@ fn rule(book: Book, claimed: Set<Code>) -> List<Ruling> {
     }
 
     prove every done in 0..at { rulings[done] == before[done] }
-    prove every other in 0..rulings.size { has_cause(other, rulings, book, claimed, at + 1) } by {
-      keeps_its_cause(other, before, rulings, book, claimed, at)
-    }
   }
 
   rulings

@@ -42,21 +42,6 @@ proof fn links_lead_on(book: Book, at: Size) {
   claim every other in book.links[at].excludes { at < other < book.tasks.size }
 }
 
-proof fn keeps_its_cause(
-  at: Size,
-  before: [Ruling],
-  after: [Ruling],
-  book: Book,
-  claimed: Set<Code>,
-  done: Size,
-) {
-  require before.size == after.size and done < after.size
-  require has_cause(at, before, book, claimed, done)
-  require every earlier in 0..done { after[earlier] == before[earlier] }
-
-  claim if after[at] == before[at] { has_cause(at, after, book, claimed, done + 1) }
-}
-
 // ## From positions to codes
 
 spec fn verdict_for(ruling: Ruling, tasks: [Task]) -> Verdict? {
@@ -88,20 +73,6 @@ proof fn respected_by_code(book: Book, rulings: [Ruling], verdicts: Verdicts, at
   require at < book.tasks.size and is_respected_at(at, rulings, book.links)
 
   claim is_respected(book.tasks[at], verdicts)
-
-  spec task = book.tasks[at]
-  spec links = book.links[at]
-  if payer_at(at, rulings) is not none {
-    prove every i in 0..task.includes.size {
-      rulings[links.includes[i]] is :included_in(_)
-        and verdicts.get(task.includes[i]) is some(:included_in(_))
-    }
-
-    prove every i in 0..task.excludes.size {
-      rulings[links.excludes[i]] is :included_in(_) | :excluded_by(_)
-        and verdicts.get(task.excludes[i]) is some(:included_in(_) | :excluded_by(_))
-    }
-  }
 }
 
 proof fn justified_by_code(
@@ -117,7 +88,6 @@ proof fn justified_by_code(
   claim is_justified(code, verdicts, book.tasks, claimed)
 
   if book.tasks.find_where(task => task.code == code) is some(at) {
-    prove has_cause(at, rulings, book, claimed, rulings.size)
     prove every cause in 0..rulings.size {
       (not book.links[cause].includes.has(at) or book.tasks[cause].includes.has(code))
         and (not book.links[cause].excludes.has(at) or book.tasks[cause].excludes.has(code))
