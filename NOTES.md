@@ -70,7 +70,7 @@
 - In a rejection, `"tasks": null` is the same as leaving `tasks` out, and an empty list is refused.
 - Rejected codes are sorted by their bytes, so `Z` comes before `a`.
 - The first release's claims have no payable amount, and stay that way. Their incidents carry on,
-  but take no payment until a claim that has one, or a rejection. That release can't be run again.
+  but take no payment until a claim that has one, or a rejection. No earlier release can be run again.
 - A crew may infer what it can about others' work from its own payments, and from gaps in ids.
 - Accounts aren't deleted. To shut one out, the owner issues it a new token and keeps that.
   A write that's on its way is then refused, but a read or a save that has begun may finish.

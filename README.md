@@ -4,7 +4,8 @@ An HTTP service on Postgres that checks crews' claims for bus shelter repairs ag
 The owner publishes the book and enters work orders, and crews claim finished work in parts. At each
 claim, the service prices all that has been claimed for that shelter and incident, and records the
 difference from earlier payments. Supervisors see the payable amount, the reason for each reduction
-and the tasks still undone. It records what's owed, and doesn't move money.
+and the tasks still undone, and can reject work that was wrongly claimed. It records what's owed, and
+doesn't move money.
 
 ## Running it
 
@@ -15,6 +16,9 @@ Postgres 14 or later has to be installed, but needn't be running.
 
 `stet release` builds it for the database that `DATABASE_URL` names. `HOST` and `PORT` say where it
 listens, and `HOSTS` which names it answers to. Several copies can share a database.
+
+A build from before there were rejections won't start on a database that this one has opened. Stop
+any that's still running, since it would show rejected work as done, and canceled orders as open.
 
 On a new database, in another shell that has the same `ADMIN_TOKEN`:
 
@@ -49,7 +53,7 @@ call $ADMIN_TOKEN /incidents/1
     "explanation": "'Fit seals' is included in 'Replace glass'."},
    {"tasks": ["sweep"], "amount": 25.00, "reason": "included", "by": "glass",
     "explanation": "'Sweep up' is included in 'Replace glass'."}],
- "undone": ["wash"],
+ "undone": ["wash"], "rejected": 0.00,
  "paid": [{"crew_id": 2, "amount": 180.00}]}
 ```
 
@@ -73,6 +77,27 @@ its ceiling, in the order of their first claims. Those are payments of the same 
 If a claim lowers the total, the excess is owed back, as a negative payment. NOTES.md has the finer
 rules.
 
+## Rejecting work
+
+```sh
+call $ADMIN_TOKEN /rejections --json '{"claim_id": 3, "reason": "Wrong shelter", "tasks": ["glass"]}'
+# {"id":1,"payable":65.00,"payments":[{"crew_id":2,"amount":-115.00}]}
+```
+
+Without `tasks`, it rejects all that still *stands* on the claim, which is what hasn't been rejected
+yet. A task that the claim doesn't list is 422 `not_claimed`. Failing that, one that's already
+rejected there, or a claim with nothing standing, is 409 `already_rejected`.
+
+From then on, the incident is as if those tasks had never been on that claim. What stands of its
+claims is settled again, in their order and by today's rules. The rejection has a payment for each
+crew whose holding changes: paybacks first, and then the others, each by rising crew id. It may pay
+one crew while taking from another, and it may raise the total.
+
+Saved claims and payments don't change. A listed claim has the codes that have been `rejected`. A
+rejection's payments have its `rejection_id`, which is null for a claim's, and the rejected claim's
+`claim_id`. The statement is that of the standing claims alone, and its `rejected` is the rejected
+tasks' own prices, counted as `claimed` counts them.
+
 ## Routes
 
 An account's role is `crew`, `supervisor` or `owner`. The owner can do all that a supervisor can.
@@ -85,9 +110,10 @@ An account's role is `crew`, `supervisor` or `owner`. The owner can do all that 
 | `POST /price-books` | owner | Publishes a whole new edition |
 | `GET /price-books/current`, `/price-books/:id` | any account | Shows an edition |
 | `POST /work-orders` | owner | Orders tasks from a crew |
-| `DELETE /work-orders/:id` | owner | Cancels an order that has no claims |
+| `DELETE /work-orders/:id` | owner | Cancels an order that has no standing claims |
 | `POST /claims` | the order's crew | Claims tasks, and says what that crew is `due` |
-| `GET /work-orders`, `/claims`, `/payments` | supervisor, or a crew for its own | Lists them, by `?incident_id=` or `?crew_id=` |
+| `POST /rejections` | supervisor | Rejects a claim or some of its tasks, with a `reason` |
+| `GET /work-orders`, `/claims`, `/rejections`, `/payments` | supervisor, or a crew for its own | Lists them, by `?incident_id=` or `?crew_id=` |
 | `GET /work-orders/:id` | supervisor, or its crew | Shows an order |
 | `GET /incidents` | supervisor | Lists them, by `?shelter=` or `?incident=` |
 | `GET /incidents/:id` | supervisor | Shows the statement above |
@@ -106,10 +132,13 @@ an `Idempotency-Key` header. A refusal has an `error`, and often a `code` and th
   a duplicate. For two broken panels, give each its own code in the book.
 - An incident never closes. If a shelter's old reference is used again, the new work joins the old
   incident, at its prices, and a task that was done both times is paid once.
-- A claim can't be withdrawn, even if it was a mistake. Claims and payments are final.
+- A crew can't withdraw a claim, so a supervisor has to reject it. Claims, rejections and payments
+  are final, and work that was rejected by mistake has to be claimed again, as a new claim.
+- A rejection settles its whole incident again. With 1,000 claims on the largest book, that takes
+  under half a second, or a few seconds while crews claim as fast as they can.
 - A book can have 1,000 tasks and 200 combinations in 2 MB, with up to 50 codes in each of their
-  lists, and prices from 0 to 10,000,000.00. An order or a claim lists up to 100 tasks, and an order
-  takes up to 1,000 claims.
+  lists, and prices from 0 to 10,000,000.00. An order, a claim or a rejection lists up to 100 tasks,
+  and a reason has up to 500 characters. An order takes up to 1,000 claims, counting rejected ones.
 
 ## What's proved, and what isn't
 
@@ -138,11 +167,25 @@ Of settling a claim:
 - On every route, a claim is saved only if its tasks are part of its work order. It's settled from
   the edition and the history that the same request read for that order's incident.
 
+Of a rejection:
+- It rejects just the tasks that were named, or all that stand on the claim, and never one that
+  doesn't stand there.
+- Its payable amount is the total for the tasks that still stand.
+- It leaves no crew below zero, or above the own prices of the tasks that it was first to claim among
+  those that stand. So a crew with nothing standing holds nothing.
+- It has one payment at most for a crew, and none for 0.00. Paybacks come first, and each group is by
+  rising crew id.
+- On every route, it's settled from the standing claims and the holdings that the same request read
+  for its incident, less its own tasks.
+
+That each crew then holds *exactly* what it would have without the rejected tasks is only tested.
+
 Of a book that passed the checks for publishing:
 - The total is never more than the claimed tasks cost at their own prices.
 - A statement's payable amount is that total. It's also the sum of the charges, and what was claimed
   less the reductions, to the cent.
-- Its `ordered` is the total for the ordered tasks.
+- Its `ordered` is the total for the ordered tasks, and its `rejected` is the rejected ones' own
+  prices.
 - Each reduction has the right amount, and a reason and a cause that the book bears out.
 - Every task that's repeated, included or excluded has its reduction, and so does every combination
   that's used.
@@ -155,12 +198,13 @@ a reply holds.
 ### Checked as it runs
 
 The database refuses a commit, from this server or any other program, that would:
-- leave an incident's payments adding up to anything but the payable amount that its latest claim
-  recorded.
+- leave an incident's payments adding up to anything but the payable amount that its latest claim or
+  rejection recorded.
 - save a claim with no payable amount. The first release's claims have none, so one of its incidents
-  is first checked at its next claim, and no payment can be added to it before then.
+  is first checked at its next claim or rejection, and no payment can be added to it before then.
+- save a claim that doesn't name its incident's latest rejection in `last_rejection_id`, if it has one.
 - take a crew's balance for an incident below zero.
-- change or delete a saved edition, claim or payment, or change an incident.
+- change or delete a saved edition, claim, rejection or payment, or change an incident.
 - store a token for the first account.
 
 The database doesn't price work or know a crew's ceiling, so it takes another program's word for the
@@ -170,23 +214,28 @@ Arithmetic is checked for overflow.
 
 ### Only tested
 
-These are compared with a slow model of the rules (src/model.tests), on randomly drawn books, orders
-and claims:
-- That valid books, orders and claims are accepted, and that a flawed book is refused.
+These are compared with a slow model of the rules (src/model.tests), on randomly drawn books, orders,
+claims and rejections:
+- That valid books, orders, claims and rejections are accepted, and that a flawed book is refused.
 - Grouping claims by incident, keeping its edition, and reading its book and its history back,
   including who claimed what first and what each crew holds.
-- Finding the tasks on an incident's current work orders.
+- Finding the tasks on an incident's current work orders, and those that stand or are rejected.
+- Which orders can be canceled, and which incidents stay.
+- That after a rejection, each crew holds what the standing claims alone would have given it, and
+  later claims go on from there, including when rejections and claims race.
 - Saving each claim and its payments, and telling the crew what it's `due`, including when claims
   race or the server restarts.
 - Which crew pays back first, and the order in which a claim's payments are listed.
 - The statement as it's sent, including each charge's code, name and amount.
 
 These have tests of their own:
-- Claims that are retried, or meet a crash partway.
+- Claims and rejections that are retried, or meet a crash partway.
+- Rejections on an incident that the first release settled, and on one with 1,000 claims on the
+  largest book.
 - Orders, claims and cancellations that race, a busy incident on the largest book, and a rise that
   978 crews share.
 - That a token which has been replaced saves nothing, even by a request that was on its way.
 - The wording of a reduction's `explanation`.
 - Who may see and do what, and that no reply to a crew depends on which tasks another was ordered to
-  do or has claimed. What it's paid on an incident that they share is an exception, and so are gaps
-  in ids (see NOTES.md).
+  do, has claimed or has had rejected. What it's paid on an incident that they share is an
+  exception, and so are gaps in ids (see NOTES.md).
