@@ -1,9 +1,10 @@
 # Notes
 
 ## Open questions for the owner
-- Should a claim with nothing standing still count toward its order's 1,000 claims? For now it does,
-  since it stays saved and listed, and "counts as never made" is read as being about the money. A
-  crew whose order is full needs a new order to claim a rejected task again.
+- On a shared incident, should a slip say how other crews' work changed a crew's pay? For now it
+  doesn't, since rules 6 and 12 keep that from the crew. Its reductions are those of its own standing
+  claims alone, and the rest is an `adjustment` with no reason, so the crew still has to ask a
+  supervisor about that. It can also list a reduction that another crew's work has since replaced.
 
 ## Rules that must always hold
 1. A task that a combined rate includes is never paid separately as well, and nor is one that paid
@@ -25,6 +26,9 @@
     rejection holds exactly what it would if the rejected tasks had never been claimed.
 11. No rejection is changed or deleted, whichever program writes to the database.
 12. A crew learns nothing of another crew's rejection, beyond its own payments and gaps in ids.
+13. A slip's `claimed`, less its reductions, plus its `adjustment`, is its `paid`, to the cent.
+14. A slip depends on other crews' work only through its own crew's payments, whoever reads it.
+15. Reading a slip saves nothing.
 
 ## Other rules
 - An incident is priced by the edition that was current at its first work order, and later orders can
@@ -32,6 +36,8 @@
   had a claim.
 - An order can be canceled if nothing stands on its claims. Its claims, rejections and payments stay
   listed.
+- A claim with nothing standing still counts toward its order's 1,000, so a crew whose order is full
+  needs a new order to claim a rejected task again.
 - Codes, shelters and incident references are 1 to 40 letters, digits, dots, hyphens or underscores.
   Shelters and references are kept in upper case, and a task's code has to match exactly.
 - The same incident reference at two shelters is two incidents.
@@ -71,6 +77,9 @@
 - Rejected codes are sorted by their bytes, so `Z` comes before `a`.
 - The first release's claims have no payable amount, and stay that way. Their incidents carry on,
   but take no payment until a claim that has one, or a rejection. No earlier release can be run again.
+- A slip's reductions are the ones that the statement would have if its crew's standing claims were
+  the incident's only ones. So a duplicate counts only that crew's repeats.
+- A slip that the caller can't read gets the same 404 as one that doesn't exist.
 - A crew may infer what it can about others' work from its own payments, and from gaps in ids.
 - Accounts aren't deleted. To shut one out, the owner issues it a new token and keeps that.
   A write that's on its way is then refused, but a read or a save that has begun may finish.
