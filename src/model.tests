@@ -1,7 +1,8 @@
 // A slow, plain version of the rules in NOTES.md, for tests to compare the service with. It reads a
 // book as the owner wrote it, and mustn't call any of the code that it checks.
 import ./price_book { Code, Combination, Draft, Money, Task }
-import ./statement { Reason, Statement }
+import ./slip { Slip }
+import ./statement { Reason, Reduction, Statement }
 
 fn task_named(draft: Draft, code: Code) -> Task {
   draft.tasks.first_where(task => task.code == code) else panic("the book has this task")
@@ -149,18 +150,33 @@ pub fn expect_statement(statement: Statement, draft: Draft, ordered: [Code], cla
   expect statement.payable == statement.claimed - statement.reductions.sum(shown => shown.amount)
   expect statement.charges.map(shown => (shown.code, shown.name, shown.amount)).sorted()
     == charges(draft, claimed)
+  expect_reductions(statement.reductions, draft, claimed)
 
+  done = work_in(draft, claimed)
+  expect statement.undone == work_in(draft, ordered).filter(code => not done.has(code))
+}
+
+fn expect_reductions(reductions: [Reduction], draft: Draft, claimed: [Code]) {
   expected = cuts(draft, claimed)
-  expect statement.reductions.size == expected.size
+  expect reductions.size == expected.size
   for cut in expected {
-    expect statement.reductions.any(shown => {
+    expect reductions.any(shown => {
       (shown.tasks, shown.amount, shown.reason) == (cut.tasks, cut.amount, cut.reason)
         and cut.causes.has(shown.by)
     })
   }
+}
 
-  done = work_in(draft, claimed)
-  expect statement.undone == work_in(draft, ordered).filter(code => not done.has(code))
+// ## A slip
+
+// The tasks are the crew's own, each as many times as it was claimed.
+pub fn expect_slip(slip: Slip, draft: Draft, standing: [Code], rejected: [Code], paid: Money) {
+  expect slip.claimed == full_price(draft, standing)
+  expect slip.rejected == full_price(draft, rejected)
+  expect_reductions(slip.reductions, draft, standing)
+  expect slip.adjustment == paid - total(draft, standing)
+  expect slip.paid == paid
+  expect slip.claimed - slip.reductions.sum(shown => shown.amount) + slip.adjustment == paid
 }
 
 // ## Payments, each of which is a crew's id and an amount
