@@ -107,7 +107,7 @@ pub fn editions_to_publish(_: Owner) -> sql.Writable<Editions, sql.Everyone> { E
 pub type Incidents {}
 Incidents is tables.Shared { name = "incident" }
 
-// A crew is only shown those that its own work orders name.
+// A crew is only shown those that its own work orders or claims name.
 pub fn incidents() -> sql.Rows<Incidents> { Incidents.rows().read_only() }
 pub fn incidents_to_change(_: Owner) -> sql.Writable<Incidents, sql.Everyone> { Incidents.rows() }
 

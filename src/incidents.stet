@@ -1,10 +1,12 @@
-// What supervisors see of each incident, across all of its work orders and crews.
+// What supervisors see of each incident, across all of its work orders and crews, and the slip
+// that shows a crew its own part.
 import error
 import format { Flat }
 import json { Json }
 import sql { Row }
 import server/db { Page, Tx }
-import server/http { Staff }
+import server/http { MaybeStaff, Staff }
+import server/row
 import server/verbs { Verbs }
 import ./access { Login }
 import ./api { Paging }
@@ -12,11 +14,13 @@ import ./editions
 import ./ledger
 import ./price_book { Code, Money }
 import ./settlement { Balance }
+import ./slip { Slip }
 import ./statement { Statement }
 
 pub fn add_routes(edit router: http.Router<Login>) {
   router.read("GET /incidents", list)
   router.query("GET /incidents/:id", show)
+  router.query("GET /incidents/:id/slips/:crew_id", show_slip)
 }
 
 data Incident is Json { id: Int, shelter: Text, incident: Text, price_book_id: Int }
@@ -52,4 +56,13 @@ fn show(staff: Staff<Login>, edit tx: Tx, id: Int) -> Report {
     rejected: statement.at_own_prices(book, ledger.rejected_tallies(edit tx, id)),
     paid: ledger.balances(edit tx, id),
   }
+}
+
+data CrewSlip is Json { incident_id: Int, crew_id: Int, slip: Flat<Slip> }
+
+fn show_slip(user: MaybeStaff<Login>, edit tx: Tx, id: Int, crew_id: Int) -> CrewSlip {
+  share = error.found(ledger.share_of(edit tx, user, id, crew_id))
+  incident = row.required(tx.find<Incident>(access.incidents(), id))
+  book = editions.load(edit tx, incident.price_book_id)
+  CrewSlip { incident_id: id, crew_id, slip: Flat(Slip(book, share)) }
 }

@@ -1,7 +1,7 @@
 import keys
-import server/scenarios
+import server/scenarios { anonymous }
 import ./sample
-import ./scene { new_account, new_job, order, owner, with_book, with_tangled_book }
+import ./scene { Job, new_account, new_job, order, owner, with_book, with_tangled_book }
 
 with scenarios
 with Keys, keys.KeyChecks = scene.test_keys()
@@ -90,5 +90,124 @@ test "work that's split between claims and crews is paid what one claim for it i
     report = json.decode<Report>(owner().get("/incidents/1").body)
     expect report.paid.sum(balance => balance.amount).text() == at_once
     expect report.statement.value.payable.text() == at_once
+  })
+}
+
+// ## Slips
+
+// Each of the slip's amounts and reductions, in the order that they add up in.
+fn slip_lines(job: Job) -> List<Text> {
+  shown = json.decode<Slip>(job.slip().body)
+  ["claimed {shown.claimed}, rejected {shown.rejected}"]
+    + shown.reductions.map(
+      cut => "{cut.amount} for {cut.tasks.join(" ")}, {cut.reason} by {cut.by}"
+    )
+    + ["adjustment {shown.adjustment}, paid {shown.paid}"]
+}
+
+test "a crew, a supervisor and the owner read the same slip, at the incident's prices" {
+  with_tangled_book(() => {
+    (ann, sue) = (new_job("ann", ["sweep", "glass"]), new_account("sue", "supervisor"))
+    expect [ann.due_for(["sweep"]), ann.due_for(["glass"])] == ["25.00", "155.00"]
+
+    expected = `{"incident_id":1,"crew_id":2,"claimed":205.00,"rejected":0.00,"reductions":[`
+      + `{"tasks":["sweep"],"amount":25.00,"reason":"included","by":"glass",`
+      + `"explanation":"'The sweep job' is included in 'The glass job'."}],`
+      + `"adjustment":0.00,"paid":180.00}`
+    for client in [ann.crew.client, sue.client, owner()] {
+      reply = client.get("/incidents/1/slips/{ann.crew.id}")
+      expect (reply.status(), reply.body) == (200, expected)
+    }
+
+    var dearer = sample.tangled_draft()
+    dearer.tasks[0] = sample.task("glass", 200, includes: ["sweep"])
+    expect scene.publish_book(dearer).status() == 201
+    expect ann.slip().body == expected
+  })
+}
+
+test "a slip counts repeats, and covers all of its crew's orders" {
+  with_tangled_book(() => {
+    ann = new_job("ann", ["seat", "bin"])
+    _ = ann.submit(["seat", "bin", "bin"])
+    expect slip_lines(ann) == [
+      "claimed 300.00, rejected 0.00",
+      "100.00 for bin, duplicate by bin",
+      "80.00 for seat bin, combined by pair",
+      "adjustment 0.00, paid 120.00",
+    ]
+
+    _ = Job { ..ann, order_id: order(ann.crew, ["bolts"]).int_at("id") }.submit(["bolts"])
+    expect slip_lines(ann) == [
+      "claimed 310.00, rejected 0.00",
+      "100.00 for bin, duplicate by bin",
+      "10.00 for seat bin bolts, combined by set",
+      "adjustment 0.00, paid 200.00",
+    ]
+  })
+}
+
+test "a slip loses a reduction when its cause is rejected" {
+  with_tangled_book(() => {
+    ann = new_job("ann", ["glass", "board"])
+    _ = ann.submit(["glass"])
+    board = ann.claim_id_for(["board"])
+    expect slip_lines(ann) == [
+      "claimed 210.00, rejected 0.00",
+      "180.00 for glass, excluded by board",
+      "adjustment 0.00, paid 30.00",
+    ]
+
+    sue = new_account("sue", "supervisor")
+    expect sue.client.post("/rejections", scene.rejection_body(board)).status() == 201
+    expect slip_lines(ann) == ["claimed 180.00, rejected 30.00", "adjustment 0.00, paid 180.00"]
+  })
+}
+
+test "a crew that hasn't claimed has an empty slip, until its order is canceled" {
+  is_shared = each(false, true)
+  with_tangled_book(() => {
+    ann = new_job("ann", ["glass"])
+    if is_shared { _ = new_job("bo", ["glass"]).submit(["glass", "sweep"]) }
+    expect slip_lines(ann) == ["claimed 0.00, rejected 0.00", "adjustment 0.00, paid 0.00"]
+
+    expect owner().delete("/work-orders/{ann.order_id}").status() == 204
+    expect ann.slip().status() == 404
+  })
+}
+
+test "a crew that has claimed keeps its slip after its order is canceled" {
+  with_tangled_book(() => {
+    ann = new_job("ann", ["glass"])
+    _ = scene.reject(ann.claim_id_for(["glass"]))
+    expect owner().delete("/work-orders/{ann.order_id}").status() == 204
+    expect slip_lines(ann) == ["claimed 0.00, rejected 180.00", "adjustment 0.00, paid 0.00"]
+  })
+}
+
+test "another crew's slip gets the same 404 as one that doesn't exist" {
+  with_tangled_book(() => {
+    (ann, bo) = (new_job("ann", ["seat"]), new_job("bo", ["seat"], incident: "LATER"))
+    (cy, sue) = (new_job("cy", ["bin"]), new_account("sue", "supervisor"))
+    _ = (ann.submit(["seat"]), bo.submit(["seat"]))
+
+    missing = owner().get("/incidents/99/slips/{ann.crew.id}")
+    expect missing.status() == 404
+    for (client, incident_id, crew_id) in [
+      (bo.crew.client, 1, bo.crew.id),
+      (sue.client, 1, bo.crew.id),
+      (bo.crew.client, 1, ann.crew.id),
+      (cy.crew.client, 1, ann.crew.id),
+      (ann.crew.client, 1, cy.crew.id),
+      (ann.crew.client, 99, ann.crew.id),
+      (sue.client, 1, 99),
+      (sue.client, 1, sue.id),
+    ] {
+      reply = client.get("/incidents/{incident_id}/slips/{crew_id}")
+      expect (reply.status(), reply.body) == (404, missing.body)
+    }
+
+    expect anonymous().get("/incidents/1/slips/{ann.crew.id}").status() == 401
+    expect ann.crew.client.get("/incidents/1").status() == 403
   })
 }

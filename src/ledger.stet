@@ -3,26 +3,32 @@
 import json { Json }
 import sql { Row }
 import server/db { Tx }
+import server/http { MaybeStaff }
 import server/row
-import ./access { Claimant, Supervisor }
+import ./access { Claimant, Claims, Login, Rejections, Supervisor }
+import ./api { Filter }
 import ./price_book { Book, Code, Money }
 import ./replay { Correction, Standing }
 import ./settlement { Balance, History, Settlement, Work }
+import ./slip { Share }
 import ./statement { Tally }
 import ./work_orders { WorkOrder }
 
 // ## Reading
 
-// The incident's claims, less the tasks that have been rejected. Most have no rejection, and
-// taking those apart too would slow every claim.
 fn standing_on(incident_id: Int) -> sql.Rows<Standing> {
-  rejections = access.rejections_on(incident_id)
+  standing_of(access.claims_on(incident_id), access.rejections_on(incident_id))
+}
+
+// These claims, less the tasks that have been rejected. Most have no rejection, and taking those
+// apart too would slow every claim.
+fn standing_of(claims: sql.Rows<Claims>, rejections: sql.Rows<Rejections>) -> sql.Rows<Standing> {
   """
     select id, crew_id,
       case when id not in (select claim_id from {rejections}) then tasks else array(
         select task from unnest(claim.tasks) as task where task <> all(array(
           select unnest(rejection.tasks) from {rejections} where claim_id = claim.id))) end as tasks
-    from {access.claims_on(incident_id)}
+    from {claims}
     """
 }
 
@@ -40,19 +46,47 @@ pub fn has_standing_work(edit tx: Tx, incident_id: Int, order_id: Int) -> Bool {
 }
 
 pub fn tallies(edit tx: Tx, incident_id: Int) -> List<Tally> {
+  count_standing(edit tx, standing_on(incident_id))
+}
+
+fn count_standing(edit tx: Tx, standing: sql.Rows<Standing>) -> List<Tally> {
   tx.all<Tally>("""
-    select task, count(*) as times from {standing_on(incident_id)}, unnest(tasks) as task
+    select task, count(*) as times from {standing}, unnest(tasks) as task
     group by task order by task
     """)
 }
 
 pub fn rejected_tallies(edit tx: Tx, incident_id: Int) -> List<Tally> {
+  count_rejected(edit tx, access.claims_on(incident_id), access.rejections_on(incident_id))
+}
+
+fn count_rejected(
+  edit tx: Tx,
+  claims: sql.Rows<Claims>,
+  rejections: sql.Rows<Rejections>,
+) -> List<Tally> {
   tx.all<Tally>("""
     select task, count(*) as times
-    from {access.rejections_on(incident_id)} join {access.claims_on(incident_id)} on claim.id = claim_id,
-      unnest(claim.tasks) as task
+    from {rejections} join {claims} on claim.id = claim_id, unnest(claim.tasks) as task
     where task = any(rejection.tasks) group by task
     """)
+}
+
+// It's none unless the crew has a current order there or has claimed there, and the user may see
+// it.
+pub fn share_of(edit tx: Tx, user: MaybeStaff<Login>, incident_id: Int, crew_id: Int) -> Share? {
+  only = Filter { incident_id, crew_id }
+  orders = only.apply(access.visible_work_orders(user))
+  claims = only.apply(access.visible_claims(user))
+  rejections = only.apply(access.visible_rejections(user))
+  payments = only.apply(access.visible_payments(user))
+
+  _ = try tx.one<Int>("select id from {orders} union all select id from {claims} limit 1")
+  Share {
+    standing: count_standing(edit tx, standing_of(claims, rejections)),
+    rejected: count_rejected(edit tx, claims, rejections),
+    paid: row.required(tx.one<Money>("select coalesce(sum(amount), 0) from {payments}")),
+  }
 }
 
 // The crew that was paid last comes first. Paying back doesn't count as being paid. The latest

@@ -28,12 +28,16 @@ fn set_up_crew(name: Str) -> Customer {
     _ = job.crew.client.get("{list}?after={job.crew.client.get("{list}?limit=1").text_at("next")}")
   }
 
+  incident_id = job.crew.client.get("/work-orders/{job.order_id}").int_at("incident_id")
+  _ = job.crew.client.get("/incidents/{incident_id}/slips/{job.crew.id}")
+
   Customer {
     people: [job.crew.client],
     staff: [owner(), supervisor],
     staff_only: [
       "/accounts/*",
-      "/incidents/*",
+      "/incidents",
+      "/incidents/:id",
       "POST /price-books",
       "POST /rejections",
       "POST DELETE /work-orders/*",

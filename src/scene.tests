@@ -130,3 +130,6 @@ pub fn amounts_at(reply: Reply, field: Str) -> List<(Int, Money)> {
 }
 
 pub fn paid() -> List<(Int, Money)> { amounts_at(owner().get("/incidents/1"), "paid") }
+
+// The crew's slip for the first incident, as the crew reads it.
+pub fn Job.slip(self) -> Reply { @crew.client.get("/incidents/1/slips/{@crew.id}") }
