@@ -131,6 +131,14 @@ test "a crew that was paid above its ceiling keeps that, and gets no more while 
   })
 }
 
+test "a slip shows what the first release overpaid as an adjustment" {
+  with_overpaid_crew(() => {
+    slip = overpaid_job().slip()
+    expect ["claimed", "reductions", "adjustment", "paid"].map(field => slip.json_at(field))
+      == ["40.00", "[]", "150.00", "190.00"]
+  })
+}
+
 test "a rejection settles the first release's claims by today's rules" {
   with_overpaid_crew(() => {
     reply = scene.reject(overpaid_job().claim_id_for(["bolts"]))

@@ -61,6 +61,11 @@ fn show(staff: Staff<Login>, edit tx: Tx, id: Int) -> Report {
 data CrewSlip is Json { incident_id: Int, crew_id: Int, slip: Flat<Slip> }
 
 fn show_slip(user: MaybeStaff<Login>, edit tx: Tx, id: Int, crew_id: Int) -> CrewSlip {
+  // It doesn't use the functions that reach every crew's rows, whoever is asking.
+  claim access.claims_on never called
+  claim access.rejections_on never called
+  claim access.payments_on never called
+
   share = error.found(ledger.share_of(edit tx, user, id, crew_id))
   incident = row.required(tx.find<Incident>(access.incidents(), id))
   book = editions.load(edit tx, incident.price_book_id)

@@ -1,4 +1,5 @@
 import keys
+import tasks
 import server/scenarios { anonymous }
 import ./sample
 import ./scene { Job, new_account, new_job, order, owner, with_book, with_tangled_book }
@@ -209,5 +210,58 @@ test "another crew's slip gets the same 404 as one that doesn't exist" {
 
     expect anonymous().get("/incidents/1/slips/{ann.crew.id}").status() == 401
     expect ann.crew.client.get("/incidents/1").status() == 403
+  })
+}
+
+test "what another crew's work takes off is an adjustment, until that work is rejected" {
+  with_tangled_book(() => {
+    (ann, bo) = (new_job("ann", ["sweep"]), new_job("bo", ["glass"]))
+    expect [ann.due_for(["sweep"]), bo.due_for(["glass", "sweep"])] == ["25.00", "155.00"]
+    expect slip_lines(ann) == ["claimed 25.00, rejected 0.00", "adjustment 0.00, paid 25.00"]
+    expect slip_lines(bo) == [
+      "claimed 205.00, rejected 0.00",
+      "25.00 for sweep, included by glass",
+      "adjustment -25.00, paid 155.00",
+    ]
+
+    _ = scene.reject(1)
+    expect slip_lines(bo).last() == "adjustment 0.00, paid 180.00"
+  })
+}
+
+test "a slip keeps a reduction that another crew's work replaced, and is adjusted up" {
+  with_tangled_book(() => {
+    (ann, bo) = (new_job("ann", ["seat", "bin"]), new_job("bo", ["bolts"]))
+    _ = (ann.submit(["seat", "bin"]), bo.submit(["bolts"]))
+    expect slip_lines(ann) == [
+      "claimed 200.00, rejected 0.00",
+      "80.00 for seat bin, combined by pair",
+      "adjustment 70.00, paid 190.00",
+    ]
+  })
+}
+
+test "a lone crew's slip has its statement's reductions, in the same order" {
+  with_book(() => {
+    codes: List<Code> = ["wash", "sweep", "patch", "graffiti", "seals", "glass"]
+    ann = new_job("ann", codes)
+    _ = (ann.submit(codes), ann.submit(["wash", "sweep"]))
+    expect ann.slip().int_at("reductions.size") == 6
+    expect ann.slip().json_at("reductions") == owner().get("/incidents/1").json_at("reductions")
+  })
+}
+
+// If it mixed rows from before a write and after it, a lone crew would be shown an adjustment.
+test "a slip that's read while claims and rejections are saved is of one moment" {
+  set_time_limit(5m)
+  with_tangled_book(() => {
+    ann = new_job("ann", ["glass", "board", "seat", "bin"])
+    codes: List<Code> = ["glass", "board", "seat", "bin"]
+    (statuses, adjustments) = tasks.all(
+      () => tasks.map(codes, code => scene.reject(ann.claim_id_for([code])).status()),
+      () => tasks.map(codes, _ => List.filled_by(8, _ => ann.slip().json_at("adjustment"))),
+    )
+    expect statuses == [201, 201, 201, 201]
+    expect adjustments.all(read => read == List.filled(8, "0.00"))
   })
 }

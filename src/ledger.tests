@@ -8,6 +8,7 @@ import ./draw
 import ./model
 import ./price_book { Draft }
 import ./scene { Account, Job, new_account, owner, publish_book, with_server }
+import ./slip { Slip }
 import ./statement { Statement }
 
 with scenarios
@@ -210,6 +211,28 @@ fn World.expect_statements(self) {
   }
 }
 
+fn World.expect_slip(self, incident: Incident, crew: Account) {
+  path = "/incidents/{incident.id}/slips/{crew.id}"
+  (reply, for_owner) = (crew.client.get(path), owner().get(path))
+  expect (reply.status(), reply.body) == (for_owner.status(), for_owner.body)
+
+  own = @claims.filter(saved => saved.incident_id == incident.id and saved.crew_id == crew.id)
+  has_order =
+    @orders.any(order => order.incident_id == incident.id and order.job.crew.id == crew.id)
+  if own.is_empty() and not has_order {
+    expect reply.status() == 404
+    return
+  }
+
+  model.expect_slip(
+    json.decode<Slip>(reply.body),
+    incident.edition,
+    standing: own.flat_map(saved => saved.standing()),
+    rejected: own.flat_map(saved => saved.tasks.filter(code => saved.rejected.has(code))),
+    paid: @paid_on(incident.id).filter(payment => payment.0 == crew.id).sum(payment => payment.1),
+  )
+}
+
 fn World.expect_lists(self, client: TestClient, sees_crew: fn(Int) -> Bool) {
   expect json.decode<List<Claim>>(client.get("/claims").json_at("items"))
     == @claims.filter(saved => sees_crew(saved.crew_id))
@@ -222,7 +245,10 @@ fn World.expect_lists(self, client: TestClient, sees_crew: fn(Int) -> Bool) {
 fn World.expect_everything(self) {
   @expect_statements()
   @expect_lists(owner(), _ => true)
-  for crew in @crews { @expect_lists(crew.client, crew_id => crew_id == crew.id) }
+  for crew in @crews {
+    @expect_lists(crew.client, crew_id => crew_id == crew.id)
+    for incident in @incidents { @expect_slip(incident, crew) }
+  }
 }
 
 test "the server agrees with the model on drawn books, orders and claims" (seed: u64) {

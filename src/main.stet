@@ -16,6 +16,8 @@
 //   that.
 // - A crew sees or claims another's work, or sees its rejections. Each statement takes its rows
 //   from access.stet, and main.tests tries each route.
+// - A slip doesn't add up, or gives away another crew's work. It's made from one crew's rows alone.
+//   See the claims in slip.stet and incidents.stet.
 // - An account that was shut out saves something. A write takes an Owner, a Supervisor or a
 //   Claimant, which checks the token again as it saves, and main.tests tries each route.
 

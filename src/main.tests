@@ -103,6 +103,24 @@ test "a crew can't tell that another's work was rejected, if that pays it nothin
     )
 
     expect bo.due_for(["wash"]) == "0.00"
+    expect bo.slip().status() == 200
+  })
+}
+
+// Bo is paid 30.00 either way. The statement has two reductions for wash, or none.
+test "a slip doesn't show what another crew claimed, if that leaves its own pay the same" {
+  set_time_limit(5m)
+  two_worlds.run(with_book, worlds => {
+    (ann, bo) = (new_job("ann", ["wash", "graffiti", "roof"]), new_job("bo", ["wash"]))
+    _ = bo.submit(["wash"])
+    _ = worlds.secretly_either(
+      owner: ann.crew.client,
+      outsiders: [bo.crew.client],
+      () => ann.submit(["wash", "graffiti"]),
+      () => ann.submit(["roof"]),
+    )
+
+    expect bo.slip().json_at("paid") == "30.00"
   })
 }
 
