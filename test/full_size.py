@@ -69,6 +69,15 @@ def check_total(incident, expected):
     return report
 
 
+def first_crews_slip(incident):
+    [found] = call(OWNER, f"/incidents?incident={incident}")["items"]
+    crew_id = call(OWNER, f"/work-orders?incident_id={found['id']}")["items"][0]["crew_id"]
+    slip = call(OWNER, f"/incidents/{found['id']}/slips/{crew_id}")
+    reduced = sum(reduction["amount"] for reduction in slip["reductions"])
+    assert slip["claimed"] - reduced + slip["adjustment"] == slip["paid"]
+    return slip
+
+
 def racing_crews():
     call(OWNER, "/price-books", {"tasks": [
         {"code": "sweep", "name": "Sweep up", "price": 25},
@@ -111,6 +120,8 @@ def largest_book():
     timed("claim all of it in 10 parts", lambda: [claim(part) for part in parts_first])
     report = timed("show its statement", lambda: check_total("LARGE", 2 * MAX_PRICE))
     assert report["ordered"] == 2 * MAX_PRICE
+    slip = timed("show its slip", lambda: first_crews_slip("LARGE"))
+    assert (slip["reductions"], slip["adjustment"]) == (report["reductions"], 0)
     return mains
 
 
@@ -123,6 +134,7 @@ def busy_incident(mains):
         work += [partial(claim, mains[at::10]) for claim in crews]
         work += [partial(new_job, f"BUSY-{at}", mains)] * 3
         work += [partial(call, OWNER, f"/incidents/{incident['id']}")]
+        work += [partial(first_crews_slip, "BUSY")]
         work += [partial(call, OWNER, "/price-books/current")]
     with ThreadPoolExecutor(len(crews)) as pool:
         timed(f"{len(work)} busy requests", lambda: list(pool.map(lambda send: send(), work)))
@@ -161,6 +173,9 @@ def long_incident(mains):
         timed("reject two more while crews claim", lambda: list(pool.map(keep_claiming, crews)))
     assert [rejection.result()["payments"] for rejection in rejections] == [[], []]
     check_total("LONG", 2 * MAX_PRICE)
+
+    slip = timed("show the slip for 999 claims", lambda: first_crews_slip("LONG"))
+    assert (slip["claimed"], slip["rejected"]) == (99_601 * MAX_PRICE, 200 * MAX_PRICE)
 
 
 def many_crews():
