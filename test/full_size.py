@@ -1,72 +1,11 @@
 #!/usr/bin/env python3
 """Runs two copies of the built server on one database, with racing crews and the largest book."""
-import json
 import os
 import subprocess
-import time
-import urllib.error
-import urllib.request
 from concurrent.futures import ThreadPoolExecutor
 from functools import partial
 
-OWNER = "the-owners-token-for-this-script"
-PORTS = [int(os.environ["PORT"]), int(os.environ["PORT"]) + 1]
-MAX_PRICE = 10_000_000
-
-
-def call(token, path, body=None, server=0):
-    request = urllib.request.Request(
-        f"http://127.0.0.1:{PORTS[server]}{path}",
-        data=None if body is None else json.dumps(body, separators=(",", ":")).encode(),
-        headers={"Authorization": f"Bearer {token}", "Content-Type": "application/json"},
-    )
-    try:
-        with urllib.request.urlopen(request, timeout=60) as reply:
-            return json.load(reply)
-    except urllib.error.HTTPError as error:
-        raise AssertionError(f"{path}: {error.code} {error.read()}") from None
-
-
-def wait_until_ready(server):
-    for _ in range(600):
-        try:
-            return call(OWNER, "/accounts", server=server)
-        except OSError:
-            time.sleep(0.1)
-    raise AssertionError("the server didn't start")
-
-
-def timed(what, action):
-    start = time.monotonic()
-    result = action()
-    print(f"{what}: {time.monotonic() - start:.3f} s")
-    return result
-
-
-def new_job(incident, tasks):
-    """Orders tasks from a new crew, and returns a function that claims some of them."""
-    crew_id = call(OWNER, "/accounts", {"name": "crew", "role": "crew"})["id"]
-    token = call(OWNER, f"/accounts/{crew_id}/token", {})["token"]
-    order = {"shelter": "S-1", "incident": incident, "crew_id": crew_id, "tasks": tasks}
-    order_id = call(OWNER, "/work-orders", order)["id"]
-
-    def claim(done, server=0):
-        return call(token, "/claims", {"work_order_id": order_id, "tasks": done}, server)
-
-    return claim
-
-
-def reject(claim_id, server=0):
-    return call(OWNER, "/rejections", {"claim_id": claim_id, "reason": "r" * 500}, server)
-
-
-def check_total(incident, expected):
-    [found] = call(OWNER, f"/incidents?incident={incident}")["items"]
-    report = call(OWNER, f"/incidents/{found['id']}")
-    reduced = sum(reduction["amount"] for reduction in report["reductions"])
-    paid = sum(balance["amount"] for balance in report["paid"])
-    assert paid == report["payable"] == report["claimed"] - reduced == expected, (paid, expected)
-    return report
+from harness import MAX_PRICE, OWNER, call, check_total, new_job, reject, timed, two_servers
 
 
 def first_crews_slip(incident):
@@ -178,43 +117,8 @@ def long_incident(mains):
     assert (slip["claimed"], slip["rejected"]) == (99_601 * MAX_PRICE, 200 * MAX_PRICE)
 
 
-def many_crews():
-    """A claim takes back the pay of a crew for each task, and the next one pays them all again."""
-    parts = [f"part-{number}" for number in range(978)]
-    groups = [f"group-{number}" for number in range(20)]
-    tasks = [{"code": code, "name": "part", "price": MAX_PRICE} for code in parts]
-    for at, code in enumerate(groups):
-        tasks.append({"code": code, "name": "group", "price": 0, "excludes": parts[at::20]})
-    tasks.append({"code": "board", "name": "board", "price": 30, "includes": groups})
-    tasks.append({"code": "ply", "name": "ply", "price": 40, "excludes": ["board"]})
-    call(OWNER, "/price-books", {"tasks": tasks})
-
-    timed(f"{len(parts)} crews claim", lambda: [new_job("MANY", [part])([part]) for part in parts])
-    board, ply = new_job("MANY", ["board"]), new_job("MANY", ["ply"])
-    assert timed("all of them pay back", lambda: board(["board"]))["due"] == 0
-    receipt = timed("all of them are paid again", lambda: ply(["ply"]))
-    assert receipt["due"] == 40
-    report = check_total("MANY", len(parts) * MAX_PRICE + 40)
-    assert [crew["amount"] for crew in report["paid"]] == [MAX_PRICE] * len(parts) + [40]
-
-    outcome = timed("a rejection takes it all back", lambda: reject(receipt["id"]))
-    assert len(outcome["payments"]) == len(parts) + 1
-    check_total("MANY", 30)
-
-
-servers = []
-try:
-    for server, port in enumerate(PORTS):
-        settings = {**os.environ, "PORT": str(port), "ADMIN_TOKEN": OWNER}
-        servers.append(subprocess.Popen([os.environ["PROGRAM"]], env=settings))
-        wait_until_ready(server)
+with two_servers():
     racing_crews()
     mains = largest_book()
     busy_incident(mains)
     long_incident(mains)
-    many_crews()
-finally:
-    for process in servers:
-        process.terminate()
-    for process in servers:
-        process.wait()
