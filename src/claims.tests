@@ -192,6 +192,10 @@ test "a work order has a quota of claims" {
       """)
     expect job.submit(["sweep"]).status() == 201
     expect job.submit(["sweep"]).text_at("code") == "too_many_claims"
+
+    // A claim with nothing standing still counts.
+    expect scene.reject(1).status() == 201
+    expect job.submit(["sweep"]).text_at("code") == "too_many_claims"
   })
 }
 
