@@ -4,7 +4,7 @@ import error
 import format { Flat }
 import json { Json }
 import sql { Row }
-import server/db { Page, Tx }
+import server/db { Db, Page, Tx }
 import server/http { MaybeStaff, Staff }
 import server/row
 import server/verbs { Verbs }
@@ -61,6 +61,8 @@ fn show(staff: Staff<Login>, edit tx: Tx, id: Int) -> Report {
 data CrewSlip is Json { incident_id: Int, crew_id: Int, slip: Flat<Slip> }
 
 fn show_slip(user: MaybeStaff<Login>, edit tx: Tx, id: Int, crew_id: Int) -> CrewSlip {
+  claim never uses Db.write
+
   // It doesn't use the functions that reach every crew's rows, whoever is asking.
   claim access.claims_on never called
   claim access.rejections_on never called
