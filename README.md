@@ -4,8 +4,8 @@ An HTTP service on Postgres that checks crews' claims for bus shelter repairs ag
 The owner publishes the book and enters work orders, and crews claim finished work in parts. At each
 claim, the service prices all that has been claimed for that shelter and incident, and records the
 difference from earlier payments. Supervisors see the payable amount, the reason for each reduction
-and the tasks still undone, and can reject work that was wrongly claimed. It records what's owed, and
-doesn't move money.
+and the tasks still undone, and can reject work that was wrongly claimed. Each crew can read its own
+pay slip. The service records what's owed, and doesn't move money.
 
 ## Running it
 
@@ -77,6 +77,39 @@ its ceiling, in the order of their first claims. Those are payments of the same 
 If a claim lowers the total, the excess is owed back, as a negative payment. NOTES.md has the finer
 rules.
 
+## Reading a pay slip
+
+A crew has a slip for each incident where it has a current order or has ever claimed. It's as things
+stand now, at the incident's prices, and a supervisor or the owner sees the same one.
+
+```sh
+call $CREW /incidents/1/slips/2
+```
+
+```json
+{"incident_id": 1, "crew_id": 2, "claimed": 245.00, "rejected": 0.00,
+ "reductions": [
+   {"tasks": ["seals"], "amount": 40.00, "reason": "included", "by": "glass",
+    "explanation": "'Fit seals' is included in 'Replace glass'."},
+   {"tasks": ["sweep"], "amount": 25.00, "reason": "included", "by": "glass",
+    "explanation": "'Sweep up' is included in 'Replace glass'."}],
+ "adjustment": 0.00, "paid": 180.00}
+```
+
+If you're the crew, read it as a sum. Here that's 245.00 - 40.00 - 25.00 + 0.00 = 180.00.
+
+1. Start from `claimed`: your tasks on all of your orders there, at their own prices and with repeats
+   counted. `rejected` work is already left out, so don't take it off again. `GET /rejections` says
+   why it was rejected.
+2. Take off each of the `reductions`. They're worked out from your own claims, as if no other crew
+   had claimed anything, and each has an `explanation`.
+3. Add the `adjustment`, which may be negative. It's 0.00 if only you have claimed there.
+4. That gives `paid`, which is what your payments for the incident add up to.
+
+An adjustment comes from sharing the incident with other crews. It may be down, as when another crew
+claimed one of your tasks first. It may be up, as when another's work undoes a reduction that your
+slip still lists. A slip never shows other crews' work, so ask a supervisor for the reason.
+
 ## Rejecting work
 
 ```sh
@@ -117,6 +150,7 @@ An account's role is `crew`, `supervisor` or `owner`. The owner can do all that 
 | `GET /work-orders/:id` | supervisor, or its crew | Shows an order |
 | `GET /incidents` | supervisor | Lists them, by `?shelter=` or `?incident=` |
 | `GET /incidents/:id` | supervisor | Shows the statement above |
+| `GET /incidents/:id/slips/:crew_id` | supervisor, or that crew | Shows a pay slip. It's 404 for any other crew |
 | `GET /healthz` | anyone | Says that the server is up |
 
 A list has up to 100 `items`, and a `next` to pass as `?after=`. To retry a write safely, send it with
@@ -191,6 +225,15 @@ Of a book that passed the checks for publishing:
   that's used.
 - The undone tasks are the ordered work less the claimed work, each with all that it includes.
 
+Of a slip, given its crew's tasks and what that crew was paid:
+- Its `claimed`, less its reductions, plus its `adjustment`, is its `paid`, to the cent.
+- Its `claimed` and `rejected` are those tasks' own prices, and its reductions are those of a
+  statement for the standing ones alone, in the same order.
+- With a published book, its `adjustment` is what the crew was paid less the total for those tasks.
+- Reading one writes nothing to the database.
+
+Finding that crew's tasks and payments, and no other's, is only tested.
+
 The proofs are about calls that finish, so they don't show that a valid request is accepted. They
 also stop at the database and at HTTP: they don't know what a SQL statement reads or writes, or what
 a reply holds.
@@ -227,6 +270,7 @@ claims and rejections:
   race or the server restarts.
 - Which crew pays back first, and the order in which a claim's payments are listed.
 - The statement as it's sent, including each charge's code, name and amount.
+- Which crews have a slip, and each slip as it's sent, including on incidents that they share.
 
 These have tests of their own:
 - Claims and rejections that are retried, or meet a crash partway.
@@ -235,7 +279,8 @@ These have tests of their own:
 - Orders, claims and cancellations that race, a busy incident on the largest book, and a rise that
   978 crews share.
 - That a token which has been replaced saves nothing, even by a request that was on its way.
+- Slips that are read while claims and rejections are saved.
 - The wording of a reduction's `explanation`.
 - Who may see and do what, and that no reply to a crew depends on which tasks another was ordered to
   do, has claimed or has had rejected. What it's paid on an incident that they share is an
-  exception, and so are gaps in ids (see NOTES.md).
+  exception, with the `adjustment` that follows from that, and so are gaps in ids (see NOTES.md).
