@@ -178,65 +178,70 @@ an `Idempotency-Key` header. A refusal has an `error`, and often a `code` and th
 
 ### Proved
 
+The proofs cover the working out, given a book, claims and earlier payments. Finding the right ones
+in the database, saving the result and sending the reply are only tested. So is that a valid request
+is accepted.
+
 Of pricing, for every price book and every set of claims:
 - The book that's used has exactly the tasks, prices, links and combinations that were written.
 - If a task is paid, nothing that it includes or excludes is charged as well, however deeply
   it's nested.
 - Every other claimed task is paid exactly once, at its own price or in one of the book's
   combinations.
-- A combination is used once all of its tasks are payable, unless it shares one with another that's
-  used, and that's larger, or as large and written first.
+- A combination is used once all of its tasks are payable, unless it shares a task with another
+  that's used. That other is larger, or as large and written first, and needn't be cheaper.
 - The total is the payable tasks' own prices, less what the combinations that are used take off.
-- The total depends only on which tasks were claimed, and not on how they were split, ordered or
-  repeated.
+- The same tasks have the same total, however they're split between claims, ordered or repeated.
+  Claiming a task's parts as well is a different set of tasks: if that task is excluded, its parts
+  can still be paid, so the total can be higher.
+- With a published book, the total is never more than the claimed tasks' own prices.
 
 Of settling a claim:
 - Its payments come to the new total less what was paid before. For a rise, that's checked on every
-  call, and the check is proved to pass if the book passed the checks for publishing.
+  call, and the check is proved to pass for a published book.
 - If the total rises, nobody pays back. Otherwise nobody is paid.
 - No payment takes a crew above its ceiling.
-- No other crew is paid while the one that claims is short of its ceiling, or while one whose first
-  claim came earlier is.
-- No crew pays back more than it was paid for the incident.
+- A rise goes to the crew that claims, and then to the others in the order of their first claims. No
+  crew is paid while one ahead of it is short of its ceiling.
+- No crew pays back more than it was paid for the incident. Which crew pays back is only tested.
 - On every route, a claim is saved only if its tasks are part of its work order. It's settled from
   the edition and the history that the same request read for that order's incident.
 
 Of a rejection:
-- It rejects just the tasks that were named, or all that stand on the claim, and never one that
-  doesn't stand there.
+- Given what stands on the claim, the tasks picked for rejection are just those that were named, or
+  all of them if none were. A task that doesn't stand is never picked.
 - Its payable amount is the total for the tasks that still stand.
-- It leaves no crew below zero, or above the own prices of the tasks that it was first to claim among
-  those that stand. So a crew with nothing standing holds nothing.
+- It leaves no crew below zero, or above its ceiling for the claims that still stand. So a crew with
+  nothing standing holds nothing.
 - It has one payment at most for a crew, and none for 0.00. Paybacks come first, and each group is by
   rising crew id.
 - On every route, it's settled from the standing claims and the holdings that the same request read
-  for its incident, less its own tasks.
+  for its incident, less the tasks that it rejects.
 
-That each crew then holds *exactly* what it would have without the rejected tasks is only tested.
+It isn't proved that a rejection leaves a crew *enough*. The database checks that the payments add up
+to the payable amount. That each crew holds exactly what it would have without the rejected tasks is
+only tested. So is that a rejection saves the tasks that were picked, and uses its incident's edition.
 
-Of a book that passed the checks for publishing:
-- The total is never more than the claimed tasks cost at their own prices.
-- A statement's payable amount is that total. It's also the sum of the charges, and what was claimed
-  less the reductions, to the cent.
+Of a statement, with a published book:
+- Its payable amount is the total for the claimed tasks. It's also the sum of the charges, and what
+  was claimed less the reductions, to the cent.
 - Its `ordered` is the total for the ordered tasks, and its `rejected` is the rejected ones' own
   prices.
 - Each reduction has the right amount, and a reason and a cause that the book bears out.
-- Every task that's repeated, included or excluded has its reduction, and so does every combination
-  that's used.
+- Every claimed task that's repeated, included or excluded has its reduction, and so does every
+  combination that's used.
 - The undone tasks are the ordered work less the claimed work, each with all that it includes.
 
-Of a slip, given its crew's tasks and what that crew was paid:
+Of a slip:
 - Its `claimed`, less its reductions, plus its `adjustment`, is its `paid`, to the cent.
-- Its `claimed` and `rejected` are those tasks' own prices, and its reductions are those of a
-  statement for the standing ones alone, in the same order.
+- Its `claimed` is the own prices of its crew's standing tasks, and `rejected` of its rejected ones.
+- Its reductions are the ones that a statement would have for those standing tasks alone, in the same
+  order. On a shared incident, they may not be the ones that were applied.
 - With a published book, its `adjustment` is what the crew was paid less the total for those tasks.
+  That's whatever is left over, so a slip that adds up doesn't show that the pay was right.
 - Reading one writes nothing to the database.
 
-Finding that crew's tasks and payments, and no other's, is only tested.
-
-The proofs are about calls that finish, so they don't show that a valid request is accepted. They
-also stop at the database and at HTTP: they don't know what a SQL statement reads or writes, or what
-a reply holds.
+That a slip is made from its own crew's tasks and payments, and no other's, is only tested.
 
 ### Checked as it runs
 
