@@ -127,6 +127,24 @@ test "a crew, a supervisor and the owner read the same slip, at the incident's p
   })
 }
 
+test "itemizing excluded work pays nothing more, on the statement or the slip" {
+  with_tangled_book(() => {
+    ann = new_job("ann", ["sweep", "glass", "board"])
+    expect ordered_and_payable() == ("30.00", "0.00")
+    expect ann.due_for(["sweep", "glass", "board"]) == "30.00"
+    expect slip_lines(ann) == [
+      "claimed 235.00, rejected 0.00",
+      "180.00 for glass, excluded by board",
+      "25.00 for sweep, included by glass",
+      "adjustment 0.00, paid 30.00",
+    ]
+
+    statement = owner().get("/incidents/1")
+    expect (statement.json_at("claimed"), statement.json_at("payable")) == ("235.00", "30.00")
+    expect statement.json_at("reductions") == ann.slip().json_at("reductions")
+  })
+}
+
 test "a slip counts repeats, and covers all of its crew's orders" {
   with_tangled_book(() => {
     ann = new_job("ann", ["seat", "bin"])
