@@ -79,6 +79,20 @@ pub spec fn Book.full_price(self, codes: [Code]) -> Money {
   @tasks.sum(task => if codes.has(task.code) { task.price } else { 0 })
 }
 
+// Does the one task include the other, however indirectly?
+pub spec fn Book.includes(self, outer: Code, inner: Code) -> Bool {
+  includes_through(@tasks, outer, inner)
+}
+
+// The same, by these tasks' links alone. Each task comes before those that it includes.
+pub spec fn includes_through(tasks: [Task], outer: Code, inner: Code) -> Bool {
+  last = tasks.last() else return false
+  earlier = tasks[..tasks.size - 1]
+  includes_through(earlier, outer, inner)
+    or last.includes.has(inner)
+      and (last.code == outer or includes_through(earlier, outer, last.code))
+}
+
 // Each combination lists its tasks once, and costs no more than they do separately.
 pub spec fn Book.has_fair_rates(self) -> Bool {
   every rate in @combinations {

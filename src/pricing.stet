@@ -29,6 +29,13 @@ pub fn price(book: Book, claimed: [Code]) -> Bill {
   claim result.pays_each_once(book) and result.misses_no_combination(book)
   claim result.prefers_earlier_combinations(book)
 
+  // A part of claimed work is never charged, whether or not that work is.
+  claim every whole in claimed {
+    every part in book.tasks {
+      if book.includes(whole, part.code) { result.times_charged(part.code) == 0 }
+    }
+  }
+
   // This is in terms of the book's prices, so it doesn't share a mistake in adding up the charges.
   claim result.total() == full_price_of_payable(book, result.verdicts) - result.savings(book)
 
@@ -195,6 +202,15 @@ pub proof fn same_work_has_the_same_price(book: Book, one_way: [Code], another: 
   require every code: Code { one_way.has(code) == another.has(code) }
 
   claim price(book, one_way).total() == price(book, another).total()
+}
+
+pub proof fn itemizing_changes_nothing(book: Book, claimed: [Code], itemized: [Code]) {
+  require every code in claimed { itemized.has(code) }
+  require every code in itemized {
+    claimed.has(code) or any whole in claimed { book.includes(whole, code) }
+  }
+
+  claim price(book, itemized).total() == price(book, claimed).total()
 }
 
 pub proof fn no_more_is_paid_than_was_claimed(book: Book, claimed: [Code]) {

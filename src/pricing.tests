@@ -40,6 +40,17 @@ test "a combination doesn't pay again for a task that another includes" {
   expect price(book, ["sweep", "wash", "glass"]).total() == 210
 }
 
+test "on a drawn book, claiming any of a task's parts beside it leaves the total" (seed: u64) {
+  var rng = random.new(seed)
+  draft = draw.draft(edit rng)
+  book = Book.checked(draft)
+  for claimed in draw.subsets(draw.codes) {
+    for part in model.work_in(draft, claimed) {
+      expect price(book, claimed + [part]).total() == price(book, claimed).total()
+    }
+  }
+}
+
 // ## Against the slow model
 
 type Link = unrelated | includes | excludes
