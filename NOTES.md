@@ -10,7 +10,7 @@
 1. A task that a combined rate includes is never paid separately as well, and nor is one that paid
    work excludes.
 2. Splitting the same work across several claims never changes the total paid, and nor does
-   reordering or repeating them.
+   reordering or repeating them, or claiming a task's parts beside it.
 3. When a later claim completes a combination, only the difference from earlier payments is due.
 4. Claimed work is paid in full unless it's rejected or the price book gives a reason, and
    supervisors see it.
@@ -47,8 +47,10 @@
 - Claiming all that a task includes doesn't claim that task, which is work of its own.
 - Of two exclusive tasks, the one that lists the other under `excludes` is paid, whichever was
   claimed first or costs more.
-- An excluded task isn't paid, so it doesn't include or exclude anything. If one paid task includes
-  what another excludes, it counts as included.
+- An excluded task excludes nothing, and nor do its parts, unless paid work includes them. Its parts
+  go unpaid only if it's claimed, or a task that includes them is.
+- If one paid task includes what another excludes, it counts as included. A part of excluded work
+  has paid work's reason if there is one. Otherwise it's `included`, by an outermost claimed task.
 - A task that's included or excluded doesn't count toward a combination.
 - Of two complete combinations that share a task, the one with more tasks is used, and then the one
   that's first in the book, even if the other would be cheaper.

@@ -65,7 +65,7 @@ claimed.
 | A reduction's `reason` | Means |
 |-|-|
 | `duplicate` | A task counts once in an incident, however often it's claimed. |
-| `included` | A task's price pays for all that it `includes`, and for what those include. |
+| `included` | A task isn't paid if a claimed task `includes` it, however indirectly, even an excluded one. |
 | `excluded` | A task isn't paid if paid work `excludes` it. |
 | `combined` | Once all of a combination's tasks are payable, its price replaces theirs. |
 

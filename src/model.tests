@@ -32,9 +32,9 @@ fn covers(draft: Draft, outer: Code, other: Code) -> Bool {
 }
 
 fn is_payable(draft: Draft, claimed: [Code], code: Code) -> Bool {
-  claimed.has(code) and not draft.tasks.any(outer => {
-    covers(draft, outer.code, code) and is_payable(draft, claimed, outer.code)
-  })
+  claimed.has(code)
+    and not claimed.any(outer => includes(draft, outer, code))
+    and not claimed.any(outer => excludes(draft, outer, code) and is_payable(draft, claimed, outer))
 }
 
 fn payable_tasks(draft: Draft, claimed: [Code]) -> List<Code> {
@@ -107,7 +107,7 @@ pub fn total(draft: Draft, claimed: [Code]) -> Money {
 
 // ## The statement
 
-// If several paid tasks would do as the cause, a reduction may name any of them.
+// If several tasks would do as the cause, a reduction may name any of them.
 data Cut { tasks: List<Code>, amount: Money, reason: Reason, causes: List<Code> }
 
 fn cuts(draft: Draft, claimed: [Code]) -> List<Cut> {
@@ -125,6 +125,12 @@ fn cuts(draft: Draft, claimed: [Code]) -> List<Cut> {
       found.push(Cut { tasks: [code], amount: price, reason: :included, causes: includers })
     } else if not excluders.is_empty() {
       found.push(Cut { tasks: [code], amount: price, reason: :excluded, causes: excluders })
+    } else if not payable.has(code) {
+      wholes = claimed.filter(outer => {
+        includes(draft, outer, code) and payable.any(paid => excludes(draft, paid, outer))
+      })
+
+      found.push(Cut { tasks: [code], amount: price, reason: :included, causes: wholes })
     }
   }
 

@@ -193,6 +193,31 @@ pub fn Book.work_in(self, codes: [Code]) -> Set<Code> {
   work
 }
 
+// For each task that any of these includes, however indirectly, the position of the first that
+// does.
+pub fn Book.first_to_include(self, codes: [Code]) -> Map<Code, Size> {
+  claim every code: Code {
+    result.get(code) == codes.find_where(outer => @includes(outer, code))
+  }
+
+  var listed = Map<Code, Size>(), found = Map<Code, Size>()
+  for at, code in reverse codes { listed[code] = at }
+
+  for task in @tasks {
+    first = earlier_of(listed.get(task.code), found.get(task.code)) else continue
+    for inner in task.includes {
+      edit known = found.get_or_insert(inner, first)
+      known = min(known, first)
+    }
+  }
+
+  found
+}
+
+fn earlier_of(one: Size?, other: Size?) -> Size? {
+  if one is some(a) and other is some(b) { min(a, b) } else { one else other }
+}
+
 fn check_codes(draft: Draft) {
   claim if succeeds {
     every entry in draft.combinations { entry.tasks.all_distinct(code => code) }

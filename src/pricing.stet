@@ -22,9 +22,7 @@ pub fn price(book: Book, claimed: [Code]) -> Bill {
     if claimed.has(task.code) { result.verdicts.has(task.code) }
   }
 
-  claim every code: Code {
-    is_justified(code, result.verdicts, book.tasks, Set.of(claimed))
-  }
+  claim every code: Code { is_justified(code, result.verdicts, book, claimed) }
 
   claim result.pays_each_once(book) and result.misses_no_combination(book)
   claim result.prefers_earlier_combinations(book)
@@ -39,21 +37,7 @@ pub fn price(book: Book, claimed: [Code]) -> Bill {
   // This is in terms of the book's prices, so it doesn't share a mistake in adding up the charges.
   claim result.total() == full_price_of_payable(book, result.verdicts) - result.savings(book)
 
-  price_in_order(book, in_book_order(book, claimed))
-}
-
-// This forgets the order of the claims, and their repeats.
-fn in_book_order(book: Book, claimed: [Code]) -> List<Code> {
-  claim result == book.tasks.map(task => task.code).filter(code => claimed.has(code))
-
-  wanted = Set.of(claimed)
-  book.tasks.map(task => task.code).filter(code => wanted.has(code))
-}
-
-fn price_in_order(book: Book, claimed: [Code]) -> Bill {
-  from book
-
-  combine(book, judge(book, Set.of(claimed)))
+  combine(book, judge(book, claimed))
 }
 
 fn combine(book: Book, take judged: Verdicts) -> Bill {

@@ -40,6 +40,16 @@ test "a combination doesn't pay again for a task that another includes" {
   expect price(book, ["sweep", "wash", "glass"]).total() == 210
 }
 
+test "a part of excluded work counts toward no combination" {
+  book = Book(Draft {
+    tasks: sample.tangled_draft().tasks,
+    combinations: [combination("tidy", 110, ["sweep", "seat"])],
+  })
+
+  expect price(book, ["sweep", "seat", "board"]).total() == 140
+  expect price(book, ["sweep", "seat", "board", "glass"]).total() == 130
+}
+
 test "on a drawn book, claiming any of a task's parts beside it leaves the total" (seed: u64) {
   var rng = random.new(seed)
   draft = draw.draft(edit rng)

@@ -114,10 +114,10 @@ test "a crew that would have been paid and paid it all back is listed, though it
       cy.due_for(["glass"]),
       bo.due_for(["board"]),
     ] == ["25.00", "0.00", "155.00", "0.00"]
-    expect paid() == [(cy.crew.id, 30), (ann.crew.id, 25)]
+    expect paid() == [(cy.crew.id, 5), (ann.crew.id, 25)]
 
     expect amounts_at(reject(1), "payments") == [(ann.crew.id, -25), (cy.crew.id, 25)]
-    expect paid() == [(cy.crew.id, 55), (bo.crew.id, 0)]
+    expect paid() == [(cy.crew.id, 30), (bo.crew.id, 0)]
   })
 }
 

@@ -140,7 +140,9 @@ pub spec fn Reduction.is_borne_out(self, book: Book, tallies: [Tally], bill: Bil
         and @amount == price * (tally.times - 1)
     }
     :included => @amount == price and any tally in tallies {
-      @tasks == [tally.task] and bill.verdicts.get(tally.task) == :included_in(@by)
+      @tasks == [tally.task]
+        and bill.verdicts.get(tally.task) is some(:included_in(whole) | :part_of(whole))
+        and whole == @by
     }
     :excluded => @amount == price and any tally in tallies {
       @tasks == [tally.task] and bill.verdicts.get(tally.task) == :excluded_by(@by)
@@ -155,7 +157,7 @@ pub spec fn Reduction.is_borne_out(self, book: Book, tallies: [Tally], bill: Bil
 pub spec fn is_explained(tally: Tally, bill: Bill, reductions: [Reduction]) -> Bool {
   (tally.times <= 1 or lists(reductions, :duplicate, [tally.task]))
     and match bill.verdicts.get(tally.task) {
-      some(:included_in(_)) => lists(reductions, :included, [tally.task])
+      some(:included_in(_) | :part_of(_)) => lists(reductions, :included, [tally.task])
       some(:excluded_by(_)) => lists(reductions, :excluded, [tally.task])
       some(:payable) | none => true
     }
@@ -178,7 +180,7 @@ fn for_duplicates(task: Task, times: Int) -> Reduction {
 fn for_verdict(task: Task, verdict: Verdict, tasks: Map<Code, Task>) -> Reduction? {
   (reason, by, relation) = match verdict {
     :payable => return none
-    :included_in(payer) => (Reason.included, payer, "is included in")
+    :included_in(whole) | :part_of(whole) => (Reason.included, whole, "is included in")
     :excluded_by(payer) => (Reason.excluded, payer, "isn't paid together with")
   }
 

@@ -1,21 +1,58 @@
-// Decides which claimed tasks are payable, and which of those includes or excludes each other one.
+// Decides which claimed tasks are payable, and why each of the others isn't.
 import ./price_book { Book, Code, Links, Task }
 
 part proofs/verdicts
 
-// Each code here is a payable task's.
-pub type Verdict = payable | included_in(Code) | excluded_by(Code)
+pub type Verdict =
+  | payable
+  | included_in(Code)  // This names a payable task,
+  | excluded_by(Code)  // and so does this.
+  | part_of(Code)      // This names a claimed task that's excluded.
 
-// Has each task that's claimed, or that a payable task includes or excludes.
+// Has each task that's claimed, that a claimed task includes, or that paid work excludes.
 pub type Verdicts = Map<Code, Verdict>
 
-pub fn judge(book: Book, claimed: Set<Code>) -> Verdicts {
+pub fn judge(book: Book, claimed: [Code]) -> Verdicts {
   claim every task in book.tasks { is_respected(task, result) }
   claim every task in book.tasks {
     if claimed.has(task.code) { result.has(task.code) }
   }
 
-  claim every code: Code { is_justified(code, result, book.tasks, claimed) }
+  claim every code: Code { is_justified(code, result, book, claimed) }
+  claim every whole in claimed {
+    every code: Code {
+      if book.includes(whole, code) { result.get(code) != :payable }
+    }
+  }
+
+  judge_wholes(book, outermost(book, claimed))
+}
+
+// The claimed tasks that no other includes. Nothing else about the claims can affect a price: not
+// their order, their repeats, or which parts they list.
+pub fn outermost(book: Book, claimed: [Code]) -> List<Code> {
+  (listed, parts) = (Set.of(claimed), book.first_to_include(claimed))
+  book.tasks.map(task => task.code).filter(code => listed.has(code) and not parts.has(code))
+}
+
+fn judge_wholes(book: Book, wholes: [Code]) -> Verdicts {
+  var verdicts = judge_paid_work(book, Set.of(wholes))
+  excluded = wholes.filter(code => verdicts.get(code) is some(:excluded_by(_)))
+  for code, at in book.first_to_include(excluded) {
+    if not verdicts.has(code) { verdicts[code] = :part_of(excluded[at]) }
+  }
+
+  verdicts
+}
+
+// Finds which of these tasks are payable, and what those include and exclude.
+fn judge_paid_work(book: Book, claimed: Set<Code>) -> Verdicts {
+  claim every task in book.tasks { is_respected(task, result) }
+  claim every task in book.tasks {
+    if claimed.has(task.code) { result.has(task.code) }
+  }
+
+  claim every code: Code { is_justified(code, result, book, claimed.keys()) }
 
   rulings = rule(book, claimed)
   var verdicts = Verdicts()
@@ -34,7 +71,7 @@ pub fn judge(book: Book, claimed: Set<Code>) -> Verdicts {
     respected_by_code(book, rulings, verdicts, at)
   }
 
-  prove every code: Code { is_justified(code, verdicts, book.tasks, claimed) } by {
+  prove every code: Code { is_justified(code, verdicts, book, claimed.keys()) } by {
     justified_by_code(book, rulings, verdicts, claimed, code)
   }
 
@@ -114,21 +151,19 @@ pub spec fn is_respected(task: Task, verdicts: Verdicts) -> Bool {
     }
 }
 
-// A payable task was claimed. Any other verdict names a payable task, and the book bears it out.
-pub spec fn is_justified(
-  code: Code,
-  verdicts: Verdicts,
-  tasks: [Task],
-  claimed: Set<Code>,
-) -> Bool {
+// A payable task was claimed. Any other verdict names a cause that the book bears out.
+pub spec fn is_justified(code: Code, verdicts: Verdicts, book: Book, claimed: [Code]) -> Bool {
   match verdicts.get(code) {
     none => true
     some(:payable) => claimed.has(code)
-    some(:included_in(payer)) => verdicts.get(payer) is some(:payable) and any task in tasks {
+    some(:included_in(payer)) => verdicts.get(payer) is some(:payable) and any task in book.tasks {
       task.includes.has(code) and payer_of(task.code, verdicts) == payer
     }
-    some(:excluded_by(payer)) => verdicts.get(payer) is some(:payable) and any task in tasks {
+    some(:excluded_by(payer)) => verdicts.get(payer) is some(:payable) and any task in book.tasks {
       task.excludes.has(code) and payer_of(task.code, verdicts) == payer
     }
+    some(:part_of(whole)) => claimed.has(whole)
+      and verdicts.get(whole) is some(:excluded_by(_))
+      and book.includes(whole, code)
   }
 }

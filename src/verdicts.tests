@@ -2,7 +2,7 @@ import ./price_book { Draft }
 import ./sample { task }
 
 fn verdict_on(code: Code, claimed: [Code], book: Book = sample.book()) -> Verdict? {
-  judge(book, Set.of(claimed)).get(code)
+  judge(book, claimed).get(code)
 }
 
 test "a task that nothing claimed includes is payable" {
@@ -25,9 +25,31 @@ test "a task is excluded by one that's payable, or by what that includes" {
   expect verdict_on("patch", ["patch", "refit"]) == :excluded_by("refit")
 }
 
-test "an excluded task isn't paid, so it pays for nothing else" {
+test "a part of an excluded task isn't paid, unless that task wasn't claimed" {
   expect verdict_on("tape", ["tape", "patch"]) == :included_in("patch")
-  expect verdict_on("tape", ["tape", "patch", "glass"]) == :payable
+  expect verdict_on("tape", ["tape", "patch", "glass"]) == :part_of("patch")
+  expect verdict_on("tape", ["tape", "glass"]) == :payable
+}
+
+test "a part of excluded work excludes nothing, and paid work's reason for it comes first" {
+  book = Book(Draft {
+    tasks: [
+      task("board", 30, excludes: ["glass"]),
+      task("glass", 180, includes: ["frame"]),
+      task("frame", 50, includes: ["seals"], excludes: ["tape"]),
+      task("seals", 40),
+      task("tape", 5),
+      task("door", 90, includes: ["seals"]),
+      task("weld", 70, excludes: ["frame"]),
+    ],
+  })
+
+  claimed: List<Code> = ["board", "glass", "frame", "seals", "tape"]
+  expect verdict_on("tape", claimed, book) == :payable
+  expect verdict_on(each("frame", "seals"), claimed, book) == :part_of("glass")
+  expect verdict_on("seals", claimed + ["door"], book) == :included_in("door")
+  expect verdict_on("frame", claimed + ["weld"], book) == :excluded_by("weld")
+  expect verdict_on("seals", ["board", "glass", "weld", "seals"], book) == :part_of("glass")
 }
 
 test "a task that one includes and another excludes is included, with its own parts" {

@@ -85,7 +85,7 @@ proof fn justified_by_code(
   require says_the_same(verdicts, rulings, book.tasks, book.tasks.size)
   require every at in 0..rulings.size { has_cause(at, rulings, book, claimed, rulings.size) }
 
-  claim is_justified(code, verdicts, book.tasks, claimed)
+  claim is_justified(code, verdicts, book, claimed.keys())
 
   if book.tasks.find_where(task => task.code == code) is some(at) {
     prove every cause in 0..rulings.size {
