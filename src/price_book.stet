@@ -201,11 +201,29 @@ pub fn Book.first_to_include(self, codes: [Code]) -> Map<Code, Size> {
   }
 
   var listed = Map<Code, Size>(), found = Map<Code, Size>()
-  for at, code in reverse codes { listed[code] = at }
+  for at, code in reverse codes {
+    invariant every other: Code {
+      listed.get(other) == codes[at..].find(other).map(i => at + i)
+    }
 
-  for task in @tasks {
+    listed[code] = at
+  }
+
+  for at, task in @tasks {
+    invariant every code: Code { is_first(found.get(code), @tasks[..at], codes, code) }
+
+    spec before = found
     first = earlier_of(listed.get(task.code), found.get(task.code)) else continue
-    for inner in task.includes {
+    for done, inner in task.includes {
+      invariant every code: Code {
+        found.get(code)
+          == if task.includes[..done].has(code) {
+            some(min(before.get(code) else first, first))
+          } else {
+            before.get(code)
+          }
+      }
+
       edit known = found.get_or_insert(inner, first)
       known = min(known, first)
     }

@@ -1,6 +1,6 @@
 // Prices all the work that has been claimed for one incident.
 import ./price_book { Book, Code, Combination, Money, Task }
-import ./verdicts { Verdicts, is_justified, is_respected, judge, payer_of }
+import ./verdicts { Verdicts, is_justified, is_outermost, is_respected, judge, payer_of }
 
 pub data Bill {
   verdicts: Verdicts,
@@ -186,6 +186,8 @@ pub proof fn same_work_has_the_same_price(book: Book, one_way: [Code], another: 
   require every code: Code { one_way.has(code) == another.has(code) }
 
   claim price(book, one_way).total() == price(book, another).total()
+
+  itemizing_changes_nothing(book, one_way, another)
 }
 
 pub proof fn itemizing_changes_nothing(book: Book, claimed: [Code], itemized: [Code]) {
@@ -195,6 +197,18 @@ pub proof fn itemizing_changes_nothing(book: Book, claimed: [Code], itemized: [C
   }
 
   claim price(book, itemized).total() == price(book, claimed).total()
+
+  prove every code: Code {
+    is_outermost(code, book, itemized) == is_outermost(code, book, claimed)
+  } by {
+    prove every whole in claimed {
+      every part in itemized {
+        if book.includes(whole, part) and book.includes(part, code) { book.includes(whole, code) }
+      }
+    } by {
+      price_book.includes_is_transitive(book, whole, part, code)
+    }
+  }
 }
 
 pub proof fn no_more_is_paid_than_was_claimed(book: Book, claimed: [Code]) {

@@ -244,7 +244,7 @@ pub proof fn splitting_changes_nothing(
 
   require every code: Code { whole.has(code) == parts.has(code) }
 
-  require price(book, parts) returns _, price(book, whole) returns _
+  require price(book, parts).total() returns _, price(book, whole).total() returns _
 
   claim if settle(book, earlier, claimant, last_part) returns in_parts
       and settle(book, History {}, claimant, whole) returns at_once {

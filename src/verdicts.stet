@@ -1,5 +1,5 @@
 // Decides which claimed tasks are payable, and why each of the others isn't.
-import ./price_book { Book, Code, Links, Task }
+import ./price_book { Book, Code, Links, Task, includes_through }
 
 part proofs/verdicts
 
@@ -25,21 +25,83 @@ pub fn judge(book: Book, claimed: [Code]) -> Verdicts {
     }
   }
 
+  prove every at in 0..book.tasks.size { is_in_outermost(book.tasks[at].code, book, claimed) } by {
+    has_outermost(book, claimed, at)
+  }
+
   judge_wholes(book, outermost(book, claimed))
 }
 
 // The claimed tasks that no other includes. Nothing else about the claims can affect a price: not
 // their order, their repeats, or which parts they list.
 pub fn outermost(book: Book, claimed: [Code]) -> List<Code> {
+  claim result
+    == book.tasks.map(task => task.code).filter(code => is_outermost(code, book, claimed))
+
   (listed, parts) = (Set.of(claimed), book.first_to_include(claimed))
   book.tasks.map(task => task.code).filter(code => listed.has(code) and not parts.has(code))
 }
 
+pub spec fn is_outermost(code: Code, book: Book, claimed: [Code]) -> Bool {
+  claimed.has(code) and every outer in claimed { not book.includes(outer, code) }
+}
+
 fn judge_wholes(book: Book, wholes: [Code]) -> Verdicts {
+  claim every task in book.tasks { is_respected(task, result) }
+  claim every task in book.tasks {
+    if wholes.has(task.code) or any whole in wholes { book.includes(whole, task.code) } {
+      result.has(task.code)
+    }
+  }
+
+  claim every code: Code { is_justified(code, result, book, wholes) }
+
   var verdicts = judge_paid_work(book, Set.of(wholes))
+  spec paid = verdicts
+  prove every whole in wholes {
+    every code: Code {
+      if book.includes(whole, code) and payer_of(whole, paid) is not none {
+        paid.get(code) is some(:included_in(_))
+      }
+    }
+  } by {
+    parts_are_paid_for(book.tasks, paid, whole, code)
+  }
+
+  prove every whole in wholes {
+    every at in 0..book.tasks.size {
+      if book.includes(whole, book.tasks[at].code) { paid.has(whole) }
+    }
+  } by {
+    price_book.outer_comes_first(book, whole, at)
+  }
+
   excluded = wholes.filter(code => verdicts.get(code) is some(:excluded_by(_)))
-  for code, at in book.first_to_include(excluded) {
+  parts = book.first_to_include(excluded)
+  for code, at in parts {
+    invariant every other: Code {
+      if parts.has(other) and not _rest.has(other) { verdicts.has(other) }
+    }
+
+    invariant every other: Code {
+      verdicts.get(other) == paid.get(other)
+        or not paid.has(other)
+          and verdicts.get(other) is some(:part_of(whole))
+          and excluded.has(whole)
+          and book.includes(whole, other)
+    }
+
     if not verdicts.has(code) { verdicts[code] = :part_of(excluded[at]) }
+  }
+
+  prove every whole in wholes {
+    if paid.has(whole) { payer_of(whole, paid) is not none or excluded.has(whole) }
+  }
+
+  prove every whole in excluded {
+    every code: Code {
+      if book.includes(whole, code) { parts.has(code) }
+    }
   }
 
   verdicts

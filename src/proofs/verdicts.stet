@@ -100,3 +100,45 @@ proof fn justified_by_code(
     }
   }
 }
+
+// ## Parts of claimed tasks
+
+proof fn parts_are_paid_for(tasks: [Task], verdicts: Verdicts, whole: Code, part: Code) {
+  require every task in tasks { is_respected(task, verdicts) }
+
+  claim if includes_through(tasks, whole, part) and payer_of(whole, verdicts) is not none {
+    verdicts.get(part) is some(:included_in(_))
+  }
+
+  if tasks.last() is some(last) {
+    parts_are_paid_for(tasks[..tasks.size - 1], verdicts, whole, part)
+    parts_are_paid_for(tasks[..tasks.size - 1], verdicts, whole, last.code)
+  }
+}
+
+spec fn is_in_outermost(code: Code, book: Book, claimed: [Code]) -> Bool {
+  not claimed.has(code) or is_outermost(code, book, claimed) or any task in book.tasks {
+    is_outermost(task.code, book, claimed) and book.includes(task.code, code)
+  }
+}
+
+proof fn has_outermost(book: Book, claimed: [Code], at: Size) {
+  require at < book.tasks.size
+
+  spec code = book.tasks[at].code
+  claim is_in_outermost(code, book, claimed)
+
+  decreases at
+
+  if claimed.first_where(other => book.includes(other, code)) is some(outer) {
+    price_book.outer_comes_first(book, outer, at)
+    if book.tasks[..at].find_where(task => task.code == outer) is some(earlier) {
+      has_outermost(book, claimed, earlier)
+      prove every task in book.tasks {
+        if book.includes(task.code, outer) { book.includes(task.code, code) }
+      } by {
+        price_book.includes_is_transitive(book, task.code, outer, code)
+      }
+    }
+  }
+}
