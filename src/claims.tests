@@ -139,6 +139,47 @@ test "a crew is due the whole rise if its own tasks cover that" {
   })
 }
 
+test "pay for work that's excluded is taken from its own crew, and no other" {
+  with_tangled_book(() => {
+    (ann, bo, cy) = (new_job("ann", ["glass"]), new_job("bo", ["board"]), new_job("cy", ["seat"]))
+    expect [ann.due_for(["glass"]), cy.due_for(["seat"]), bo.due_for(["board"])]
+      == ["180.00", "100.00", "30.00"]
+    expect payments_of(3) == [(ann.crew.id, -180), (bo.crew.id, 30)]
+    expect (payable(), paid()) == ("130.00", [(bo.crew.id, 30), (cy.crew.id, 100)])
+    expect [ann, bo, cy].map(job => job.slip().json_at("adjustment")) == ["-180.00", "0.00", "0.00"]
+    expect scene.amounts_at(scene.reject(3), "payments") == [(bo.crew.id, -30), (ann.crew.id, 180)]
+  })
+}
+
+test "an included task isn't paid out of another crew's combination" {
+  lists_sweep = each(true, false)
+  with_tangled_book(() => {
+    (ann, bo) = (new_job("ann", ["glass"]), new_job("bo", ["seat", "bin"]))
+    cy = new_job("cy", ["bolts"])
+    if lists_sweep { expect ann.due_for(["sweep"]) == "25.00" }
+    expect ann.due_for(["glass"]) == if lists_sweep { "155.00" } else { "180.00" }
+    expect [bo.due_for(["seat", "bin"]), cy.due_for(["bolts"])] == ["120.00", "0.00"]
+    expect payments_of(if lists_sweep { 4 } else { 3 }) == [(bo.crew.id, 80)]
+    expect (payable(), paid()) == ("380.00", [(ann.crew.id, 180), (bo.crew.id, 200)])
+  })
+}
+
+test "a crew holds the same for two claims as for one, and so does every other" {
+  is_split = each(true, false)
+  with_tangled_book(() => {
+    (ann, bo) = (new_job("ann", ["glass"]), new_job("bo", ["board", "ply"]))
+    _ = ann.submit(["glass"])
+    if is_split {
+      expect [bo.due_for(["board"]), bo.due_for(["ply"])] == ["30.00", "10.00"]
+      expect payments_of(3) == [(ann.crew.id, 180), (bo.crew.id, 10)]
+    } else {
+      expect bo.due_for(["board", "ply"]) == "40.00"
+    }
+
+    expect paid() == [(ann.crew.id, 180), (bo.crew.id, 40)]
+  })
+}
+
 test "new prices don't reach an incident that's already open" {
   with_book(() => {
     job = new_job("ann", ["glass"])
