@@ -51,6 +51,14 @@ pub fn draft(edit rng: Rng) -> Draft {
   drawn
 }
 
+// A few claims by crews 0 to 2, which may repeat tasks.
+pub fn claims(edit rng: Rng) -> List<model.Claim> {
+  List.filled_by(rng.below(8), _ => model.Claim {
+    crew_id: rng.below(3),
+    tasks: List.filled_by(1 + rng.below(3), _ => codes[rng.below(codes.size)]),
+  })
+}
+
 pub fn subsets(all: [Code]) -> List<List<Code>> {
   var found: List<List<Code>> = [[]]
   for code in all { found += found.map(subset => subset + [code]) }

@@ -227,6 +227,19 @@ fn paybacks(earlier: [(Int, Money)], claimant: Int, fall: Money) -> List<(Int, M
   refunds
 }
 
+// The most that these crews can hold between them, if each charge goes only to those that were
+// first to claim work in it, and never above that work's own prices.
+pub fn most_for(crews: [Int], draft: Draft, claims: [Claim]) -> Money {
+  charges(draft, claims.flat_map(made => made.tasks)).sum(((code, _, amount)) => {
+    tasks = draft.combinations.first_where(entry => entry.code == code)?.tasks else [code]
+    own = work_in(draft, tasks).filter(task => {
+      claims.first_where(made => made.tasks.has(task)) is some(first) and crews.has(first.crew_id)
+    })
+
+    min(amount, full_price(draft, own))
+  })
+}
+
 // ## Rejections
 
 // The payments that these claims would have led to, if they had been the only ones.

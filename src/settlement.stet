@@ -3,6 +3,7 @@ import json { Json }
 import sql { Row }
 import ./price_book { Book, Code, Money }
 import ./pricing { price }
+import ./verdicts { Verdicts, payer_of }
 
 part proofs/settlement
 
@@ -53,6 +54,14 @@ pub fn settle(book: Book, earlier: History, claimant: Int, tasks: [Code]) -> Set
     if payment.amount > 0 {
       held_after(payment.crew_id, earlier.balances, result.payments)
         <= ceiling_of(payment.crew_id, book, all_work)
+    }
+  }
+
+  // Nor does a crew hold anything for work of its own that no charge pays for.
+  claim if price(book, all_work.map(work => work.task)) returns bill {
+    every crew_id: Int {
+      held_after(crew_id, earlier.balances, result.payments)
+        <= paid_work_of(crew_id, book, all_work, bill.verdicts)
     }
   }
 
@@ -222,6 +231,14 @@ pub spec fn ceiling_of(crew_id: Int, book: Book, claimed: [Work]) -> Money {
   book.tasks.sum(task => if first_to_claim(task.code, claimed) == crew_id { task.price } else { 0 })
 }
 
+// The same, of just those tasks that are paid, or included in paid ones.
+pub spec fn paid_work_of(crew_id: Int, book: Book, claimed: [Work], judged: Verdicts) -> Money {
+  book.tasks.sum(task => {
+    is_paid_for = payer_of(task.code, judged) is not none
+    if is_paid_for and first_to_claim(task.code, claimed) == crew_id { task.price } else { 0 }
+  })
+}
+
 pub spec fn first_to_claim(code: Code, claimed: [Work]) -> Int? {
   claimed.first_where(work => work.task == code)?.crew_id
 }
@@ -254,4 +271,26 @@ pub proof fn splitting_changes_nothing(
   }
 
   pricing.same_work_has_the_same_price(book, parts, whole)
+}
+
+// What a crew holds follows from the work and its order. It doesn't depend on where one claim ends
+// and the next begins, or on what was paid along the way.
+pub proof fn splitting_changes_no_holding(
+  book: Book,
+  claimant: Int,
+  earlier: History,
+  whole: [Code],
+  partway: History,
+  rest: [Code],
+) {
+  require partway.claimed + rest.map(task => Work { crew_id: claimant, task })
+    == earlier.claimed + whole.map(task => Work { crew_id: claimant, task })
+
+  claim if settle(book, earlier, claimant, whole) returns at_once
+      and settle(book, partway, claimant, rest) returns in_parts {
+    every crew_id: Int {
+      held_after(crew_id, earlier.balances, at_once.payments)
+        == held_after(crew_id, partway.balances, in_parts.payments)
+    }
+  }
 }

@@ -93,3 +93,41 @@ test "whoever claims what from a drawn book, the payments are the model's" (seed
     }
   }
 }
+
+// ## Harms, whatever the rule for sharing is
+
+// What crews 0 to 2 hold once these claims have been settled one by one.
+fn holdings_after(book: Book, claims: [model.Claim]) -> List<Money> {
+  var history = History {}
+  for model.Claim { crew_id, tasks } in claims {
+    history.record(crew_id, tasks, settle(book, history, crew_id, tasks).payments)
+  }
+
+  List.filled_by(3, crew_id => {
+    history.balances.filter(held => held.crew_id == crew_id).sum(held => held.amount)
+  })
+}
+
+test "no crews hold more than the charges pay for the work that they claimed first" (seed: u64) {
+  var rng = random.new(seed)
+  draft = draw.draft(edit rng)
+  groups: List<List<Int>> = [[0], [1], [2], [0, 1], [0, 2], [1, 2]]
+  for _ in 0..20 {
+    claims = draw.claims(edit rng)
+    held = holdings_after(Book.checked(draft), claims)
+    expect held.sum() == model.total(draft, claims.flat_map(made => made.tasks))
+    for crews in groups {
+      expect crews.sum(crew_id => held[crew_id]) <= model.most_for(crews, draft, claims)
+    }
+  }
+}
+
+test "every crew holds the same if each task is claimed by itself" (seed: u64) {
+  var rng = random.new(seed)
+  book = Book.checked(draw.draft(edit rng))
+  for _ in 0..20 {
+    claims = draw.claims(edit rng)
+    split = claims.flat_map(made => made.tasks.map(task => model.Claim { ..made, tasks: [task] }))
+    expect holdings_after(book, split) == holdings_after(book, claims)
+  }
+}
