@@ -185,6 +185,43 @@ pub fn expect_slip(slip: Slip, draft: Draft, standing: [Code], rejected: [Code],
   expect slip.claimed - slip.reductions.sum(shown => shown.amount) + slip.adjustment == paid
 }
 
+// ## What a task earns
+// `claimed` has each task once, in the order that they were first claimed.
+
+// What the task earns, less what its parts take out of that.
+pub fn keeps(draft: Draft, claimed: [Code], code: Code) -> Money {
+  earns(draft, claimed, code) - takers(draft, claimed, code).sum(part => earns(draft, claimed, part))
+}
+
+fn earns(draft: Draft, claimed: [Code], code: Code) -> Money {
+  if combinations_used(draft, claimed).first_where(used => used.tasks.has(code)) is some(rate) {
+    return in_turn(draft, rate.price, claimed.filter(other => rate.tasks.has(other)), code)
+  }
+
+  if is_payable(draft, claimed, code) { return task_named(draft, code).price }
+  whole = source_of(draft, claimed, code) else return 0
+  in_turn(draft, earns(draft, claimed, whole), takers(draft, claimed, whole), code)
+}
+
+// What's left of the amount when this task's turn comes, up to its own price.
+fn in_turn(draft: Draft, amount: Money, turns: [Code], code: Code) -> Money {
+  ahead = turns[..turns.find(code) else panic("it has a turn")]
+  min(task_named(draft, code).price, max(amount - full_price(draft, ahead), 0))
+}
+
+fn takers(draft: Draft, claimed: [Code], whole: Code) -> List<Code> {
+  claimed.filter(part => source_of(draft, claimed, part) == whole)
+}
+
+// The task that this one takes from, if any.
+fn source_of(draft: Draft, claimed: [Code], code: Code) -> Code? {
+  paid_work = work_in(draft, payable_tasks(draft, claimed))
+  counted = claimed.filter(other => paid_work.has(other))
+  at = try counted.find(code)
+  if counted[..at].any(outer => includes(draft, outer, code)) { return none }
+  counted.first_where(outer => includes(draft, outer, code))
+}
+
 // ## Payments, each of which is a crew's id and an amount
 
 pub data Claim { crew_id: Int, tasks: List<Code> }
