@@ -1,11 +1,5 @@
 # Notes
 
-## Open questions for the owner
-- On a shared incident, should a slip say how other crews' work changed a crew's pay? For now it
-  doesn't, since rules 6 and 12 keep that from the crew. Its reductions are those of its own standing
-  claims alone, and the rest is an `adjustment` with no reason, so the crew still has to ask a
-  supervisor about that. It can also list a reduction that another crew's work has since replaced.
-
 ## Rules that must always hold
 1. A task that a combined rate includes is never paid separately as well, and nor is one that paid
    work excludes.
@@ -16,10 +10,9 @@
    supervisors see it.
 5. No crew is asked to pay back more than it was paid for the incident.
 6. A crew sees and claims only its own work, and only the owner sets prices and orders work.
-7. No payment takes a crew above the own prices of the tasks that it was first to claim in that
-   incident, among the claims that stand.
-8. A claim's payments come to the new total less what was paid before, and never pay one crew while
-   taking from another.
+7. Each charge is paid only to crews that were first to claim work in it, among the claims that
+   stand, and never above that work's own prices.
+8. A claim's payments come to the new total less what was paid before.
 9. An incident's payments add up to the payable amount of its latest claim or rejection, and every
    new one records that amount, whichever program saves it.
 10. Whatever was claimed and rejected, and in whatever order, each crew in an incident with a
@@ -29,6 +22,11 @@
 13. A slip's `claimed`, less its reductions, plus its `adjustment`, is its `paid`, to the cent.
 14. A slip depends on other crews' work only through its own crew's payments, whoever reads it.
 15. Reading a slip saves nothing.
+16. Splitting a claim into several in a row, with its tasks in the same order, never changes what any
+    crew holds.
+
+Payments that an earlier release saved may go against rules 1, 2, 7, 10 and 16. They stand until their
+incident's next claim or rejection.
 
 ## Other rules
 - An incident is priced by the edition that was current at its first work order, and later orders can
@@ -59,20 +57,10 @@
   do, or has one that includes or excludes another.
 - An ordered task, and each that it includes, is undone until it's claimed, or one that includes it
   is. Being excluded doesn't make it done.
-- A crew's first claim on an incident sets its turn to be paid, even if that claim was a duplicate
-  or was due nothing. A claim with nothing standing doesn't count.
-- Payments that were saved before there were ceilings stand, and those claims count toward ceilings.
-  A crew that's over its ceiling doesn't pay back for that, and gets nothing more while it's over.
-  That ends at the incident's first rejection, which settles all of its claims by today's rules.
-- A lower total is paid back first by the crew that claims, and then by the others, the last paid
-  first. Until a rejection, the first release's paybacks stand, even one from a crew that had only
-  paid back last.
-- One claim's payments count as being paid in the order that they're listed. Paying back doesn't
-  count as being paid, so it doesn't change which crew was paid last. A statement's `paid` lists the
-  crews in that order too, the last paid first.
-- A rejection's payments don't count as being paid. Who was paid last, and who is in `paid` at all,
-  is as the standing claims would have left it. So `paid` can list a crew at 0.00 that has no saved
-  payment, and leave out one that has.
+- If a task's first claim is rejected, it takes the crew and the place in order of its next standing
+  claim. A task that a claim lists twice has the earlier place.
+- A crew owns just the tasks that it lists. So a part that's claimed after its whole earns nothing,
+  and makes no difference to the whole's crew.
 - A rejection names tasks exactly as its claim lists them. Rejecting a task leaves standing any part
   of it that the claim lists too, and a part that isn't listed can't be rejected.
 - In a rejection, `"tasks": null` is the same as leaving `tasks` out, and an empty list is refused.

@@ -50,7 +50,7 @@ test "claims are combined across crews, but not across incidents" {
   })
 }
 
-test "an excess is owed back by the crew that was paid last, and each sees only its own" {
+test "an excess is owed back by the crew whose part came last, and each sees only its own" {
   with_book(() => {
     (ann, bo, cy) = (new_job("ann", ["glass"]), new_job("bo", ["roof"]), new_job("cy", ["refit"]))
     expect [ann.due_for(["glass"]), bo.due_for(["roof"]), cy.due_for(["refit"])]
@@ -62,7 +62,7 @@ test "an excess is owed back by the crew that was paid last, and each sees only 
   })
 }
 
-test "paying back doesn't make a crew the one that was paid last" {
+test "a cheaper whole lowers the pay for its own part, and for no other work" {
   with_book(() => {
     _ = publish_book(Draft {
       tasks: [
@@ -86,43 +86,43 @@ test "work that becomes payable again is paid to the crew that did it" {
   with_tangled_book(() => {
     (ann, bo, cy) = (new_job("ann", ["glass"]), new_job("bo", ["board"]), new_job("cy", ["ply"]))
     expect [ann.due_for(["glass"]), bo.due_for(["board"]), cy.due_for(["ply"])]
-      == ["180.00", "0.00", "40.00"]
-    expect payments_of(2) == [(ann.crew.id, -150)]
-    expect payments_of(3) == [(cy.crew.id, 40), (ann.crew.id, 150)]
+      == ["180.00", "30.00", "40.00"]
+    expect payments_of(2) == [(ann.crew.id, -180), (bo.crew.id, 30)]
+    expect payments_of(3) == [(bo.crew.id, -30), (ann.crew.id, 180), (cy.crew.id, 40)]
     expect payable() == "220.00"
     expect paid() == [(ann.crew.id, 180), (cy.crew.id, 40)]
   })
 }
 
-test "a duplicate adds nothing to a crew's ceiling, and it sees only its own part of a rise" {
+test "a duplicate earns a crew nothing, and it sees only its own part of a rise" {
   with_tangled_book(() => {
     (ann, bo) = (new_job("ann", ["seat", "bin"]), new_job("bo", ["seat", "bolts"]))
-    expect [ann.due_for(["seat", "bin"]), bo.due_for(["seat", "bolts"])] == ["120.00", "10.00"]
-    expect payments_of(2) == [(bo.crew.id, 10), (ann.crew.id, 70)]
+    expect [ann.due_for(["seat", "bin"]), bo.due_for(["seat", "bolts"])] == ["120.00", "0.00"]
+    expect payments_of(2) == [(ann.crew.id, 80)]
     expect payable() == "200.00"
-    expect payments_shown_to(bo.crew.client).map(payment => payment.amount) == [10]
+    expect payments_shown_to(bo.crew.client).is_empty()
   })
 }
 
-test "the rest of a rise passes over a crew that's at its ceiling" {
+test "a larger combination pays the crew that bore the smaller one's reduction" {
   with_tangled_book(() => {
     (ann, bo, cy) = (new_job("ann", ["seat"]), new_job("bo", ["bin"]), new_job("cy", ["bolts"]))
     expect [ann.due_for(["seat"]), bo.due_for(["bin"]), cy.due_for(["bolts"])]
-      == ["100.00", "20.00", "10.00"]
-    expect payments_of(3) == [(cy.crew.id, 10), (bo.crew.id, 70)]
-    expect paid() == [(bo.crew.id, 90), (cy.crew.id, 10), (ann.crew.id, 100)]
+      == ["100.00", "20.00", "0.00"]
+    expect payments_of(3) == [(bo.crew.id, 80)]
+    expect paid() == [(ann.crew.id, 100), (bo.crew.id, 100)]
   })
 }
 
-test "the rest of a rise goes to the other crews in the order of their first claims" {
+test "a crew keeps its pay for other work while exclusions come and go" {
   with_tangled_book(() => {
     (ann, bo, cy) =
       (new_job("ann", ["glass"]), new_job("bo", ["bolts", "board"]), new_job("cy", ["ply"]))
     expect [bo.due_for(["bolts"]), ann.due_for(["glass"]), bo.due_for(["board"])]
-      == ["10.00", "180.00", "-10.00"]
-    expect payments_of(3) == [(bo.crew.id, -10), (ann.crew.id, -140)]
+      == ["10.00", "180.00", "30.00"]
+    expect payments_of(3) == [(ann.crew.id, -180), (bo.crew.id, 30)]
     expect cy.due_for(["ply"]) == "40.00"
-    expect payments_of(4) == [(cy.crew.id, 40), (bo.crew.id, 40), (ann.crew.id, 110)]
+    expect payments_of(4) == [(bo.crew.id, -30), (ann.crew.id, 180), (cy.crew.id, 40)]
     expect payable() == "230.00"
   })
 }

@@ -207,5 +207,9 @@ pub Migrations is db.Schema {
     db_rules.drop("payment_is_checked"),
     // A canceled order's row is kept if claims refer to it.
     db.step("add_order_canceled", "alter table work_order add column canceled_at timestamptz"),
+    // Who was paid last no longer matters, so a new rejection has no `paid_crews`. An older build
+    // would pay by the old rules, so it must not start.
+    db.step("pay_by_earnings", "alter table rejection alter column paid_crews drop not null")
+      .block_rollback(),
   ]
 }

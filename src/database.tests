@@ -123,11 +123,14 @@ fn overpaid_job() -> scene.Job {
   scene.Job { crew: cy, order_id: 3 }
 }
 
-test "a crew that was paid above its ceiling keeps that, and gets no more while it's over" {
+test "a crew that the first release overpaid pays that back at the next claim" {
   with_overpaid_crew(() => {
-    expect overpaid_job().due_for(["bolts"]) == "0.00"
-    expect owner().get("/incidents/1").json_at("paid")
-      == `[{"crew_id":2,"amount":40.00},{"crew_id":4,"amount":190.00}]`
+    expect scene.paid() == [(2, 30), (4, 190)]
+    expect overpaid_job().due_for(["bolts"]) == "-140.00"
+    expect scene.paid() == [(2, 180), (4, 50)]
+
+    reply = scene.reject(4)
+    expect (reply.json_at("payable"), scene.amounts_at(reply, "payments")) == ("220.00", [(4, -10)])
   })
 }
 
@@ -136,14 +139,6 @@ test "a slip shows what the first release overpaid as an adjustment" {
     slip = overpaid_job().slip()
     expect ["claimed", "reductions", "adjustment", "paid"].map(field => slip.json_at(field))
       == ["40.00", "[]", "150.00", "190.00"]
-  })
-}
-
-test "a rejection settles the first release's claims by today's rules" {
-  with_overpaid_crew(() => {
-    reply = scene.reject(overpaid_job().claim_id_for(["bolts"]))
-    expect scene.amounts_at(reply, "payments") == [(4, -150), (2, 140)]
-    expect reply.json_at("payable") == "220.00"
   })
 }
 

@@ -8,6 +8,14 @@ import ./verdicts { Verdicts }
 // A task that a crew has claimed.
 pub data Work is Row { crew_id: Int, task: Code }
 
+pub fn work_by(crew_id: Int, tasks: [Code]) -> List<Work> {
+  tasks.map(task => Work { crew_id, task })
+}
+
+pub spec fn first_to_claim(code: Code, claimed: [Work]) -> Int? {
+  claimed.first_where(work => work.task == code)?.crew_id
+}
+
 pub data Earning {
   crew_id: Int,
   task: Code,
@@ -19,6 +27,10 @@ pub data Earning {
 pub data Division {
   payable: Money,
   earnings: List<Earning>,  // For the tasks that are paid, or included in paid ones.
+}
+
+pub spec fn Division.earned_by(self, crew_id: Int) -> Money {
+  @earnings.sum(earning => if earning.crew_id == crew_id { earning.amount } else { 0 })
 }
 
 // `claimed` is in the order that it was claimed in, and may have repeats.

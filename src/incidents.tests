@@ -21,7 +21,7 @@ test "a supervisor sees what's payable, why it was reduced and what's undone" {
     expect reply.text_at("reductions.1.explanation")
       == "'The sweep job' is included in 'The glass job'."
     expect reply.json_at("undone") == `["paint","wash"]`
-    expect reply.json_at("paid") == `[{"crew_id":3,"amount":155.00},{"crew_id":2,"amount":25.00}]`
+    expect reply.json_at("paid") == `[{"crew_id":2,"amount":25.00},{"crew_id":3,"amount":155.00}]`
     expect ann.crew.client.get("/incidents/1").status() == 403
   })
 }
@@ -254,7 +254,7 @@ test "a slip keeps a reduction that another crew's work replaced, and is adjuste
     expect slip_lines(ann) == [
       "claimed 200.00, rejected 0.00",
       "80.00 for seat bin, combined by pair",
-      "adjustment 70.00, paid 190.00",
+      "adjustment 80.00, paid 200.00",
     ]
   })
 }

@@ -7,10 +7,11 @@ import server/http { MaybeStaff }
 import server/row
 import ./access { Claimant, Claims, Login, Rejections, Supervisor }
 import ./api { Filter }
+import ./earnings { Work, work_by }
 import ./price_book { Book, Code, Money }
-import ./replay { Correction, Standing }
-import ./settlement { Balance, History, Settlement, Work }
+import ./settlement { Balance, Settlement, settle }
 import ./slip { Share }
+import ./standing { Standing, without, work_in }
 import ./statement { Tally }
 import ./work_orders { WorkOrder }
 
@@ -26,8 +27,10 @@ fn standing_of(claims: sql.Rows<Claims>, rejections: sql.Rows<Rejections>) -> sq
   """
     select id, crew_id,
       case when id not in (select claim_id from {rejections}) then tasks else array(
-        select task from unnest(claim.tasks) as task where task <> all(array(
-          select unnest(rejection.tasks) from {rejections} where claim_id = claim.id))) end as tasks
+        select task from unnest(claim.tasks) with ordinality as listed (task, place)
+        where task <> all(array(
+          select unnest(rejection.tasks) from {rejections} where claim_id = claim.id))
+        order by place) end as tasks
     from {claims}
     """
 }
@@ -89,21 +92,11 @@ pub fn share_of(edit tx: Tx, user: MaybeStaff<Login>, incident_id: Int, crew_id:
   }
 }
 
-// The crew that was paid last comes first. Paying back doesn't count as being paid. The latest
-// rejection has the order up to then, so only the claims that follow it can change that.
+// The crews that hold anything, by rising id.
 pub fn balances(edit tx: Tx, incident_id: Int) -> List<Balance> {
-  rejections = access.rejections_on(incident_id)
   tx.all<Balance>("""
-    with latest as (select id, paid_crews from {rejections} order by id desc limit 1)
-    select crew_id, sum(amount) as amount from (
-      select crew_id, 0 as amount, -place as recency
-      from latest, unnest(paid_crews) with ordinality as listed (crew_id, place)
-      union all
-      select crew_id, amount, case when amount > 0 and claim_id in (
-        select id from {access.claims_on(incident_id)}
-        where last_rejection_id is not distinct from (select id from latest)) then id end
-      from {access.payments_on(incident_id)}) as entry
-    group by crew_id having max(recency) is not null or sum(amount) <> 0 order by max(recency) desc
+    select crew_id, sum(amount) as amount from {access.payments_on(incident_id)}
+    group by crew_id having sum(amount) <> 0 order by crew_id
     """)
 }
 
@@ -112,18 +105,20 @@ pub fn balances(edit tx: Tx, incident_id: Int) -> List<Balance> {
 // A new claim's id, and what its own crew is due for it.
 pub data Receipt is Json { id: Int, due: Money }
 
-// The transaction is serializable, so no other claim can come between the history and the payments.
+// The transaction is serializable, so no other claim can come between the reads and the payments.
 pub fn record(edit tx: Tx, crew: Claimant, book: Book, order: WorkOrder, tasks: [Code]) -> Receipt {
-  earlier = history(edit tx, order.incident_id)
-  save(edit tx, crew, order, tasks, settlement.settle(book, earlier, order.crew_id, tasks))
+  claimed = standing_work(edit tx, order.incident_id) + work_by(order.crew_id, tasks)
+  held = balances(edit tx, order.incident_id)
+  save(edit tx, crew, order, tasks, settle(book, claimed, held))
 }
 
-fn history(edit tx: Tx, incident_id: Int) -> History {
-  claimed = tx.all<Work>("""
-    select crew_id, task from {standing_on(incident_id)}, unnest(tasks) as task
-    group by crew_id, task order by min(id), task
+// Oldest first, and within a claim as listed. It leaves out a crew's repeats of its own tasks.
+fn standing_work(edit tx: Tx, incident_id: Int) -> List<Work> {
+  tx.all<Work>("""
+    select crew_id, task
+    from {standing_on(incident_id)}, unnest(tasks) with ordinality as listed (task, place)
+    group by crew_id, task order by min(array[id, place])
     """)
-  History { claimed, balances: balances(edit tx, incident_id) }
 }
 
 fn save(
@@ -185,18 +180,17 @@ pub fn reject(
   new: Rejection,
 ) -> Outcome {
   held = balances(edit tx, new.incident_id)
-  left = replay.without(claims, new.claim_id, new.tasks)
-  save_rejection(edit tx, by, new, replay.correct(book, left, held))
+  left = work_in(without(claims, new.claim_id, new.tasks))
+  save_rejection(edit tx, by, new, settle(book, left, held))
 }
 
-fn save_rejection(edit tx: Tx, by: Supervisor, new: Rejection, correction: Correction) -> Outcome {
-  Correction { payable, payments, .. } = correction
-  paid_crews = correction.balances.map(balance => balance.crew_id)
+fn save_rejection(edit tx: Tx, by: Supervisor, new: Rejection, settled: Settlement) -> Outcome {
+  Settlement { payable, payments } = settled
   id = row.required(tx.execute_one<Int>("""
     insert into {access.rejections_to_add(by)}
-      (incident_id, claim_id, crew_id, tasks, reason, rejected_by, payable, paid_crews)
+      (incident_id, claim_id, crew_id, tasks, reason, rejected_by, payable)
     values ({new.incident_id}, {new.claim_id}, {new.crew_id}, {new.tasks}::text[], {new.reason},
-      {by.account_id}, {payable}, {paid_crews}::bigint[])
+      {by.account_id}, {payable})
     returning id
     """))
   pay(edit tx, new.incident_id, new.claim_id, id, payments)

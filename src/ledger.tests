@@ -109,11 +109,10 @@ fn World.submit(edit self, order: Order, codes: [Code]) {
 
 fn World.settle(edit self, order: Order, codes: [Code], receipt: Receipt) {
   (incident_id, claimant) = (order.incident_id, order.job.crew.id)
-  earlier = model.payments_as_if(order.edition, @standing_on(incident_id))
   claims = @standing_on(incident_id) + [model.Claim { crew_id: claimant, tasks: codes }]
 
   var due: Money = 0
-  for (crew_id, amount) in model.payments(order.edition, claims, earlier) {
+  for (crew_id, amount) in model.payments(order.edition, claims, @paid_on(incident_id)) {
     @payments.push(Payment { incident_id, claim_id: receipt.id, crew_id, amount })
     if crew_id == claimant { due = amount }
   }
@@ -143,8 +142,7 @@ fn World.reject(edit self, at: Size, codes: [Code]) {
   Claim { id: claim_id, incident_id, crew_id, .. } = made
   incident = @incidents.first_where(other => other.id == incident_id) else panic("it has a claim")
   standing = @standing_on(incident_id)
-  corrections =
-    model.corrections(@paid_on(incident_id), model.payments_as_if(incident.edition, standing))
+  corrections = model.payments(incident.edition, standing, @paid_on(incident_id))
   expect scene.amounts_at(reply, "payments") == corrections
   expect reply.json_at("payable")
     == model.total(incident.edition, standing.flat_map(left => left.tasks)).text()
@@ -204,10 +202,9 @@ fn World.expect_statements(self) {
     all = @claims.filter(saved => saved.incident_id == id).flat_map(saved => saved.tasks)
     expect reply.json_at("rejected") == (model.full_price(edition, all) - shown.claimed).text()
 
-    as_if = model.payments_as_if(edition, standing)
     paid = scene.amounts_at(reply, "paid")
-    expect paid == model.holdings(as_if) and paid.sum(balance => balance.1) == shown.payable
-    expect model.corrections(@paid_on(id), as_if) == []
+    expect paid == model.holdings(edition, standing)
+    expect paid == model.totals(@paid_on(id)) and paid.sum(balance => balance.1) == shown.payable
   }
 }
 
@@ -319,8 +316,7 @@ test "rejections that race claims and each other leave what the standing claims 
 
     standing = world.standing_on(1)[2..]
       + claimed.sorted().map(((_, crew_id, codes)) => model.Claim { crew_id, tasks: codes })
-    as_if = model.payments_as_if(world.edition, standing)
-    expect scene.paid() == model.holdings(as_if)
-    expect model.corrections(scene.amounts_at(owner().get("/payments"), "items"), as_if) == []
+    expect scene.paid() == model.holdings(world.edition, standing)
+    expect scene.paid() == model.totals(scene.amounts_at(owner().get("/payments"), "items"))
   })
 }

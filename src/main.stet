@@ -5,12 +5,12 @@
 // - Work is paid twice, or goes unpaid for no reason. See the claims in price_book.stet,
 //   verdicts.stet and pricing.stet.
 // - A reduction is hidden, or has the wrong reason. See the claims in statement.stet.
-// - Splitting work changes its total, a crew is paid for another's work, or one pays back more than
-//   it got. See the claims in settlement.stet, and the one below that every claim is settled that
-//   way.
-// - Rejected work is paid for, or affects what any crew holds. A rejection settles the standing
-//   claims again, and ledger.stet reads only those. See the claims in replay.stet and the one
-//   below. ledger.tests compares the server with a model.
+// - Splitting or itemizing work changes its total. See the lemmas in pricing.stet.
+// - A crew is paid for another's work or for work that isn't payable, or pays back more than it
+//   got, or splitting a claim changes what a crew holds. See the claims in earnings.stet and
+//   settlement.stet, and the ones below that every claim and rejection is settled that way.
+// - Rejected work is paid for, or affects what any crew holds. ledger.stet reads only the standing
+//   claims. See the claims in standing.stet, and ledger.tests compares the server with a model.
 // - Saved payments don't add up, or have no payable amount to add up to, or leave a crew below
 //   zero, or prices, payments or rejections change afterward. The rules in database.stet refuse
 //   that.
@@ -32,12 +32,13 @@ import ./access { Login, Role }
 import ./accounts
 import ./claims
 import ./database
+import ./earnings
 import ./editions
 import ./incidents
 import ./ledger
 import ./rejections
-import ./replay
 import ./settlement
+import ./standing
 import ./work_orders
 
 // Whichever route saves a claim, its tasks were ordered, and it was settled from its incident's
@@ -46,22 +47,27 @@ claim before ledger.save(_, _, order, tasks, settled) inside db.change {
   any editions.load(_, edition_id) returned book {
     edition_id == order.price_book_id
       and (every code in tasks { book.work_in(order.tasks).has(code) })
-      and last ledger.history(_, incident_id) returned earlier
-      and incident_id == order.incident_id
-      and settled == settlement.settle(book, earlier, order.crew_id, tasks)
+      and last ledger.standing_work(_, work_on) returned earlier
+      and last ledger.balances(_, balances_on) returned held
+      and work_on == order.incident_id
+      and balances_on == order.incident_id
+      and settled == settlement.settle(book, earlier + earnings.work_by(order.crew_id, tasks), held)
   }
 }
 
 // Whichever route saves a rejection, it's settled from its incident's standing claims, less just
 // the rejected tasks, and from what each crew held, as they were read in the same transaction.
-claim before ledger.save_rejection(_, _, new, correction) inside db.change {
+claim before ledger.save_rejection(_, _, new, settled) inside db.change {
   any editions.load(_, _) returned book {
-    last ledger.standing_claims(_, claims_on) returned standing
+    last ledger.standing_claims(_, claims_on) returned stood
       and last ledger.balances(_, balances_on) returned held
       and claims_on == new.incident_id
       and balances_on == new.incident_id
-      and correction
-        == replay.correct(book, replay.without(standing, new.claim_id, new.tasks), held)
+      and settled == settlement.settle(
+        book,
+        standing.work_in(standing.without(stood, new.claim_id, new.tasks)),
+        held,
+      )
   }
 }
 

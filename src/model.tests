@@ -190,7 +190,8 @@ pub fn expect_slip(slip: Slip, draft: Draft, standing: [Code], rejected: [Code],
 
 // What the task earns, less what its parts take out of that.
 pub fn keeps(draft: Draft, claimed: [Code], code: Code) -> Money {
-  earns(draft, claimed, code) - takers(draft, claimed, code).sum(part => earns(draft, claimed, part))
+  earns(draft, claimed, code)
+    - takers(draft, claimed, code).sum(part => earns(draft, claimed, part))
 }
 
 fn earns(draft: Draft, claimed: [Code], code: Code) -> Money {
@@ -226,42 +227,31 @@ fn source_of(draft: Draft, claimed: [Code], code: Code) -> Code? {
 
 pub data Claim { crew_id: Int, tasks: List<Code> }
 
-// Returns those of the last of an incident's claims. Both lists have the oldest first.
+// What each crew holds for these claims, if anything, by rising id. The oldest claim comes first.
+pub fn holdings(draft: Draft, claims: [Claim]) -> List<(Int, Money)> {
+  claimed = Set.of(claims.flat_map(made => made.tasks)).keys()
+  totals(
+    claimed.map(
+      code => (first_crew(claims, code) else panic("it was claimed"), keeps(draft, claimed, code))
+    )
+  )
+}
+
+fn first_crew(claims: [Claim], code: Code) -> Int? {
+  claims.first_where(made => made.tasks.has(code))?.crew_id
+}
+
+// Each crew's sum, unless that's nothing, by rising id.
+pub fn totals(amounts: [(Int, Money)]) -> List<(Int, Money)> {
+  Set.of(amounts.map(entry => entry.0).sorted())
+    .map(crew_id => (crew_id, amounts.filter(entry => entry.0 == crew_id).sum(entry => entry.1)))
+    .filter(entry => entry.1 != 0)
+}
+
+// The payments that bring each crew from what it has been paid to what it holds for these claims.
 pub fn payments(draft: Draft, claims: [Claim], earlier: [(Int, Money)]) -> List<(Int, Money)> {
-  claimant = claims[claims.size - 1].crew_id
-  rise = total(draft, claims.flat_map(made => made.tasks)) - earlier.sum(payment => payment.1)
-  if rise <= 0 { return paybacks(earlier, claimant, -rise) }
-
-  var shares = List<(Int, Money)>()
-  for crew_id in Set.of([claimant] + claims.map(made => made.crew_id)) {
-    left = rise - shares.sum(share => share.1)
-    amount = min(left, ceiling(draft, claims, crew_id) - held(earlier, crew_id))
-    if amount > 0 { shares.push((crew_id, amount)) }
-  }
-
-  shares
-}
-
-fn ceiling(draft: Draft, claims: [Claim], crew_id: Int) -> Money {
-  draft.tasks
-    .filter(task => claims.first_where(made => made.tasks.has(task.code))?.crew_id == crew_id)
-    .sum(task => task.price)
-}
-
-fn held(earlier: [(Int, Money)], crew_id: Int) -> Money {
-  earlier.filter(payment => payment.0 == crew_id).sum(payment => payment.1)
-}
-
-fn paybacks(earlier: [(Int, Money)], claimant: Int, fall: Money) -> List<(Int, Money)> {
-  last_paid_first = earlier.reversed().filter(payment => payment.1 > 0).map(payment => payment.0)
-  var refunds = List<(Int, Money)>(), excess = fall
-  for crew_id in Set.of([claimant] + last_paid_first) {
-    refund = min(excess, held(earlier, crew_id))
-    if refund > 0 { refunds.push((crew_id, -refund)) }
-    excess -= refund
-  }
-
-  refunds
+  changes = totals(holdings(draft, claims) + earlier.map(((crew_id, amount)) => (crew_id, -amount)))
+  changes.filter(change => change.1 < 0) + changes.filter(change => change.1 > 0)
 }
 
 // The most that these crews can hold between them, if each charge goes only to those that were
@@ -269,33 +259,8 @@ fn paybacks(earlier: [(Int, Money)], claimant: Int, fall: Money) -> List<(Int, M
 pub fn most_for(crews: [Int], draft: Draft, claims: [Claim]) -> Money {
   charges(draft, claims.flat_map(made => made.tasks)).sum(((code, _, amount)) => {
     tasks = draft.combinations.first_where(entry => entry.code == code)?.tasks else [code]
-    own = work_in(draft, tasks).filter(task => {
-      claims.first_where(made => made.tasks.has(task)) is some(first) and crews.has(first.crew_id)
-    })
-
+    own = work_in(draft, tasks)
+      .filter(task => crews.any(crew_id => first_crew(claims, task) == crew_id))
     min(amount, full_price(draft, own))
   })
-}
-
-// ## Rejections
-
-// The payments that these claims would have led to, if they had been the only ones.
-pub fn payments_as_if(draft: Draft, standing: [Claim]) -> List<(Int, Money)> {
-  made = standing.filter(entry => not entry.tasks.is_empty())
-  var paid = List<(Int, Money)>()
-  for count in 1..=made.size { paid += payments(draft, made[..count], paid) }
-  paid
-}
-
-// What each crew that has been paid holds, the last paid first.
-pub fn holdings(paid: [(Int, Money)]) -> List<(Int, Money)> {
-  last_paid_first = paid.reversed().filter(payment => payment.1 > 0).map(payment => payment.0)
-  Set.of(last_paid_first).map(crew_id => (crew_id, held(paid, crew_id)))
-}
-
-// The payments that bring each crew from what it holds by `saved` to what it holds by `as_if`.
-pub fn corrections(saved: [(Int, Money)], as_if: [(Int, Money)]) -> List<(Int, Money)> {
-  changes = Set.of((saved + as_if).map(payment => payment.0).sorted())
-    .map(crew_id => (crew_id, held(as_if, crew_id) - held(saved, crew_id)))
-  changes.filter(change => change.1 < 0) + changes.filter(change => change.1 > 0)
 }

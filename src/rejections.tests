@@ -58,10 +58,10 @@ test "the crew that really did the work is paid once the wrong claim is rejected
 test "part of a claim can be rejected, and then the rest, but nothing twice" {
   with_tangled_book(() => {
     (ann, bo) = (new_job("ann", ["seat", "bin"]), new_job("bo", ["bolts"]))
-    expect [ann.due_for(["seat", "bin", "bin"]), bo.due_for(["bolts"])] == ["120.00", "10.00"]
-    expect paid() == [(ann.crew.id, 190), (bo.crew.id, 10)]
+    expect [ann.due_for(["seat", "bin", "bin"]), bo.due_for(["bolts"])] == ["120.00", "0.00"]
+    expect paid() == [(ann.crew.id, 200)]
 
-    expect amounts_at(reject(1, ["bin"]), "payments") == [(ann.crew.id, -90)]
+    expect amounts_at(reject(1, ["bin"]), "payments") == [(ann.crew.id, -100), (bo.crew.id, 10)]
     expect ["payable", "claimed", "rejected"].map(field => shown(field))
       == ["110.00", "110.00", "200.00"]
 
@@ -81,16 +81,16 @@ test "part of a claim can be rejected, and then the rest, but nothing twice" {
 test "a rejection can raise the total, and a crew can't reject even its own claim" {
   with_tangled_book(() => {
     (ann, bo) = (new_job("ann", ["glass"]), new_job("bo", ["board"]))
-    expect [ann.due_for(["glass"]), bo.due_for(["board"])] == ["180.00", "0.00"]
+    expect [ann.due_for(["glass"]), bo.due_for(["board"])] == ["180.00", "30.00"]
     expect bo.crew.client.post("/rejections", rejection_body(each(2, 99))).status() == 403
 
     reply = reject(2)
-    expect amounts_at(reply, "payments") == [(ann.crew.id, 150)]
+    expect amounts_at(reply, "payments") == [(bo.crew.id, -30), (ann.crew.id, 180)]
     expect reply.json_at("payable") == "180.00"
   })
 }
 
-test "who was paid last follows from the standing claims, for later claims too" {
+test "the order of tasks follows from the standing claims, for later claims too" {
   with_tangled_book(() => {
     (ann, bo) = (new_job("ann", ["roof"]), new_job("bo", ["roof"]))
     (cy, di) = (new_job("cy", ["glass"]), new_job("di", ["refit"]))
@@ -98,13 +98,13 @@ test "who was paid last follows from the standing claims, for later claims too" 
       == ["300.00", "0.00", "180.00"]
 
     expect amounts_at(reject(1), "payments") == [(ann.crew.id, -300), (bo.crew.id, 300)]
-    expect paid() == [(cy.crew.id, 180), (bo.crew.id, 300)]
+    expect paid() == [(bo.crew.id, 300), (cy.crew.id, 180)]
     expect di.due_for(["refit"]) == "0.00"
-    expect paid() == [(cy.crew.id, 100), (bo.crew.id, 300)]
+    expect paid() == [(bo.crew.id, 300), (cy.crew.id, 100)]
   })
 }
 
-test "a crew that would have been paid and paid it all back is listed, though it never was" {
+test "a crew that holds nothing isn't listed, and rejecting its unpaid work pays nobody" {
   with_tangled_book(() => {
     (ann, bo) = (new_job("ann", ["sweep"]), new_job("bo", ["sweep", "board"]))
     cy = new_job("cy", ["glass"])
@@ -113,11 +113,11 @@ test "a crew that would have been paid and paid it all back is listed, though it
       bo.due_for(["sweep"]),
       cy.due_for(["glass"]),
       bo.due_for(["board"]),
-    ] == ["25.00", "0.00", "155.00", "0.00"]
-    expect paid() == [(cy.crew.id, 5), (ann.crew.id, 25)]
+    ] == ["25.00", "0.00", "155.00", "30.00"]
+    expect paid() == [(bo.crew.id, 30)]
 
-    expect amounts_at(reject(1), "payments") == [(ann.crew.id, -25), (cy.crew.id, 25)]
-    expect paid() == [(cy.crew.id, 30), (bo.crew.id, 0)]
+    expect amounts_at(reject(1), "payments") == []
+    expect paid() == [(bo.crew.id, 30)]
   })
 }
 

@@ -3,27 +3,33 @@ import ./draw
 import ./model
 import ./price_book { Draft }
 import ./sample { task }
+import ./standing { Standing }
 
-// Adds a claim and its payments, as the ledger would.
-fn History.record(edit self, claimant: Int, tasks: [Code], payments: [Payment]) {
-  @claimed += tasks.map(task => Work { crew_id: claimant, task })
-  for Payment { crew_id, amount } in payments {
-    before = @balances.filter(other => other.crew_id == crew_id).sum(own => own.amount)
+// What the ledger keeps of an incident.
+data Incident { claimed: List<Work> = [], paid: List<(Int, Money)> = [] }
 
-    // A crew that's paid goes to the front, and one that pays back keeps its place.
-    place = @balances.find_where(other => other.crew_id == crew_id and amount < 0) else 0
-    @balances.retain(other => other.crew_id != crew_id)
-    @balances.insert(place, Balance { crew_id, amount: before + amount })
-  }
+fn Incident.held(self) -> List<Balance> {
+  model.totals(@paid).map(((crew_id, amount)) => Balance { crew_id, amount })
+}
+
+// Returns the claim's payments, as each one's crew and amount.
+fn Incident.submit(edit self, book: Book, claimant: Int, tasks: [Code]) -> List<(Int, Money)> {
+  @claimed += work_by(claimant, tasks)
+  payments = settle(book, @claimed, @held()).pairs()
+  @paid += payments
+  payments
+}
+
+fn Settlement.pairs(self) -> List<(Int, Money)> {
+  @payments.map(payment => (payment.crew_id, payment.amount))
 }
 
 // Returns each claim's payments, as the crew's id and the amount.
 fn payments_for(claims: [(Int, List<Code>)], book: Book = sample.book()) -> List<Text> {
-  var history = History {}, shown = List<Text>()
+  var incident = Incident {}, shown = List<Text>()
   for (claimant, tasks) in claims {
-    payments = settle(book, history, claimant, tasks).payments
-    history.record(claimant, tasks, payments)
-    shown.push(payments.map(payment => "{payment.crew_id}: {payment.amount}").join(", "))
+    payments = incident.submit(book, claimant, tasks)
+    shown.push(payments.map(((crew_id, amount)) => "{crew_id}: {amount}").join(", "))
   }
 
   shown
@@ -40,56 +46,59 @@ test "nothing is due for work that has been paid for" {
   expect payments_for([(1, ["glass"]), (2, [each("sweep", "glass", "patch")])]) == ["1: 180.00", ""]
 }
 
-test "the crew that claims is the first to pay back an excess" {
-  expect payments_for([(1, ["glass"]), (2, ["roof"]), (1, ["refit"])]).last() == "1: -80.00"
+test "the last part to be claimed bears an excess, whoever claims the whole" {
+  expect payments_for([(1, ["glass"]), (2, ["roof"]), (each(1, 2, 3), ["refit"])]).last()
+    == "2: -80.00"
 }
 
-test "a crew that was paid nothing pays nothing back" {
-  expect payments_for([(1, ["glass"]), (2, ["roof"]), (3, ["refit"])]).last() == "2: -80.00"
-}
-
-test "an excess that one crew's pay doesn't cover is taken from the next" {
+test "an excess can be taken from several crews" {
   book =
-    Book(Draft { tasks: [task("a", 10), task("b", 50), task("both", 20, includes: ["a", "b"])] })
-  expect payments_for([(1, ["a"]), (2, ["b"]), (1, ["both"])], book).last()
-    == "1: -10.00, 2: -30.00"
+    Book(Draft { tasks: [task("a", 30), task("b", 50), task("both", 20, includes: ["a", "b"])] })
+  expect payments_for([(2, ["a"]), (1, ["b"]), (3, ["both"])], book).last()
+    == "1: -50.00, 2: -10.00"
 }
 
-test "a first claim sets a crew's turn, even if it was a duplicate" {
-  claims: List<(Int, List<Code>)> = [
-    (1, ["bolts"]),
-    (2, ["bolts"]),
-    (3, ["glass"]),
-    (2, ["board"]),
-    (4, ["ply"]),
-  ]
-  expect payments_for(claims, Book(sample.tangled_draft())).last()
-    == "4: 40.00, 2: 30.00, 3: 120.00"
+fn settled(
+  claims: [Standing],
+  held: [(Int, Money)],
+  book: Book = Book(sample.tangled_draft()),
+) -> Settlement {
+  settle(
+    book,
+    standing.work_in(claims),
+    held.map(((crew_id, amount)) => Balance { crew_id, amount }),
+  )
 }
 
-// Earlier releases paid all of a rise to the crew that claimed, so some of each story is saved so.
-test "whoever claims what from a drawn book, the payments are the model's" (seed: u64) {
+fn claim_by(crew_id: Int, tasks: [Code]) -> Standing { Standing { id: 0, crew_id, tasks } }
+
+test "if nothing stands, every crew pays back all that it holds" {
+  settlement = settled([claim_by(1, []), claim_by(2, [])], held: [(2, 30), (3, 0), (1, 180)])
+  expect (settlement.payable, settlement.pairs()) == (0, [(1, -180), (2, -30)])
+}
+
+test "paybacks come first, each group is by crew, and a crew that stays as it is has no payment" {
+  claims = [claim_by(3, ["roof"]), claim_by(5, ["bolts"]), claim_by(1, ["glass"])]
+  expect settled(claims, held: [(4, 300), (5, 10), (2, 180)]).pairs()
+    == [(2, -180), (4, -300), (1, 180), (3, 300)]
+}
+
+// The holdings are drawn too, since an earlier release may have paid any crew any amount.
+test "whatever stands and whatever each crew holds, the payments are the model's" (seed: u64) {
   var rng = random.new(seed)
   draft = draw.draft(edit rng)
   book = Book.checked(draft)
   for _ in 0..20 {
-    var history = History {}, claims = List<model.Claim>(), saved = List<(Int, Money)>()
-    old_claims = rng.below(6)
-    for number in 0..10 {
-      (claimant, tasks) = (rng.below(4), draw.some_codes(edit rng, 1 + rng.below(2)))
-      claims.push(model.Claim { crew_id: claimant, tasks })
+    var claims = List<model.Claim>()
+    var held = List.filled_by(rng.below(4), _ => (rng.below(6), Money.units(rng.below(20_000))))
+    for _ in 0..14 {
+      tasks = List.filled_by(rng.below(3), _ => draw.codes[rng.below(draw.codes.size)])
+      claims.push(model.Claim { crew_id: rng.below(5), tasks })
 
-      var payments = settle(book, history, claimant, tasks).payments
-      expect payments.map(payment => (payment.crew_id, payment.amount))
-        == model.payments(draft, claims, saved)
-
-      rise = payments.sum(payment => payment.amount)
-      if number < old_claims and rise > 0 {
-        payments = [Payment { crew_id: claimant, amount: rise }]
-      }
-
-      history.record(claimant, tasks, payments)
-      saved += payments.map(payment => (payment.crew_id, payment.amount))
+      settlement = settled(claims.map(made => claim_by(made.crew_id, made.tasks)), held, book)
+      expect settlement.payable == model.total(draft, claims.flat_map(made => made.tasks))
+      expect settlement.pairs() == model.payments(draft, claims, held)
+      held = model.totals(held + settlement.pairs())
     }
   }
 }
@@ -98,14 +107,9 @@ test "whoever claims what from a drawn book, the payments are the model's" (seed
 
 // What crews 0 to 2 hold once these claims have been settled one by one.
 fn holdings_after(book: Book, claims: [model.Claim]) -> List<Money> {
-  var history = History {}
-  for model.Claim { crew_id, tasks } in claims {
-    history.record(crew_id, tasks, settle(book, history, crew_id, tasks).payments)
-  }
-
-  List.filled_by(3, crew_id => {
-    history.balances.filter(held => held.crew_id == crew_id).sum(held => held.amount)
-  })
+  var incident = Incident {}
+  for model.Claim { crew_id, tasks } in claims { _ = incident.submit(book, crew_id, tasks) }
+  List.filled_by(3, crew_id => incident.paid.filter(paid => paid.0 == crew_id).sum(paid => paid.1))
 }
 
 test "no crews hold more than the charges pay for the work that they claimed first" (seed: u64) {

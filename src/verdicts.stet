@@ -140,8 +140,8 @@ fn judge_paid_work(book: Book, claimed: Set<Code>) -> Verdicts {
   verdicts
 }
 
-// A verdict that has a task's position in place of its code. A book can have 100,000 links, and a
-// rejection follows them all for each claim, which would take seconds by code.
+// A verdict that has a task's position in place of its code. A book can have 100,000 links, and
+// they're quicker to follow that way.
 type Ruling = untouched | payable | included_in(Size) | excluded_by(Size)
 
 fn rule(book: Book, claimed: Set<Code>) -> List<Ruling> {

@@ -16,14 +16,14 @@ def many_crews():
 
     timed(f"{len(parts)} crews claim", lambda: [new_job("MANY", [part])([part]) for part in parts])
     board, ply = new_job("MANY", ["board"]), new_job("MANY", ["ply"])
-    assert timed("all of them pay back", lambda: board(["board"]))["due"] == 0
+    assert timed("all of them pay back", lambda: board(["board"]))["due"] == 30
     receipt = timed("all of them are paid again", lambda: ply(["ply"]))
     assert receipt["due"] == 40
     report = check_total("MANY", len(parts) * MAX_PRICE + 40)
     assert [crew["amount"] for crew in report["paid"]] == [MAX_PRICE] * len(parts) + [40]
 
     outcome = timed("a rejection takes it all back", lambda: reject(receipt["id"]))
-    assert len(outcome["payments"]) == len(parts) + 1
+    assert len(outcome["payments"]) == len(parts) + 2
     check_total("MANY", 30)
 
 
