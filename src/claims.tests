@@ -3,7 +3,9 @@ import tasks
 import server/scenarios { TestClient, kill, start, wait }
 import ./price_book { Draft }
 import ./sample
-import ./scene { breaks_rule, new_job, owner, paid, publish_book, with_book, with_tangled_book }
+import ./scene {
+  breaks_rule, new_job, owner, paid, publish_book, with_book, with_server, with_tangled_book,
+}
 
 with scenarios
 with Keys, keys.KeyChecks = scene.test_keys()
@@ -177,6 +179,65 @@ test "a crew holds the same for two claims as for one, and so does every other" 
     }
 
     expect paid() == [(ann.crew.id, 180), (bo.crew.id, 40)]
+  })
+}
+
+// Each claim is a crew, counting from 0, and one task. Returns each crew's payments, in order.
+fn payments_by_crew(claims: [(Size, Text)]) -> List<(Int, Money)> {
+  jobs = ["ann", "bo", "cy", "di"].map(name => new_job(name, ["refit", "seat", "bin"]))
+  for (crew, task) in claims {
+    receipt = json.decode<Receipt>(jobs[crew].submit([task]).body)
+    own = payments_of(receipt.id).filter(payment => payment.0 == jobs[crew].crew.id)
+    expect receipt.due == own.sum(payment => payment.1)
+  }
+
+  payments().map(((crew_id, amount)) => (crew_id - jobs[0].crew.id, amount))
+}
+
+test "parts and combinations are shared in the order that their tasks were claimed" {
+  cases: List<(List<(Size, Text)>, List<(Int, Money)>)> = [
+    ([(0, "sweep"), (1, "glass"), (2, "refit")], [(0, 25), (1, 155), (2, 220)]),
+    ([(0, "sweep"), (1, "refit"), (2, "glass")], [(0, 25), (1, 375)]),
+    ([(0, "seat"), (1, "bin")], [(0, 100), (1, 20)]),
+    (
+      [(0, "glass"), (1, "roof"), (2, "seat"), (3, "refit")],
+      [(0, 180), (1, 300), (2, 100), (1, -80)],
+    ),
+    ([(0, "glass"), (1, "roof"), (0, "refit")], [(0, 180), (1, 300), (1, -80)]),
+  ]
+  (claims, expected) = cases[each(0..5)]
+  with_tangled_book(() => { expect payments_by_crew(claims) == expected })
+}
+
+// Bo's sweep takes from Ann's glass or her door, whichever she listed first.
+test "a claim's tasks keep the order that it lists them in, even once one is rejected" {
+  (is_door_first, is_rejected) = (each(true, false), each(true, false))
+  with_server(() => {
+    _ = publish_book(Draft {
+      tasks: sample.tangled_draft().tasks + [sample.task("door", 10, includes: ["sweep"])],
+    })
+
+    (ann, bo) = (new_job("ann", ["door", "glass", "bolts"]), new_job("bo", ["sweep"]))
+    _ = bo.submit(["sweep"])
+    (first, last): (Text, Text) = if is_door_first { ("door", "glass") } else { ("glass", "door") }
+    claim_id = ann.claim_id_for([first, "bolts", last, first])
+    if is_rejected { expect scene.reject(claim_id, ["bolts"]).status() == 201 }
+
+    expect bo.due_for(["sweep"]) == "0.00"
+    expect bo.slip().json_at("paid") == if is_door_first { "10.00" } else { "25.00" }
+  })
+}
+
+test "a part is paid back when its whole turns out to be excluded, and paid again when it isn't" {
+  with_tangled_book(() => {
+    (ann, bo, cy) = (new_job("ann", ["glass"]), new_job("bo", ["board"]), new_job("cy", ["ply"]))
+    expect [ann.due_for(["sweep"]), bo.due_for(["board"]), ann.due_for(["glass"])]
+      == ["25.00", "30.00", "-25.00"]
+    expect payable() == "30.00"
+
+    expect payments_of(cy.claim_id_for(["ply"]))
+      == [(bo.crew.id, -30), (ann.crew.id, 180), (cy.crew.id, 40)]
+    expect payable() == "220.00"
   })
 }
 

@@ -118,10 +118,12 @@ fn with_overpaid_crew(scene: fn()) {
   test_db.run(server_main.main, steps, inserts: [book, rows], scene)
 }
 
-fn overpaid_job() -> scene.Job {
-  cy = scene.Account { id: 4, client: scene.with_token("cy", "token of cy") }
-  scene.Job { crew: cy, order_id: 3 }
+fn job_of(name: Str, crew_id: Int, order_id: Int) -> scene.Job {
+  crew = scene.Account { id: crew_id, client: scene.with_token(name, "token of {name}") }
+  scene.Job { crew, order_id }
 }
+
+fn overpaid_job() -> scene.Job { job_of("cy", 4, order_id: 3) }
 
 test "a crew that the first release overpaid pays that back at the next claim" {
   with_overpaid_crew(() => {
@@ -146,6 +148,71 @@ test "one of the first release's claims can be rejected, though none has a payab
   with_overpaid_crew(() => {
     expect scene.amounts_at(scene.reject(2), "payments") == [(4, -150), (2, 150)]
     expect overpaid_job().due_for(["bolts"]) == "10.00"
+  })
+}
+
+const steps_before_earnings = 30
+
+// Crew 2 holds 130.00 for excluded glass in one incident, and 55.00 for an itemized claim in
+// another.
+fn with_pay_by_turns(scene: fn()) {
+  book: Sql = """
+    insert into price_book (contents) values ('\{
+      "tasks": [
+        \{"code": "glass", "name": "Glass", "price": 180, "includes": ["sweep"]\},
+        \{"code": "sweep", "name": "Sweep", "price": 25\},
+        \{"code": "board", "name": "Board", "price": 30, "excludes": ["glass"]\},
+        \{"code": "seat", "name": "Seat", "price": 100\}]\}')
+    """
+  rows: Sql = """
+    insert into account (name, role, token_hash) values
+      ('ann', 'crew', sha256('token of ann')), ('bo', 'crew', null),
+      ('cy', 'crew', sha256('token of cy'));
+    insert into incident (shelter, reference, price_book_id)
+    values ('S-1', 'STORM', 1), ('S-1', 'LATER', 1);
+    insert into work_order (incident_id, crew_id, tasks) values
+      (1, 2, array['glass']), (1, 3, array['board']), (1, 4, array['seat']),
+      (2, 2, array['sweep', 'glass', 'board']);
+    with claims as (
+      insert into claim (incident_id, work_order_id, crew_id, tasks, due, payable) values
+        (1, 1, 2, array['glass'], 180, 180), (1, 3, 4, array['seat'], 100, 280),
+        (1, 2, 3, array['board'], 0, 130), (2, 4, 2, array['sweep', 'glass', 'board'], 55, 55))
+    insert into payment (incident_id, claim_id, crew_id, amount)
+    values (1, 1, 2, 180), (1, 2, 4, 100), (1, 3, 4, -100), (1, 3, 2, -50), (2, 4, 2, 55)
+    """
+  test_db.run(
+    server_main.main,
+    Migrations.steps[..steps_before_earnings],
+    inserts: [book, rows],
+    scene,
+  )
+}
+
+test "pay that went to the wrong crew stands until its incident's next claim" {
+  with_pay_by_turns(() => {
+    expect (scene.paid(), owner().get("/payments").int_at("items.size")) == ([(2, 130)], 5)
+    expect job_of("cy", 4, order_id: 3).due_for(["seat"]) == "100.00"
+    expect scene.amounts_at(owner().get("/payments"), "items")[5..]
+      == [(2, -130), (3, 30), (4, 100)]
+  })
+}
+
+test "pay for itemizing is an adjustment until its incident's next claim or rejection" {
+  is_rejected = each(false, true)
+  with_pay_by_turns(() => {
+    (statement, slip) = (owner().get("/incidents/2"), owner().get("/incidents/2/slips/2"))
+    expect (statement.json_at("payable"), scene.amounts_at(statement, "paid"))
+      == ("30.00", [(2, 55)])
+    expect (slip.json_at("paid"), slip.json_at("adjustment")) == ("55.00", "25.00")
+
+    if is_rejected {
+      expect scene.amounts_at(scene.reject(4, ["sweep"]), "payments") == [(2, -25)]
+    } else {
+      expect job_of("ann", 2, order_id: 4).due_for(["board"]) == "-25.00"
+    }
+
+    expect owner().get("/incidents/2/slips/2").json_at("adjustment") == "0.00"
+    expect scene.paid() == [(2, 130)]
   })
 }
 
