@@ -4,7 +4,7 @@ import keys
 import tasks
 import server/access_test { Customer }
 import server/request_search
-import server/scenarios { served_routes, wait }
+import server/scenarios { anonymous, served_routes, wait }
 import server/two_worlds
 import ./sample
 import ./scene { new_account, new_job, owner, with_book, with_server }
@@ -121,6 +121,39 @@ test "a slip doesn't show what another crew claimed, if that leaves its own pay 
     )
 
     expect bo.slip().json_at("paid") == "30.00"
+  })
+}
+
+test "a mistyped or empty filter is refused, once the caller is known" {
+  with_book(() => {
+    _ = new_job("ann", ["glass"]).submit(["glass"])
+    for (path, field) in [
+      ("/payments?crew=2", "crew"),
+      ("/payments?crew_id=", "crew_id"),
+      ("/payments?incident=STORM-7", "incident"),
+      ("/incidents?shelter=", "shelter"),
+      ("/claims?work_order_id=1", "work_order_id"),
+      ("/work-orders?shelter=S-1", "shelter"),
+      ("/rejections?claim_id=1", "claim_id"),
+      ("/accounts?role=crew", "role"),
+    ] {
+      reply = owner().get(path)
+      expect reply.status() == 400
+      expect reply.text_at("field") == field
+      expect anonymous().get(path).status() == 401
+    }
+  })
+}
+
+test "a list that's filtered can be read a page at a time" {
+  with_book(() => {
+    (ann, bo) = (new_job("ann", ["glass"], "STORM-7"), new_job("bo", ["wash"]))
+    _ = (ann.submit(["sweep"]), bo.submit(["wash"]), ann.submit(["glass"]))
+    expect owner().get("/incidents?incident=STORM-7").int_at("items.size") == 1
+
+    first = owner().get("/payments?crew_id=2&limit=1")
+    second = owner().get("/payments?crew_id=2&limit=1&after={first.text_at("next")}")
+    expect [first, second].map(page => scene.amounts_at(page, "items")) == [[(2, 25)], [(2, 155)]]
   })
 }
 
