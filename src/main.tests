@@ -145,6 +145,44 @@ test "a mistyped or empty filter is refused, once the caller is known" {
   })
 }
 
+// No row has the value 999. So a list that has items for it has ignored the parameter.
+test "every list applies each parameter or refuses it, and refuses an empty one" {
+  set_time_limit(5m)
+  with_server(() => {
+    _ = set_up_crew("ann")
+    paths = served_routes()
+      .filter_map(((method, path)) => if method == "GET" and not path.contains(":") {
+        path
+      } else {
+        none
+      })
+
+    lists = paths.filter(path => owner().get(path).body.starts_with(`{"items":[{`))
+    expect lists.size >= 6
+
+    filters: List<Text> = ["incident_id", "crew_id", "shelter", "incident"]
+    for list in lists {
+      fields = json.parse(owner().get(list).json_at("items.0"))
+        .root()
+        .entries()
+        .map(field => "{field.name}")
+      for name in Set.of(filters + fields + ["Crew_id", "crew_id[]", "page", "limits"]) {
+        reply = owner().get("{list}?limit=5&{name.percent_encode()}=999")
+        if reply.status() == 200 {
+          expect reply.json_at("items") == "[]"
+        } else {
+          expect (reply.status(), reply.text_at("field")) == (400, name)
+        }
+
+        for empty in ["=", ""] {
+          refusal = owner().get("{list}?{name.percent_encode()}{empty}")
+          expect refusal.status() == 400 and refusal.text_at("field") == name
+        }
+      }
+    }
+  })
+}
+
 test "a list that's filtered can be read a page at a time" {
   with_book(() => {
     (ann, bo) = (new_job("ann", ["glass"], "STORM-7"), new_job("bo", ["wash"]))
