@@ -153,7 +153,8 @@ An account's role is `crew`, `supervisor` or `owner`. The owner can do all that 
 | `GET /incidents/:id/slips/:crew_id` | supervisor, or that crew | Shows a pay slip. It's 404 for any other crew |
 | `GET /healthz` | anyone | Says that the server is up |
 
-A list has up to 100 `items`, and a `next` to pass as `?after=`. To retry a write safely, send it with
+A list has up to 100 `items`, and a `next` to pass as `?after=`. For fewer, give a `?limit=`. Any
+other parameter that it doesn't take, or an empty filter, is 400. To retry a write safely, send it with
 an `Idempotency-Key` header. A refusal has an `error`, and often a `code` and the `field` at fault.
 
 ## Limits

@@ -9,3 +9,6 @@ limits src/main.stet
   only src/access may use server/tables
   only src/ledger may use src/access.claims_on, src/access.payments_on, src/access.rejections_on
   nobody may use db.unchecked
+
+  // Every list gets its page from api.page_for, which refuses unknown parameters.
+  only src/api may use owned.Wanted.page

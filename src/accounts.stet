@@ -31,8 +31,8 @@ fn add_account(owner: Owner, edit tx: Tx, new: NewAccount) -> Created<Added> {
 
 data Account is Json, Row { id: Int, name: Text, role: Role }
 
-fn list_accounts(staff: Staff<Login>, paging: Paging) -> Page<Account> {
-  db.page<Account>(access.all_accounts(staff), "id", paging.page())
+fn list_accounts(staff: Staff<Login>, paging: Paging, request: http.Request) -> Page<Account> {
+  db.page<Account>(access.all_accounts(staff), "id", api.page_for(request, paging, filters: []))
 }
 
 // The account's last token stops working. `must_change` fails with 404 if no row matches.

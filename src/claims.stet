@@ -56,7 +56,13 @@ data Claim is Json, Row {
   claimed_at: Moment,
 }
 
-fn list(user: MaybeStaff<Login>, filter: Filter, paging: Paging) -> Page<Claim> {
+fn list(
+  user: MaybeStaff<Login>,
+  filter: Filter,
+  paging: Paging,
+  request: http.Request,
+) -> Page<Claim> {
+  page = api.page_for(request, paging, api.filter_names)
   claims: sql.Rows<Claim> = """
     select claim.*, array(
       select distinct task collate "C"
@@ -64,7 +70,7 @@ fn list(user: MaybeStaff<Login>, filter: Filter, paging: Paging) -> Page<Claim> 
       where claim_id = claim.id order by 1) as rejected
     from {access.visible_claims(user)}
     """
-  db.page<Claim>(filter.apply(claims), "id", paging.page())
+  db.page<Claim>(filter.apply(claims), "id", page)
 }
 
 data Payment is Row {
@@ -78,6 +84,12 @@ data Payment is Row {
 
 Payment is Json { writes_null = true }
 
-fn list_payments(user: MaybeStaff<Login>, filter: Filter, paging: Paging) -> Page<Payment> {
-  db.page<Payment>(filter.apply(access.visible_payments(user)), "id", paging.page())
+fn list_payments(
+  user: MaybeStaff<Login>,
+  filter: Filter,
+  paging: Paging,
+  request: http.Request,
+) -> Page<Payment> {
+  page = api.page_for(request, paging, api.filter_names)
+  db.page<Payment>(filter.apply(access.visible_payments(user)), "id", page)
 }

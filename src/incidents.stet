@@ -26,13 +26,15 @@ pub fn add_routes(edit router: http.Router<Login>) {
 data Incident is Json { id: Int, shelter: Text, incident: Text, price_book_id: Int }
 Incident is Row { incident as "reference" }
 
-data Search is http.Query { shelter: Code? = none, incident: Code? = none }
+data Search { shelter: Code? = none, incident: Code? = none }
+Search is http.Query { null_is_none = false }
 
-fn list(_: Staff<Login>, search: Search, paging: Paging) -> Page<Incident> {
+fn list(_: Staff<Login>, search: Search, paging: Paging, request: http.Request) -> Page<Incident> {
+  page = api.page_for(request, paging, filters: ["shelter", "incident"])
   var rows = access.incidents()
   if search.shelter is some(code) { rows = rows.where("shelter = {code.upper_ascii()}") }
   if search.incident is some(code) { rows = rows.where("reference = {code.upper_ascii()}") }
-  db.page<Incident>(rows, "id", paging.page())
+  db.page<Incident>(rows, "id", page)
 }
 
 // The statement and `paid` are of the claims that stand, and `rejected` is the rest.

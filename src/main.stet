@@ -18,6 +18,8 @@
 //   from access.stet, and main.tests tries each route.
 // - A slip doesn't add up, or gives away another crew's work. It's made from one crew's rows alone.
 //   See the claims in slip.stet and incidents.stet.
+// - A list ignores a filter, and shows more than was asked for. See api.page_for, and main.tests
+//   tries each list.
 // - An account that was shut out saves something. A write takes an Owner, a Supervisor or a
 //   Claimant, which checks the token again as it saves, and main.tests tries each route.
 

@@ -188,6 +188,7 @@ test "a list that's filtered can be read a page at a time" {
     (ann, bo) = (new_job("ann", ["glass"], "STORM-7"), new_job("bo", ["wash"]))
     _ = (ann.submit(["sweep"]), bo.submit(["wash"]), ann.submit(["glass"]))
     expect owner().get("/incidents?incident=STORM-7").int_at("items.size") == 1
+    expect owner().get("/payments?after=&&crew%5Fid=2").int_at("items.size") == 2
 
     first = owner().get("/payments?crew_id=2&limit=1")
     second = owner().get("/payments?crew_id=2&limit=1&after={first.text_at("next")}")

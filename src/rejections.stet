@@ -76,6 +76,12 @@ data Rejection is Json, Row {
   rejected_at: Moment,
 }
 
-fn list(user: MaybeStaff<Login>, filter: Filter, paging: Paging) -> Page<Rejection> {
-  db.page<Rejection>(filter.apply(access.visible_rejections(user)), "id", paging.page())
+fn list(
+  user: MaybeStaff<Login>,
+  filter: Filter,
+  paging: Paging,
+  request: http.Request,
+) -> Page<Rejection> {
+  page = api.page_for(request, paging, api.filter_names)
+  db.page<Rejection>(filter.apply(access.visible_rejections(user)), "id", page)
 }

@@ -103,12 +103,14 @@ fn with_incidents(orders: sql.Rows<WorkOrders>) -> sql.Rows<WorkOrder> {
     """
 }
 
-fn list(user: MaybeStaff<Login>, filter: api.Filter, paging: Paging) -> Page<WorkOrder> {
-  db.page<WorkOrder>(
-    filter.apply(with_incidents(access.visible_work_orders(user))),
-    "id",
-    paging.page(),
-  )
+fn list(
+  user: MaybeStaff<Login>,
+  filter: api.Filter,
+  paging: Paging,
+  request: http.Request,
+) -> Page<WorkOrder> {
+  page = api.page_for(request, paging, api.filter_names)
+  db.page<WorkOrder>(filter.apply(with_incidents(access.visible_work_orders(user))), "id", page)
 }
 
 fn show(user: MaybeStaff<Login>, edit tx: Tx, id: Int) -> WorkOrder {
