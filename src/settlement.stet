@@ -2,7 +2,9 @@
 // its tasks earn, whatever it was paid before.
 import json { Json }
 import sql { Row }
-import ./earnings { Division, Work, divide, first_to_claim, work_by }
+import ./earnings {
+  Division, Earning, Work, are_for_paid_work, own_prices_add_up, divide, first_to_claim, work_by,
+}
 import ./price_book { Book, Code, Money }
 import ./pricing { price }
 import ./verdicts { Verdicts, payer_of }
@@ -48,6 +50,15 @@ pub fn settle(book: Book, claimed: [Work], held: [Balance]) -> Settlement {
   claim are_in_order(result.payments)
 
   Division { payable, earnings } = divide(book, claimed)
+  proof within_paid_work(book, claimed, earnings)
+
+  // With a published book, a combination's tasks have room for all of its rate, so this can't
+  // panic.
+  prove if book.has_fair_rates() { earnings.sum(earning => earning.amount) == payable }
+  if earnings.sum(earning => earning.amount) != payable {
+    panic("a published book never pays more than the claimed tasks' own prices")
+  }
+
   wanted = earnings.map(earning => Balance { crew_id: earning.crew_id, amount: earning.amount })
   Settlement { payable, payments: differences(held, wanted) }
 }
@@ -57,6 +68,8 @@ fn differences(held: [Balance], wanted: [Balance]) -> List<Payment> {
     held_after(crew_id, held, result) == holding(crew_id, wanted)
   }
 
+  claim held.sum(balance => balance.amount) + result.sum(payment => payment.amount)
+    == wanted.sum(balance => balance.amount)
   claim are_in_order(result)
 
   var changes = Map<Int, Money>()
@@ -65,6 +78,8 @@ fn differences(held: [Balance], wanted: [Balance]) -> List<Payment> {
       (changes.get(crew_id) else 0) == holding(crew_id, wanted[..at])
     }
 
+    invariant changes.values().sum() == wanted[..at].sum(done => done.amount)
+
     changes.get_or_insert(balance.crew_id, 0) += balance.amount
   }
 
@@ -72,6 +87,9 @@ fn differences(held: [Balance], wanted: [Balance]) -> List<Payment> {
     invariant every crew_id: Int {
       (changes.get(crew_id) else 0) == holding(crew_id, wanted) - holding(crew_id, held[..at])
     }
+
+    invariant changes.values().sum()
+      == wanted.sum(done => done.amount) - held[..at].sum(done => done.amount)
 
     changes.get_or_insert(balance.crew_id, 0) -= balance.amount
   }
@@ -82,6 +100,7 @@ fn differences(held: [Balance], wanted: [Balance]) -> List<Payment> {
 
 fn in_order(changes: [Payment]) -> List<Payment> {
   proved require changes.all_distinct(change => change.crew_id)
+  claim result.sum(payment => payment.amount) == changes.sum(payment => payment.amount)
   claim are_in_order(result)
   claim every crew_id: Int {
     held_after(crew_id, [], result) == held_after(crew_id, [], changes)
@@ -148,6 +167,8 @@ pub proof fn splitting_changes_no_holding(
   before: [Balance],
   partway: [Balance],
 ) {
+  require earlier.size + first.size + rest.size <= Size.max_items()
+
   claim if settle(book, earlier + work_by(claimant, first + rest), before) returns at_once
       and settle(
         book,

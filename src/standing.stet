@@ -6,13 +6,12 @@ import ./price_book { Code }
 // What stands of a claim, which may be nothing.
 pub data Standing is Row { id: Int, crew_id: Int, tasks: List<Code> }
 
-// Takes these tasks off one of the claims, however often it lists them.
+// Takes these tasks off one of the claims, however often it lists them. The rest keep their order.
 pub fn without(take claims: List<Standing>, claim_id: Int, rejected: [Code]) -> List<Standing> {
   claim result.size == (old claims).size and every at, made in old claims {
-    result[at].crew_id == made.crew_id and every code: Code {
-      result[at].tasks.has(code)
-        == (made.tasks.has(code) and not (made.id == claim_id and rejected.has(code)))
-    }
+    result[at].crew_id == made.crew_id
+      and result[at].tasks
+        == made.tasks.filter(task => not (made.id == claim_id and rejected.has(task)))
   }
 
   for edit made in claims {
