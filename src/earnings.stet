@@ -187,11 +187,6 @@ fn share_with_parts(book: Book, edit earnings: List<Earning>) {
   }
 
   for whole in reverse 0..earnings.size {
-    invariant only_moves(book, old earnings, earnings)
-    invariant every at in 0..earnings.size {
-      if sources[at] is some(source) and source < whole { earnings[at].amount == 0 }
-    }
-
     for part in 0..whole {
       invariant only_moves(book, old earnings, earnings)
       invariant every at in 0..earnings.size {

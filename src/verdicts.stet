@@ -34,7 +34,7 @@ pub fn judge(book: Book, claimed: [Code]) -> Verdicts {
 
 // The claimed tasks that no other includes. Nothing else about the claims can affect a price: not
 // their order, their repeats, or which parts they list.
-pub fn outermost(book: Book, claimed: [Code]) -> List<Code> {
+fn outermost(book: Book, claimed: [Code]) -> List<Code> {
   claim result
     == book.tasks.map(task => task.code).filter(code => is_outermost(code, book, claimed))
 

@@ -168,7 +168,6 @@ proof fn rates_leave_the_rest(book: Book, bill: Bill, start: [Earning], earnings
     prove bill.verdicts.get(task.code) == :payable
       and every used in bill.combinations { not used.tasks.has(task.code) }
     start_has(book, bill, start, [task.code])
-    prove paid_out_of([task.code], earnings) == own_prices_of([task.code], start)
   }
 }
 
