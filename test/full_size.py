@@ -81,7 +81,7 @@ def busy_incident(mains):
 
 
 def long_incident(mains):
-    """Nine in ten of its 1,000 claims add a task, so a rejection prices all of the book each time."""
+    """Its 1,000 claims have 100 tasks each, and nine in ten of them add a new one."""
     first = new_job("LONG", mains)(mains[:1])["id"]
 
     # These are for 100 parts each, and all are included in the first claim's task.
@@ -117,8 +117,31 @@ def long_incident(mains):
     assert (slip["claimed"], slip["rejected"]) == (99_601 * MAX_PRICE, 200 * MAX_PRICE)
 
 
+def deepest_book():
+    """Each task includes the next 50. Claimed from the inside out, each takes from the one above."""
+    codes = [f"layer-{number:028}" for number in range(999)]
+    tasks = [
+        {"code": code, "name": "layer", "price": 999 - at, "includes": codes[at + 1:at + 51]}
+        for at, code in enumerate(codes)
+    ]
+    board = {"code": "board", "name": "board", "price": 30, "excludes": codes[:1]}
+    call(OWNER, "/price-books", {"tasks": tasks + [board]})
+
+    crews = [new_job("DEEP", codes[:1]) for _ in range(10)]
+    parts = [codes[::-1][at:at + 100] for at in range(0, 999, 100)]
+    timed("claim 999 nested tasks in 10 parts", lambda: [claim(part) for claim, part in zip(crews, parts)])
+    assert [crew["amount"] for crew in check_total("DEEP", 999)["paid"]] == [100] * 9 + [99]
+
+    claim = new_job("DEEP", ["board"])
+    receipt = timed("exclude the outermost", lambda: claim(["board"]))
+    assert len(timed("show its statement", lambda: check_total("DEEP", 30))["reductions"]) == 999
+    outcome = timed("reject that claim", lambda: reject(receipt["id"]))
+    assert [payment["amount"] for payment in outcome["payments"]] == [-30] + [100] * 9 + [99]
+
+
 with two_servers():
     racing_crews()
     mains = largest_book()
     busy_incident(mains)
     long_incident(mains)
+    deepest_book()
