@@ -2,7 +2,7 @@
 
 ## Rules that must always hold
 1. A task that a combined rate includes is never paid separately as well, and nor is one that paid
-   work excludes.
+   work excludes, or that any claimed task includes.
 2. Splitting the same work across several claims never changes the total paid, and nor does
    reordering or repeating them, or claiming a task's parts beside it.
 3. When a later claim completes a combination, only the difference from earlier payments is due.
@@ -59,8 +59,6 @@ incident's next claim or rejection.
   is. Being excluded doesn't make it done.
 - If a task's first claim is rejected, it takes the crew and the place in order of its next standing
   claim. A task that a claim lists twice has the earlier place.
-- A crew owns just the tasks that it lists. So a part that's claimed after its whole earns nothing,
-  and makes no difference to the whole's crew.
 - A rejection names tasks exactly as its claim lists them. Rejecting a task leaves standing any part
   of it that the claim lists too, and a part that isn't listed can't be rejected.
 - In a rejection, `"tasks": null` is the same as leaving `tasks` out, and an empty list is refused.

@@ -2,10 +2,10 @@
 
 An HTTP service on Postgres that checks crews' claims for bus shelter repairs against a price book.
 The owner publishes the book and enters work orders, and crews claim finished work in parts. At each
-claim, the service prices all that has been claimed for that shelter and incident, and records the
-difference from earlier payments. Supervisors see the payable amount, the reason for each reduction
-and the tasks still undone, and can reject work that was wrongly claimed. Each crew can read its own
-pay slip. The service records what's owed, and doesn't move money.
+claim, the service prices all that has been claimed for that shelter and incident, and records each
+crew's difference from earlier payments. Supervisors see the payable amount, the reason for each
+reduction and the tasks still undone, and can reject work that was wrongly claimed. Each crew can read
+its own pay slip. The service records what's owed, and doesn't move money.
 
 ## Running it
 
@@ -17,8 +17,13 @@ Postgres 14 or later has to be installed, but needn't be running.
 `stet release` builds it for the database that `DATABASE_URL` names. `HOST` and `PORT` say where it
 listens, and `HOSTS` which names it answers to. Several copies can share a database.
 
-A build from before there were rejections won't start on a database that this one has opened. Stop
-any that's still running, since it would show rejected work as done, and canceled orders as open.
+**Older builds have to be stopped before this one starts,** as they'd pay by old rules. None will start
+on a database that this one has opened, but one that's already running isn't stopped for you.
+
+Upgrading changes no payment. Saved payments stand until their incident's next claim or rejection,
+which brings every crew there to today's rules. Until then, its statement and slips use today's
+pricing and show what was really paid, and **these can differ**: `paid` may not add up to `payable`, or
+be with the crews that earned it, and even a lone crew's slip may have an `adjustment`.
 
 On a new database, in another shell that has the same `ADMIN_TOKEN`:
 
@@ -69,13 +74,25 @@ claimed.
 | `excluded` | A task isn't paid if paid work `excludes` it. |
 | `combined` | Once all of a combination's tasks are payable, its price replaces theirs. |
 
-A crew's *ceiling* in an incident is the sum of the own prices of the tasks that it was first to claim
-there, whether or not they were reduced. If a claim raises the total, its crew is paid the rise until
-it holds its ceiling, and that part is what it's `due`. The rest goes to the other crews, each up to
-its ceiling, in the order of their first claims. Those are payments of the same claim.
+A part of excluded work alone excludes nothing, and counts toward no combination. Unless paid work
+includes or excludes it, its reduction is `included`, by the excluded task.
 
-If a claim lowers the total, the excess is owed back, as a negative payment. NOTES.md has the finer
-rules.
+## Who is paid
+
+A crew holds what its tasks earn. A task belongs to the crew that was first to claim it, among standing
+claims. Tasks are in the order first claimed, and within a claim, as listed.
+
+- A paid task earns its own price. But a combination's price goes to its tasks in order, each up to
+  its own price, so the last bear the reduction.
+- An included task earns nothing if one that includes it came earlier. Otherwise it takes up to its
+  own price out of what the first to include it earns, with earlier tasks taking first. Only tasks
+  that are paid, or included in paid ones, count here.
+- Any other task earns nothing.
+
+A claim or a rejection has one payment for each crew whose holding changes, so it may pay one crew
+while taking from another. Paybacks are negative and come first, and each group is by rising crew id.
+A claim's `due` is its own crew's part. A statement's `paid` lists the crews that hold anything, by
+rising id. NOTES.md has the finer rules.
 
 ## Reading a pay slip
 
@@ -103,7 +120,8 @@ If you're the crew, read it as a sum. Here that's 245.00 - 40.00 - 25.00 + 0.00 
    why it was rejected.
 2. Take off each of the `reductions`. They're worked out from your own claims, as if no other crew
    had claimed anything, and each has an `explanation`.
-3. Add the `adjustment`, which may be negative. It's 0.00 if only you have claimed there.
+3. Add the `adjustment`, which may be negative. It's 0.00 if only you have claimed there, unless an
+   earlier release paid you by its own rules.
 4. That gives `paid`, which is what your payments for the incident add up to.
 
 An adjustment comes from sharing the incident with other crews. It may be down, as when another crew
@@ -121,10 +139,8 @@ Without `tasks`, it rejects all that still *stands* on the claim, which is what 
 yet. A task that the claim doesn't list is 422 `not_claimed`. Failing that, one that's already
 rejected there, or a claim with nothing standing, is 409 `already_rejected`.
 
-From then on, the incident is as if those tasks had never been on that claim. What stands of its
-claims is settled again, in their order and by today's rules. The rejection has a payment for each
-crew whose holding changes: paybacks first, and then the others, each by rising crew id. It may pay
-one crew while taking from another, and it may raise the total.
+From then on, the incident is as if those tasks had never been on that claim. The rejection's payments
+bring each crew to what its standing tasks earn, and it may raise the total.
 
 Saved claims and payments don't change. A listed claim has the codes that have been `rejected`. A
 rejection's payments have its `rejection_id`, which is null for a claim's, and the rejected claim's
@@ -153,9 +169,11 @@ An account's role is `crew`, `supervisor` or `owner`. The owner can do all that 
 | `GET /incidents/:id/slips/:crew_id` | supervisor, or that crew | Shows a pay slip. It's 404 for any other crew |
 | `GET /healthz` | anyone | Says that the server is up |
 
-A list has up to 100 `items`, and a `next` to pass as `?after=`. For fewer, give a `?limit=`. Any
-other parameter that it doesn't take, or an empty filter, is 400. To retry a write safely, send it with
-an `Idempotency-Key` header. A refusal has an `error`, and often a `code` and the `field` at fault.
+A list has up to 100 `items`, or its `?limit=`, and a `next` to pass as `?after=`. A parameter that it
+doesn't take, or an empty filter, is 400 with that `field`.
+
+To retry a write safely, send it with an `Idempotency-Key` header. A refusal has an `error`, and often
+a `code` and the `field` at fault.
 
 ## Limits
 
@@ -169,8 +187,8 @@ an `Idempotency-Key` header. A refusal has an `error`, and often a `code` and th
   incident, at its prices, and a task that was done both times is paid once.
 - A crew can't withdraw a claim, so a supervisor has to reject it. Claims, rejections and payments
   are final, and work that was rejected by mistake has to be claimed again, as a new claim.
-- A rejection settles its whole incident again. With 1,000 claims on the largest book, that takes
-  under half a second, or a few seconds while crews claim as fast as they can.
+- A claim or a rejection settles its whole incident again. With 1,000 claims on the largest book, that
+  takes about a tenth of a second, or longer while crews claim as fast as they can.
 - A book can have 1,000 tasks and 200 combinations in 2 MB, with up to 50 codes in each of their
   lists, and prices from 0 to 10,000,000.00. An order, a claim or a rejection lists up to 100 tasks,
   and a reason has up to 500 characters. An order takes up to 1,000 claims, counting rejected ones.
@@ -187,41 +205,42 @@ Of pricing, for every price book and every set of claims:
 - The book that's used has exactly the tasks, prices, links and combinations that were written.
 - If a task is paid, nothing that it includes or excludes is charged as well, however deeply
   it's nested.
+- Nothing that a claimed task includes is charged, even if that task is excluded.
 - Every other claimed task is paid exactly once, at its own price or in one of the book's
   combinations.
 - A combination is used once all of its tasks are payable, unless it shares a task with another
   that's used. That other is larger, or as large and written first, and needn't be cheaper.
 - The total is the payable tasks' own prices, less what the combinations that are used take off.
 - The same tasks have the same total, however they're split between claims, ordered or repeated.
-  Claiming a task's parts as well is a different set of tasks: if that task is excluded, its parts
-  can still be paid, so the total can be higher.
+- Claiming a task's parts beside it never changes the total.
 - With a published book, the total is never more than the claimed tasks' own prices.
 
-Of settling a claim:
-- Its payments come to the new total less what was paid before. For a rise, that's checked on every
-  call, and the check is proved to pass for a published book.
-- If the total rises, nobody pays back. Otherwise nobody is paid.
-- No payment takes a crew above its ceiling.
-- A rise goes to the crew that claims, and then to the others in the order of their first claims. No
-  crew is paid while one ahead of it is short of its ceiling.
-- No crew pays back more than it was paid for the incident. Which crew pays back is only tested.
-- On every route, a claim is saved only if its tasks are part of its work order. It's settled from
-  the edition and the history that the same request read for that order's incident.
+Of settling a claim or a rejection, whatever each crew held before:
+- Its payable amount is the total for the tasks that stand.
+- Its payments come to that total less what was paid before. That's checked on every call, and the
+  check is proved to pass for a published book.
+- With a published book, each charge is paid in full. It goes only to crews that were first to claim
+  work in it, and no task earns more than its own price.
+- No crew is left below zero, or above the own prices of the tasks that it was first to claim and that
+  are paid or included in paid ones. So a crew with nothing standing holds nothing.
+- What a crew then holds depends only on the book and on who claimed which tasks in what order. So
+  splitting a claim into several in a row never changes it.
+- There's one payment at most for a crew, and none for 0.00. Paybacks come first, and each group is by
+  rising crew id.
+
+How a charge is divided among the tasks in it, such as which of them bears a reduction, is only tested.
+
+Of a claim:
+- On every route, it's saved only if its tasks are part of its work order. It's settled from the
+  edition, the standing work and the holdings that the same request read for that order's incident.
 
 Of a rejection:
 - Given what stands on the claim, the tasks picked for rejection are just those that were named, or
   all of them if none were. A task that doesn't stand is never picked.
-- Its payable amount is the total for the tasks that still stand.
-- It leaves no crew below zero, or above its ceiling for the claims that still stand. So a crew with
-  nothing standing holds nothing.
-- It has one payment at most for a crew, and none for 0.00. Paybacks come first, and each group is by
-  rising crew id.
 - On every route, it's settled from the standing claims and the holdings that the same request read
-  for its incident, less the tasks that it rejects.
+  for its incident, less the tasks that it rejects. The other tasks keep their order.
 
-It isn't proved that a rejection leaves a crew *enough*. The database checks that the payments add up
-to the payable amount. That each crew holds exactly what it would have without the rejected tasks is
-only tested. So is that a rejection saves the tasks that were picked, and uses its incident's edition.
+That a rejection saves the tasks that were picked, and uses its incident's edition, is only tested.
 
 Of a statement, with a published book:
 - Its payable amount is the total for the claimed tasks. It's also the sum of the charges, and what
@@ -256,7 +275,7 @@ The database refuses a commit, from this server or any other program, that would
 - change or delete a saved edition, claim, rejection or payment, or change an incident.
 - store a token for the first account.
 
-The database doesn't price work or know a crew's ceiling, so it takes another program's word for the
+The database doesn't price work or know what a crew has earned, so it takes another program's word for the
 payable amount and for who gets it.
 
 Arithmetic is checked for overflow.
@@ -267,21 +286,22 @@ These are compared with a slow model of the rules (src/model.tests), on randomly
 claims and rejections:
 - That valid books, orders, claims and rejections are accepted, and that a flawed book is refused.
 - Grouping claims by incident, keeping its edition, and reading its book and its history back,
-  including who claimed what first and what each crew holds.
+  including who claimed what first, in what order, and what each crew holds.
 - Finding the tasks on an incident's current work orders, and those that stand or are rejected.
 - Which orders can be canceled, and which incidents stay.
 - That after a rejection, each crew holds what the standing claims alone would have given it, and
   later claims go on from there, including when rejections and claims race.
 - Saving each claim and its payments, and telling the crew what it's `due`, including when claims
   race or the server restarts.
-- Which crew pays back first, and the order in which a claim's payments are listed.
+- What each task earns of its charge, and the order in which a claim's payments are saved.
 - The statement as it's sent, including each charge's code, name and amount.
 - Which crews have a slip, and each slip as it's sent, including on incidents that they share.
 
 These have tests of their own:
 - Claims and rejections that are retried, or meet a crash partway.
-- Rejections on an incident that the first release settled, and on one with 1,000 claims on the
-  largest book.
+- Claims and rejections on an incident that an earlier release paid, on one with 1,000 claims on the
+  largest book, and on one with 999 nested tasks.
+- That each list refuses a parameter that it doesn't take, and an empty filter.
 - Orders, claims and cancellations that race, a busy incident on the largest book, and a rise that
   978 crews share.
 - That a token which has been replaced saves nothing, even by a request that was on its way.
