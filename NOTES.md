@@ -4,38 +4,31 @@
 1. A task that a combined rate includes is never paid separately as well, and nor is one that paid
    work excludes, or that any claimed task includes.
 2. Splitting the same work across several claims never changes the total paid, and nor does
-   reordering or repeating them, or claiming a task's parts beside it.
-3. When a later claim completes a combination, only the difference from earlier payments is due.
+   reordering or repeating them, or claiming a task's parts beside it. Splitting a claim into several
+   in a row, with its tasks in the same order, doesn't change what any crew holds either.
+3. A claim's payments come to the new total less what was paid before, so one that completes a
+   combination is due only the difference. Whichever program saves it, every new claim or rejection
+   records its incident's payable amount, and the incident's payments add up to the latest.
 4. Claimed work is paid in full unless it's rejected or the price book gives a reason, and
    supervisors see it.
 5. No crew is asked to pay back more than it was paid for the incident.
-6. A crew sees and claims only its own work, and only the owner sets prices and orders work.
+6. Only the owner sets prices and orders work, and a crew sees and claims only its own. It learns
+   nothing of other crews' work or rejections, beyond its own payments and gaps in ids. So a slip
+   depends on other crews' work only through its own crew's payments, whoever reads it.
 7. Each charge is paid only to crews that were first to claim work in it, among the claims that
    stand, and never above that work's own prices.
-8. A claim's payments come to the new total less what was paid before.
-9. An incident's payments add up to the payable amount of its latest claim or rejection, and every
-   new one records that amount, whichever program saves it.
-10. Whatever was claimed and rejected, and in whatever order, each crew in an incident with a
-    rejection holds exactly what it would if the rejected tasks had never been claimed.
-11. No rejection is changed or deleted, whichever program writes to the database.
-12. A crew learns nothing of another crew's rejection, beyond its own payments and gaps in ids.
-13. A slip's `claimed`, less its reductions, plus its `adjustment`, is its `paid`, to the cent.
-14. A slip depends on other crews' work only through its own crew's payments, whoever reads it.
-15. Reading a slip saves nothing.
-16. Splitting a claim into several in a row, with its tasks in the same order, never changes what any
-    crew holds.
+8. Whatever was claimed and rejected, and in whatever order, each crew in an incident with a
+   rejection holds exactly what it would if the rejected tasks had never been claimed.
+9. No rejection is changed or deleted, whichever program writes to the database.
+10. A slip's `claimed`, less its reductions, plus its `adjustment`, is its `paid`, to the cent.
+11. Reading a slip saves nothing.
 
-Payments that an earlier release saved may go against rules 1, 2, 7, 10 and 16. They stand until their
-incident's next claim or rejection.
+Payments that an earlier release saved may go against rules 1, 2, 7 and 8, until their incident's next
+claim or rejection.
 
 ## Other rules
-- An incident is priced by the edition that was current at its first work order, and later orders can
-  only name that edition's tasks. Canceling its last order removes the incident, unless it has ever
-  had a claim.
-- An order can be canceled if nothing stands on its claims. Its claims, rejections and payments stay
-  listed.
-- A claim with nothing standing still counts toward its order's 1,000, so a crew whose order is full
-  needs a new order to claim a rejected task again.
+- Canceling an incident's last order removes the incident, unless it has ever had a claim. A canceled
+  order's claims, rejections and payments stay listed.
 - Codes, shelters and incident references are 1 to 40 letters, digits, dots, hyphens or underscores.
   Shelters and references are kept in upper case, and a task's code has to match exactly.
 - The same incident reference at two shelters is two incidents.
@@ -45,11 +38,10 @@ incident's next claim or rejection.
 - Claiming all that a task includes doesn't claim that task, which is work of its own.
 - Of two exclusive tasks, the one that lists the other under `excludes` is paid, whichever was
   claimed first or costs more.
-- An excluded task excludes nothing, and nor do its parts, unless paid work includes them. Its parts
-  go unpaid only if it's claimed, or a task that includes them is.
-- If one paid task includes what another excludes, it counts as included. A part of excluded work
-  has paid work's reason if there is one. Otherwise it's `included`, by an outermost claimed task.
-- A task that's included or excluded doesn't count toward a combination.
+- An excluded task excludes nothing. Its parts go unpaid only if it's claimed, or a task that includes
+  them is.
+- If one paid task includes what another excludes, it counts as included. An `included` reduction is
+  by an outermost claimed task.
 - Of two complete combinations that share a task, the one with more tasks is used, and then the one
   that's first in the book, even if the other would be cheaper.
 - A book is refused if it repeats a code, names a missing task, or has tasks that include or exclude
@@ -62,14 +54,9 @@ incident's next claim or rejection.
 - A rejection names tasks exactly as its claim lists them. Rejecting a task leaves standing any part
   of it that the claim lists too, and a part that isn't listed can't be rejected.
 - In a rejection, `"tasks": null` is the same as leaving `tasks` out, and an empty list is refused.
-- Rejected codes are sorted by their bytes, so `Z` comes before `a`.
-- The first release's claims have no payable amount, and stay that way. Their incidents carry on,
-  but take no payment until a claim that has one, or a rejection. No earlier release can be run again.
-- A slip's reductions are the ones that the statement would have if its crew's standing claims were
-  the incident's only ones. So a duplicate counts only that crew's repeats.
+- Rejected and undone codes are sorted by their bytes, so `Z` comes before `a`.
 - A slip that the caller can't read gets the same 404 as one that doesn't exist.
-- A crew may infer what it can about others' work from its own payments, and from gaps in ids.
 - Accounts aren't deleted. To shut one out, the owner issues it a new token and keeps that.
   A write that's on its way is then refused, but a read or a save that has begun may finish.
   Accounts that a shut-out owner added, and tokens that it issued, work until they're shut out too.
-- The first account can't be issued a token. To end its token, change `ADMIN_TOKEN` and restart.
+- To end the first account's token, change `ADMIN_TOKEN` and restart.
