@@ -260,6 +260,19 @@ test "a crew can only claim what was ordered from it" {
   })
 }
 
+test "a claim has to spell a task as its order does, and not even the owner can claim for a crew" {
+  with_tangled_book(() => {
+    ann = new_job("ann", ["seat", "glass", "seat"])
+    expect ann.crew.client.get("/work-orders/{ann.order_id}").json_at("tasks") == `["seat","glass"]`
+
+    refusal = ann.submit(["Seat"])
+    expect (refusal.status(), refusal.text_at("code"), refusal.text_at("field"))
+      == (422, "not_ordered", "tasks[0]")
+    expect owner().post("/claims", ann.claim_body(["seat"])).status() == 404
+    expect owner().get("/claims").int_at("items.size") == 0
+  })
+}
+
 test "crews that claim at once are paid one combined rate between them" {
   with_book(() => {
     parts: List<Text> = ["sweep", "seals", "glass", "glass"]
@@ -280,6 +293,21 @@ test "whatever fails, a claim that's retried is saved once, with its payment" {
     expect job.due_for(["glass"]) == "155.00"
     expect owner().get("/claims").int_at("items.size") == 2
     expect total_paid() == 180
+  })
+}
+
+test "a crew can't use one idempotency key for two claims, but another crew can use it too" {
+  with_tangled_book(() => {
+    var ann = new_job("ann", ["seat", "glass"]), bo = new_job("bo", ["bin"])
+    ann.crew.client = ann.crew.client.with_header("idempotency-key", "k")
+    bo.crew.client = bo.crew.client.with_header("idempotency-key", "k")
+    expect ann.due_for(["seat"]) == "100.00"
+
+    refusal = ann.submit(["glass"])
+    expect (refusal.status(), refusal.text_at("code")) == (409, "key_reused")
+    expect owner().get("/claims").int_at("items.size") == 1
+    expect payments() == [(ann.crew.id, 100)]
+    expect bo.due_for(["bin"]) == "20.00"
   })
 }
 

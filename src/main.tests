@@ -7,7 +7,7 @@ import server/request_search
 import server/scenarios { anonymous, served_routes, wait }
 import server/two_worlds
 import ./sample
-import ./scene { new_account, new_job, owner, with_book, with_server }
+import ./scene { new_account, new_job, owner, with_book, with_server, with_tangled_book }
 
 with scenarios
 with Keys, keys.KeyChecks = scene.test_keys()
@@ -142,6 +142,27 @@ test "a mistyped or empty filter is refused, once the caller is known" {
       expect reply.text_at("field") == field
       expect anonymous().get(path).status() == 401
     }
+  })
+}
+
+test "a list refuses a value that it can't use, and takes null as plain text" {
+  with_tangled_book(() => {
+    _ = new_job("ann", ["glass"]).submit(["glass"])
+    for (path, field) in [
+      ("/payments?crew_id=2&crew_id=3", "crew_id"),
+      ("/claims?crew_id=null", "crew_id"),
+      ("/work-orders?limit=0", "limit"),
+      ("/accounts?limit=101", "limit"),
+    ] {
+      reply = owner().get(path)
+      expect reply.status() == 400
+      expect reply.text_at("field") == field
+    }
+
+    expect owner().get("/payments?after=junk").status() == 400
+
+    found = owner().get("/incidents?shelter=null")
+    expect (found.status(), found.json_at("items")) == (200, "[]")
   })
 }
 

@@ -1,8 +1,11 @@
 import keys
 import server/scenarios { Reply }
 import server/test_db
+import ./price_book { Draft }
+import ./sample { task }
 import ./scene {
-  amounts_at, new_account, new_job, owner, paid, reject, rejection_body, with_tangled_book,
+  amounts_at, new_account, new_job, owner, paid, reject, rejection_body, with_server,
+  with_tangled_book,
 }
 
 with scenarios
@@ -104,6 +107,62 @@ test "the order of tasks follows from the standing claims, for later claims too"
   })
 }
 
+test "excluded work is paid while a paid task includes it, and not once that's rejected" {
+  with_tangled_book(() => {
+    (ann, bo, cy) = (new_job("ann", ["glass"]), new_job("bo", ["board"]), new_job("cy", ["refit"]))
+    expect [ann.due_for(["glass"]), bo.due_for(["board"]), cy.due_for(["refit"])]
+      == ["180.00", "30.00", "220.00"]
+    expect amounts_at(owner().get("/payments"), "items")[3..]
+      == [(ann.crew.id, 180), (cy.crew.id, 220)]
+    expect (shown("payable"), owner().get("/incidents/1").int_at("reductions.size"))
+      == ("430.00", 1)
+    expect ["amount", "tasks", "reason", "by"].map(field => shown("reductions.0.{field}"))
+      == ["180.00", `["glass"]`, `"included"`, `"refit"`]
+
+    reply = reject(3)
+    expect reply.json_at("payable") == "30.00"
+    expect amounts_at(reply, "payments") == [(ann.crew.id, -180), (cy.crew.id, -220)]
+  })
+}
+
+test "work that's claimed again is paid nothing while another crew's claim for it stands" {
+  with_tangled_book(() => {
+    (ann, bo) = (new_job("ann", ["glass"]), new_job("bo", ["glass"]))
+    (first, second) = (ann.claim_id_for(["glass"]), bo.claim_id_for(["glass"]))
+    expect amounts_at(reject(first), "payments") == [(ann.crew.id, -180), (bo.crew.id, 180)]
+    expect ann.due_for(["glass"]) == "0.00"
+    expect amounts_at(reject(second), "payments") == [(bo.crew.id, -180), (ann.crew.id, 180)]
+  })
+}
+
+test "a task whose first claim is rejected takes its next claim's place in a combination" {
+  with_tangled_book(() => {
+    (ann, bo, cy) = (new_job("ann", ["seat"]), new_job("bo", ["bin"]), new_job("cy", ["seat"]))
+    expect [ann.due_for(["seat"]), bo.due_for(["bin"]), cy.due_for(["seat"])]
+      == ["100.00", "20.00", "0.00"]
+
+    reply = reject(1)
+    expect reply.json_at("payable") == "120.00"
+    expect amounts_at(reply, "payments")
+      == [(ann.crew.id, -100), (bo.crew.id, 80), (cy.crew.id, 20)]
+  })
+}
+
+test "a task that a rejection moves to the end of a combination may earn nothing" {
+  with_tangled_book(() => {
+    (ann, bo) = (new_job("ann", ["bolts"]), new_job("bo", ["seat"]))
+    (cy, di) = (new_job("cy", ["bin"]), new_job("di", ["bolts"]))
+    expect [
+      ann.due_for(["bolts"]),
+      bo.due_for(["seat"]),
+      cy.due_for(["bin"]),
+      di.due_for(["bolts"]),
+    ] == ["10.00", "100.00", "90.00", "0.00"]
+    expect amounts_at(reject(1), "payments") == [(ann.crew.id, -10), (cy.crew.id, 10)]
+    expect paid() == [(bo.crew.id, 100), (cy.crew.id, 100)]
+  })
+}
+
 test "a crew that holds nothing isn't listed, and rejecting its unpaid work pays nobody" {
   with_tangled_book(() => {
     (ann, bo) = (new_job("ann", ["sweep"]), new_job("bo", ["sweep", "board"]))
@@ -165,6 +224,23 @@ test "a rejection needs a claim, a reason of 1 to 500 characters, and 1 to 100 t
           .status()
         == status
     }
+  })
+}
+
+test "null tasks reject the whole claim, and rejected codes are sorted by their bytes" {
+  with_server(() => {
+    _ = scene.publish_book(Draft { tasks: [task("a", 0.01), task("Z", 0.02), task("free", 0)] })
+    expect new_job("ann", ["a", "free", "Z"]).due_for(["a", "free", "Z", "a"]) == "0.03"
+
+    reply = owner().post("/rejections", `{"claim_id":1,"reason":"Wrong shelter","tasks":null}`)
+    expect amounts_at(reply, "payments") == [(2, -0.03)]
+
+    (claims, by_bytes) = (owner().get("/claims"), `["Z","a","free"]`)
+    expect owner().get("/rejections").json_at("items.0.tasks") == by_bytes
+    expect claims.json_at("items.0.rejected") == by_bytes
+    expect shown("undone") == by_bytes
+    expect claims.json_at("items.0.tasks") == `["a","free","Z","a"]`
+    expect shown("rejected") == "0.04"
   })
 }
 
