@@ -146,7 +146,7 @@ pub fn own_claims(crew: Claimant) -> sql.Writable<Claims, sql.Everyone> {
   own(Claims.rows(), crew.login)
 }
 
-// Every crew's, so package.stet lets only ledger.stet call this.
+// Every crew's, so package.stet lets only the ledger call this.
 pub fn claims_on(incident_id: Int) -> sql.Rows<Claims> {
   Claims.rows().where("incident_id = {incident_id}").read_only()
 }
@@ -162,7 +162,7 @@ pub fn visible_rejections(user: MaybeStaff<Login>) -> sql.Rows<Rejections> {
   visible(Rejections.rows(), user)
 }
 
-// Every crew's, so package.stet lets only ledger.stet call this.
+// Every crew's, so package.stet lets only the ledger call this.
 pub fn rejections_on(incident_id: Int) -> sql.Rows<Rejections> {
   Rejections.rows().where("incident_id = {incident_id}").read_only()
 }
@@ -174,7 +174,7 @@ pub fn visible_payments(user: MaybeStaff<Login>) -> sql.Rows<Payments> {
   visible(Payments.rows(), user)
 }
 
-// Every crew's, so package.stet lets only ledger.stet call this.
+// Every crew's, so package.stet lets only the ledger call this.
 pub fn payments_on(incident_id: Int) -> sql.Writable<Payments, sql.Everyone> {
   Payments.rows().restrict_to("incident_id = {incident_id}")
 }

@@ -42,7 +42,7 @@ fn add(crew: Claimant, edit tx: Tx, new: NewClaim) -> Created<Receipt> {
     )
   }
 
-  Created(ledger.record(edit tx, crew, book, order, new.tasks))
+  Created(ledger.record_claim(edit tx, crew, book, order, new.tasks))
 }
 
 data Claim is Json, Row {

@@ -51,7 +51,7 @@ fn show(staff: Staff<Login>, edit tx: Tx, id: Int) -> Report {
   ordered = tx.all<Code>(
     "select distinct unnest(tasks) from {access.all_work_orders(staff)} where incident_id = {id}"
   )
-  tallies = ledger.tallies(edit tx, id)
+  tallies = ledger.standing_tallies(edit tx, id)
   Report {
     about: Flat(incident),
     statement: Flat(Statement(book, ordered, tallies)),

@@ -4,6 +4,7 @@ import keys
 import random { Rng }
 import tasks
 import server/scenarios { TestClient, kill, start }
+import server/test_db
 import ./draw
 import ./model
 import ./price_book { Draft }
@@ -273,6 +274,23 @@ test "the server agrees with the model when claims are rejected along the way" (
     }
 
     world.expect_everything()
+  })
+}
+
+test "a claim and a rejection read standing work in the same order" (seed: u64) {
+  set_time_limit(5m)
+  with_server(() => {
+    var rng = random.new(seed)
+    var world = World(edit rng)
+    for crew in copy world.crews { world.order(crew, 0, draw.codes) }
+    for made in draw.claims(edit rng) { world.submit(world.orders[made.crew_id], made.tasks) }
+    for _ in 0..2 { world.reject_something(edit rng) }
+
+    expected = world.standing_on(1).flat_map(made => work_by(made.crew_id, made.tasks))
+    with db.Pool = db.new_pool(), db.Db = test_db.of_scene() {
+      expect in_claimed_order(db.transaction(tx => standing_claims(edit tx, 1))) == expected
+      expect db.transaction(tx => standing_work(edit tx, 1)) == Set.of(expected).keys()
+    }
   })
 }
 

@@ -9,8 +9,8 @@
 // - A crew is paid for another's work or for work that isn't payable, or pays back more than it
 //   got, or splitting a claim changes what a crew holds. See the claims in earnings.stet and
 //   settlement.stet, and the ones below that every claim and rejection is settled that way.
-// - Rejected work is paid for, or affects what any crew holds. ledger.stet reads only the standing
-//   claims. See the claims in standing.stet, and ledger.tests compares the server with a model.
+// - Rejected work is paid for, or affects what any crew holds. The ledger reads only the standing
+//   claims. See ledger/standing.stet, and ledger.tests compares the server with a model.
 // - Saved payments don't add up, or have no payable amount to add up to, or leave a crew below
 //   zero, or prices, payments or rejections change afterward. The rules in database.stet refuse
 //   that.
@@ -40,12 +40,11 @@ import ./incidents
 import ./ledger
 import ./rejections
 import ./settlement
-import ./standing
 import ./work_orders
 
 // Whichever route saves a claim, its tasks were ordered, and it was settled from its incident's
 // edition and history, as they were read in the same transaction.
-claim before ledger.save(_, _, order, tasks, settled) inside db.change {
+claim before ledger.save_claim(_, _, order, tasks, settled) inside db.change {
   any editions.load(_, edition_id) returned book {
     edition_id == order.price_book_id
       and (every code in tasks { book.work_in(order.tasks).has(code) })
@@ -67,7 +66,7 @@ claim before ledger.save_rejection(_, _, new, settled) inside db.change {
       and balances_on == new.incident_id
       and settled == settlement.settle(
         book,
-        standing.work_in(standing.without(stood, new.claim_id, new.tasks)),
+        ledger.in_claimed_order(ledger.without(stood, new.claim_id, new.tasks)),
         held,
       )
   }
@@ -78,7 +77,7 @@ claim never uses Db.write except [
   accounts.add_account,
   accounts.replace_token,
   editions.publish,
-  ledger.save,
+  ledger.save_claim,
   ledger.save_rejection,
   work_orders.add,
   work_orders.cancel,

@@ -8,7 +8,7 @@ import server/verbs { Verbs }
 import ./access { Login, Supervisor }
 import ./api { Filter, Paging, Tasks }
 import ./editions
-import ./ledger { Outcome }
+import ./ledger { ClaimToReject, Outcome }
 import ./price_book { Code }
 
 pub fn add_routes(edit router: http.Router<Login>) {
@@ -20,28 +20,15 @@ type Reason = Text where 1 <= it.char_count() <= 500
 
 data NewRejection is Json { claim_id: Int, reason: Reason, tasks: Tasks? = none }
 
-data Claim is Row { id: Int, incident_id: Int, price_book_id: Int, crew_id: Int, tasks: List<Code> }
-
 fn add(by: Supervisor, edit tx: Tx, new: NewRejection) -> Created<Outcome> {
-  made = error.found(tx.one<Claim>("""
+  made = error.found(tx.one<ClaimToReject>("""
     select claim.*, incident.price_book_id
     from {access.claims_to_reject(by)} join {access.incidents()} on incident.id = claim.incident_id
     where claim.id = {new.claim_id}
     """))
-  claims = ledger.standing_claims(edit tx, made.incident_id)
-  standing = claims.first_where(other => other.id == made.id)
-    else panic("an incident has each of its claims")
-
-  rejection = ledger.Rejection {
-    incident_id: made.incident_id,
-    claim_id: made.id,
-    crew_id: made.crew_id,
-    tasks: tasks_to_reject(new.tasks, made.tasks, standing.tasks),
-    reason: new.reason,
-  }
-
-  book = editions.load(edit tx, made.price_book_id)
-  Created(ledger.reject(edit tx, by, book, claims, rejection))
+  Created(ledger.record_rejection(edit tx, by, made, new.reason, standing => {
+    tasks_to_reject(new.tasks, made.tasks, standing)
+  }))
 }
 
 // `listed` has all of the claim's tasks. The result is sorted, without repeats.

@@ -1,86 +1,72 @@
 import random
 import ./draw
-import ./model
+import ./model { Claim }
 import ./price_book { Draft }
 import ./sample { task }
-import ./standing { Standing }
 
-// What the ledger keeps of an incident.
-data Incident { claimed: List<Work> = [], paid: List<(Int, Money)> = [] }
+// Payments or holdings, as each one's crew and amount.
+type Amounts = List<(Int, Money)>
 
-fn Incident.held(self) -> List<Balance> {
-  model.totals(@paid).map(((crew_id, amount)) => Balance { crew_id, amount })
+fn claim_by(crew_id: Int, tasks: [Code]) -> Claim { Claim { crew_id, tasks } }
+
+// Returns the payable amount and the payments, if these claims stand.
+fn settled(book: Book, claims: [Claim], held: [(Int, Money)]) -> (Money, Amounts) {
+  Settlement { payable, payments } = settle(
+    book,
+    claims.flat_map(made => work_by(made.crew_id, made.tasks)),
+    held.map(((crew_id, amount)) => Balance { crew_id, amount }),
+  )
+  (payable, payments.map(payment => (payment.crew_id, payment.amount)))
 }
 
-// Returns the claim's payments, as each one's crew and amount.
-fn Incident.submit(edit self, book: Book, claimant: Int, tasks: [Code]) -> List<(Int, Money)> {
-  @claimed += work_by(claimant, tasks)
-  payments = settle(book, @claimed, @held()).pairs()
-  @paid += payments
-  payments
-}
-
-fn Settlement.pairs(self) -> List<(Int, Money)> {
-  @payments.map(payment => (payment.crew_id, payment.amount))
-}
-
-// Returns each claim's payments, as the crew's id and the amount.
-fn payments_for(claims: [(Int, List<Code>)], book: Book = sample.book()) -> List<Text> {
-  var incident = Incident {}, shown = List<Text>()
-  for (claimant, tasks) in claims {
-    payments = incident.submit(book, claimant, tasks)
-    shown.push(payments.map(((crew_id, amount)) => "{crew_id}: {amount}").join(", "))
+// Settles the claims one by one, and returns each one's payments.
+fn payments_for(claims: [Claim], book: Book = sample.book()) -> List<Amounts> {
+  var paid = List<Amounts>()
+  for count in 1..=claims.size {
+    (_, payments) = settled(book, claims[..count], held: model.totals(paid.join([])))
+    paid.push(payments)
   }
 
-  shown
+  paid
 }
 
 test "a claim that completes a combination is due the difference" {
-  expect payments_for([(1, ["sweep"]), (1, ["seals"]), (2, ["glass"])])
-    == ["1: 25.00", "1: 40.00", "2: 115.00"]
-  expect payments_for([(1, ["wash"]), (1, ["graffiti"]), (1, ["paint"])])
-    == ["1: 30.00", "1: 35.00", "1: 75.00"]
+  expect payments_for([claim_by(1, ["sweep"]), claim_by(1, ["seals"]), claim_by(2, ["glass"])])
+    == [[(1, 25)], [(1, 40)], [(2, 115)]]
+  expect payments_for([claim_by(1, ["wash"]), claim_by(1, ["graffiti"]), claim_by(1, ["paint"])])
+    == [[(1, 30)], [(1, 35)], [(1, 75)]]
 }
 
 test "nothing is due for work that has been paid for" {
-  expect payments_for([(1, ["glass"]), (2, [each("sweep", "glass", "patch")])]) == ["1: 180.00", ""]
+  expect payments_for([claim_by(1, ["glass"]), claim_by(2, [each("sweep", "glass", "patch")])])
+    == [[(1, 180)], []]
 }
 
 test "the last part to be claimed bears an excess, whoever claims the whole" {
-  expect payments_for([(1, ["glass"]), (2, ["roof"]), (each(1, 2, 3), ["refit"])]).last()
-    == "2: -80.00"
+  expect payments_for([
+    claim_by(1, ["glass"]),
+    claim_by(2, ["roof"]),
+    claim_by(each(1, 2, 3), ["refit"]),
+  ]).last() == [(2, -80)]
 }
 
 test "an excess can be taken from several crews" {
   book =
     Book(Draft { tasks: [task("a", 30), task("b", 50), task("both", 20, includes: ["a", "b"])] })
-  expect payments_for([(2, ["a"]), (1, ["b"]), (3, ["both"])], book).last()
-    == "1: -50.00, 2: -10.00"
+  expect payments_for([claim_by(2, ["a"]), claim_by(1, ["b"]), claim_by(3, ["both"])], book).last()
+    == [(1, -50), (2, -10)]
 }
-
-fn settled(
-  claims: [Standing],
-  held: [(Int, Money)],
-  book: Book = Book(sample.tangled_draft()),
-) -> Settlement {
-  settle(
-    book,
-    standing.work_in(claims),
-    held.map(((crew_id, amount)) => Balance { crew_id, amount }),
-  )
-}
-
-fn claim_by(crew_id: Int, tasks: [Code]) -> Standing { Standing { id: 0, crew_id, tasks } }
 
 test "if nothing stands, every crew pays back all that it holds" {
-  settlement = settled([claim_by(1, []), claim_by(2, [])], held: [(2, 30), (3, 0), (1, 180)])
-  expect (settlement.payable, settlement.pairs()) == (0, [(1, -180), (2, -30)])
+  claims = [claim_by(1, []), claim_by(2, [])]
+  expect settled(Book(sample.tangled_draft()), claims, held: [(2, 30), (3, 0), (1, 180)])
+    == (0, [(1, -180), (2, -30)])
 }
 
 test "paybacks come first, each group is by crew, and a crew that stays as it is has no payment" {
   claims = [claim_by(3, ["roof"]), claim_by(5, ["bolts"]), claim_by(1, ["glass"])]
-  expect settled(claims, held: [(4, 300), (5, 10), (2, 180)]).pairs()
-    == [(2, -180), (4, -300), (1, 180), (3, 300)]
+  expect settled(Book(sample.tangled_draft()), claims, held: [(4, 300), (5, 10), (2, 180)])
+    == (490, [(2, -180), (4, -300), (1, 180), (3, 300)])
 }
 
 // The holdings are drawn too, since an earlier release may have paid any crew any amount.
@@ -89,16 +75,16 @@ test "whatever stands and whatever each crew holds, the payments are the model's
   draft = draw.draft(edit rng)
   book = Book.checked(draft)
   for _ in 0..20 {
-    var claims = List<model.Claim>()
+    var claims = List<Claim>()
     var held = List.filled_by(rng.below(4), _ => (rng.below(6), Money.units(rng.below(20_000))))
     for _ in 0..14 {
       tasks = List.filled_by(rng.below(3), _ => draw.codes[rng.below(draw.codes.size)])
-      claims.push(model.Claim { crew_id: rng.below(5), tasks })
+      claims.push(Claim { crew_id: rng.below(5), tasks })
 
-      settlement = settled(claims.map(made => claim_by(made.crew_id, made.tasks)), held, book)
-      expect settlement.payable == model.total(draft, claims.flat_map(made => made.tasks))
-      expect settlement.pairs() == model.payments(draft, claims, held)
-      held = model.totals(held + settlement.pairs())
+      (payable, payments) = settled(book, claims, held)
+      expect payable == model.total(draft, claims.flat_map(made => made.tasks))
+      expect payments == model.payments(draft, claims, held)
+      held = model.totals(held + payments)
     }
   }
 }
@@ -106,10 +92,9 @@ test "whatever stands and whatever each crew holds, the payments are the model's
 // ## Harms, whatever the rule for sharing is
 
 // What crews 0 to 2 hold once these claims have been settled one by one.
-fn holdings_after(book: Book, claims: [model.Claim]) -> List<Money> {
-  var incident = Incident {}
-  for model.Claim { crew_id, tasks } in claims { _ = incident.submit(book, crew_id, tasks) }
-  List.filled_by(3, crew_id => incident.paid.filter(paid => paid.0 == crew_id).sum(paid => paid.1))
+fn holdings_after(book: Book, claims: [Claim]) -> List<Money> {
+  payments = payments_for(claims, book).join([])
+  List.filled_by(3, crew_id => payments.filter(paid => paid.0 == crew_id).sum(paid => paid.1))
 }
 
 test "no crews hold more than the charges pay for the work that they claimed first" (seed: u64) {
@@ -131,7 +116,7 @@ test "every crew holds the same if each task is claimed by itself" (seed: u64) {
   book = Book.checked(draw.draft(edit rng))
   for _ in 0..20 {
     claims = draw.claims(edit rng)
-    split = claims.flat_map(made => made.tasks.map(task => model.Claim { ..made, tasks: [task] }))
+    split = claims.flat_map(made => made.tasks.map(task => Claim { ..made, tasks: [task] }))
     expect holdings_after(book, split) == holdings_after(book, claims)
   }
 }
