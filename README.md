@@ -67,15 +67,16 @@ claimed.
 
 ## How work is priced
 
-| A reduction's `reason` | Means |
-|-|-|
-| `duplicate` | A task counts once in an incident, however often it's claimed. |
-| `included` | A task isn't paid if a claimed task `includes` it, however indirectly, even an excluded one. |
-| `excluded` | A task isn't paid if paid work `excludes` it. |
-| `combined` | Once all of a combination's tasks are payable, its price replaces theirs. |
+The service starts from each claimed task's own price, and applies these rules in order. Each one
+gives the `reason` that its reductions have.
 
-A part of excluded work alone excludes nothing, and counts toward no combination. Unless paid work
-includes or excludes it, its reduction is `included`, by the excluded task.
+1. A task counts once in an incident, however often it's claimed (`duplicate`).
+2. A task isn't paid if a claimed task `includes` it, however indirectly (`included`).
+3. Any other task is paid, unless paid work `excludes` it (`excluded`).
+4. A part of excluded work alone isn't paid either, and excludes nothing. Unless paid work includes or
+   excludes it, its reduction names the excluded task (`included`).
+5. Once all of a combination's tasks are payable, its price replaces theirs (`combined`). A task
+   that's included or excluded counts toward no combination.
 
 ## Who is paid
 

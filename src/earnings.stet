@@ -140,7 +140,7 @@ fn before_sharing(book: Book, judged: Verdicts, claimed: [Work]) -> List<Earning
     amount: Money = match judged[task] {
       :payable => own_price
       :included_in(_) => 0
-      :excluded_by(_) | :part_of(_) => continue
+      :excluded_by(_) | :part_of_excluded(_) => continue
     }
 
     earnings.push(Earning { crew_id, task, own_price, amount, out_of: task })

@@ -40,6 +40,7 @@ pub fn price(book: Book, claimed: [Code]) -> Bill {
   combine(book, judge(book, claimed))
 }
 
+// Rule 5 in README.md: once all of a combination's tasks are payable, its price replaces theirs.
 fn combine(book: Book, take judged: Verdicts) -> Bill {
   claim identical(result.verdicts, old judged)
   claim result.pays_each_once(book) and result.misses_no_combination(book)

@@ -141,7 +141,7 @@ pub spec fn Reduction.is_borne_out(self, book: Book, tallies: [Tally], bill: Bil
     }
     :included => @amount == price and any tally in tallies {
       @tasks == [tally.task]
-        and bill.verdicts.get(tally.task) is some(:included_in(whole) | :part_of(whole))
+        and bill.verdicts.get(tally.task) is some(:included_in(whole) | :part_of_excluded(whole))
         and whole == @by
     }
     :excluded => @amount == price and any tally in tallies {
@@ -157,7 +157,7 @@ pub spec fn Reduction.is_borne_out(self, book: Book, tallies: [Tally], bill: Bil
 pub spec fn is_explained(tally: Tally, bill: Bill, reductions: [Reduction]) -> Bool {
   (tally.times <= 1 or lists(reductions, :duplicate, [tally.task]))
     and match bill.verdicts.get(tally.task) {
-      some(:included_in(_) | :part_of(_)) => lists(reductions, :included, [tally.task])
+      some(:included_in(_) | :part_of_excluded(_)) => lists(reductions, :included, [tally.task])
       some(:excluded_by(_)) => lists(reductions, :excluded, [tally.task])
       some(:payable) | none => true
     }
@@ -180,7 +180,7 @@ fn for_duplicates(task: Task, times: Int) -> Reduction {
 fn for_verdict(task: Task, verdict: Verdict, tasks: Map<Code, Task>) -> Reduction? {
   (reason, by, relation) = match verdict {
     :payable => return none
-    :included_in(whole) | :part_of(whole) => (Reason.included, whole, "is included in")
+    :included_in(whole) | :part_of_excluded(whole) => (Reason.included, whole, "is included in")
     :excluded_by(payer) => (Reason.excluded, payer, "isn't paid together with")
   }
 

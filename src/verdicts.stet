@@ -5,13 +5,15 @@ part proofs/verdicts
 
 pub type Verdict =
   | payable
-  | included_in(Code)  // This names a payable task,
-  | excluded_by(Code)  // and so does this.
-  | part_of(Code)      // This names a claimed task that's excluded.
+  | included_in(Code)       // This names a payable task,
+  | excluded_by(Code)       // and so does this.
+  | part_of_excluded(Code)  // This names a claimed task that's excluded.
 
 // Has each task that's claimed, that a claimed task includes, or that paid work excludes.
 pub type Verdicts = Map<Code, Verdict>
 
+// These are README.md's pricing rules, in order. pricing.stet goes on to the last, for
+// combinations.
 pub fn judge(book: Book, claimed: [Code]) -> Verdicts {
   claim every task in book.tasks { is_respected(task, result) }
   claim every task in book.tasks {
@@ -29,8 +31,17 @@ pub fn judge(book: Book, claimed: [Code]) -> Verdicts {
     has_outermost(book, claimed, at)
   }
 
-  judge_wholes(book, outermost(book, claimed))
+  // Rules 1 and 2: a task counts once, and isn't paid if a claimed task includes it.
+  wholes = outermost(book, claimed)
+
+  // Rule 3: the others are paid, unless paid work excludes them.
+  by_paid_work = pay_unless_excluded(book, Set.of(wholes))
+
+  // Rule 4: a part of excluded work alone is included in that work.
+  add_parts_of_excluded(book, wholes, by_paid_work)
 }
+
+// ## Repeats and included tasks
 
 // The claimed tasks that no other includes. Nothing else about the claims can affect a price: not
 // their order, their repeats, or which parts they list.
@@ -46,77 +57,20 @@ pub spec fn is_outermost(code: Code, book: Book, claimed: [Code]) -> Bool {
   claimed.has(code) and every outer in claimed { not book.includes(outer, code) }
 }
 
-fn judge_wholes(book: Book, wholes: [Code]) -> Verdicts {
+// ## Paid work, and what it excludes
+
+// Each of the outermost tasks is payable or excluded. All that the payable ones include or exclude
+// gets a verdict too, whether or not it was claimed.
+fn pay_unless_excluded(book: Book, wholes: Set<Code>) -> Verdicts {
   claim every task in book.tasks { is_respected(task, result) }
   claim every task in book.tasks {
-    if wholes.has(task.code) or any whole in wholes { book.includes(whole, task.code) } {
-      result.has(task.code)
-    }
+    if wholes.has(task.code) { result.has(task.code) }
   }
 
-  claim every code: Code { is_justified(code, result, book, wholes) }
+  claim every code: Code { is_justified(code, result, book, wholes.keys()) }
+  claim every code: Code { result.get(code) is not some(:part_of_excluded(_)) }
 
-  var verdicts = judge_paid_work(book, Set.of(wholes))
-  spec paid = verdicts
-  prove every whole in wholes {
-    every code: Code {
-      if book.includes(whole, code) and payer_of(whole, paid) is not none {
-        paid.get(code) is some(:included_in(_))
-      }
-    }
-  } by {
-    parts_are_paid_for(book.tasks, paid, whole, code)
-  }
-
-  prove every whole in wholes {
-    every at in 0..book.tasks.size {
-      if book.includes(whole, book.tasks[at].code) { paid.has(whole) }
-    }
-  } by {
-    price_book.outer_comes_first(book, whole, at)
-  }
-
-  excluded = wholes.filter(code => verdicts.get(code) is some(:excluded_by(_)))
-  parts = book.first_to_include(excluded)
-  for code, at in parts {
-    invariant every other: Code {
-      if parts.has(other) and not _rest.has(other) { verdicts.has(other) }
-    }
-
-    invariant every other: Code {
-      verdicts.get(other) == paid.get(other)
-        or not paid.has(other)
-          and verdicts.get(other) is some(:part_of(whole))
-          and excluded.has(whole)
-          and book.includes(whole, other)
-    }
-
-    if not verdicts.has(code) { verdicts[code] = :part_of(excluded[at]) }
-  }
-
-  prove every whole in wholes {
-    if paid.has(whole) { payer_of(whole, paid) is not none or excluded.has(whole) }
-  }
-
-  prove every whole in excluded {
-    every code: Code {
-      if book.includes(whole, code) { parts.has(code) }
-    }
-  }
-
-  verdicts
-}
-
-// Finds which of these tasks are payable, and what those include and exclude.
-fn judge_paid_work(book: Book, claimed: Set<Code>) -> Verdicts {
-  claim every task in book.tasks { is_respected(task, result) }
-  claim every task in book.tasks {
-    if claimed.has(task.code) { result.has(task.code) }
-  }
-
-  claim every code: Code { is_justified(code, result, book, claimed.keys()) }
-
-  rulings = rule(book, claimed)
+  rulings = follow_links(book, wholes)
   var verdicts = Verdicts()
   for at, task in book.tasks {
     invariant says_the_same(verdicts, rulings, book.tasks, at)
@@ -133,8 +87,8 @@ fn judge_paid_work(book: Book, claimed: Set<Code>) -> Verdicts {
     respected_by_code(book, rulings, verdicts, at)
   }
 
-  prove every code: Code { is_justified(code, verdicts, book, claimed.keys()) } by {
-    justified_by_code(book, rulings, verdicts, claimed, code)
+  prove every code: Code { is_justified(code, verdicts, book, wholes.keys()) } by {
+    justified_by_code(book, rulings, verdicts, wholes, code)
   }
 
   verdicts
@@ -144,12 +98,13 @@ fn judge_paid_work(book: Book, claimed: Set<Code>) -> Verdicts {
 // they're quicker to follow that way.
 type Ruling = untouched | payable | included_in(Size) | excluded_by(Size)
 
-fn rule(book: Book, claimed: Set<Code>) -> List<Ruling> {
+// Only paid work's links are followed, so an excluded task excludes nothing, and nor do its parts.
+fn follow_links(book: Book, wholes: Set<Code>) -> List<Ruling> {
   claim result.size == book.tasks.size
   claim every at in 0..result.size { is_respected_at(at, result, book.links) }
-  claim every at in 0..result.size { has_cause(at, result, book, claimed, result.size) }
+  claim every at in 0..result.size { has_cause(at, result, book, wholes, result.size) }
   claim every at, task in book.tasks {
-    if claimed.has(task.code) { result[at] != :untouched }
+    if wholes.has(task.code) { result[at] != :untouched }
   }
 
   var rulings = List.filled(book.tasks.size, Ruling.untouched)
@@ -157,11 +112,11 @@ fn rule(book: Book, claimed: Set<Code>) -> List<Ruling> {
     // A task only names later ones, so its ruling is final once the loop has passed it.
     invariant rulings.size == book.tasks.size
     invariant every done in 0..at { is_respected_at(done, rulings, book.links) }
-    invariant every other in 0..rulings.size { has_cause(other, rulings, book, claimed, at) }
+    invariant every other in 0..rulings.size { has_cause(other, rulings, book, wholes, at) }
 
     spec before = rulings
     proof links_lead_on(book, at)
-    if rulings[at] == :untouched and claimed.has(task.code) { rulings[at] = :payable }
+    if rulings[at] == :untouched and wholes.has(task.code) { rulings[at] = :payable }
     match rulings[at] {
       :payable => cover(book.links[at], at, edit rulings)
       :included_in(payer) => cover(book.links[at], payer, edit rulings)
@@ -195,6 +150,39 @@ fn cover(links: Links, payer: Size, edit rulings: List<Ruling>) {
   for at in links.includes { rulings[at] = :included_in(payer) }
 }
 
+// ## Parts of excluded work
+
+// pay_unless_excluded stops at an excluded task, so its parts are unpaid but may have no reason to
+// show. This gives them one. It has to be a second pass, since paid work's reason comes first, even
+// if that work is later in the book.
+fn add_parts_of_excluded(book: Book, wholes: [Code], take verdicts: Verdicts) -> Verdicts {
+  proved require are_by_paid_work(verdicts, book, wholes)
+  claim every task in book.tasks { is_respected(task, result) }
+  claim every task in book.tasks {
+    if wholes.has(task.code) or any whole in wholes { book.includes(whole, task.code) } {
+      result.has(task.code)
+    }
+  }
+
+  claim every code: Code { is_justified(code, result, book, wholes) }
+
+  excluded = wholes.filter(code => verdicts.get(code) is some(:excluded_by(_)))
+  parts = book.first_to_include(excluded)
+  for code, at in parts {
+    invariant only_adds_parts(old verdicts, verdicts, book, excluded)
+    invariant every other: Code {
+      if parts.has(other) and not _rest.has(other) { verdicts.has(other) }
+    }
+
+    if not verdicts.has(code) { verdicts[code] = :part_of_excluded(excluded[at]) }
+  }
+
+  proof parts_complete_the_verdicts(book, wholes, excluded, old verdicts, verdicts)
+  verdicts
+}
+
+// ## Terms for the claims
+
 // The payable task whose price pays for this one, which may be itself.
 pub spec fn payer_of(code: Code, verdicts: Verdicts) -> Code? {
   match verdicts.get(code) {
@@ -224,7 +212,7 @@ pub spec fn is_justified(code: Code, verdicts: Verdicts, book: Book, claimed: [C
     some(:excluded_by(payer)) => verdicts.get(payer) is some(:payable) and any task in book.tasks {
       task.excludes.has(code) and payer_of(task.code, verdicts) == payer
     }
-    some(:part_of(whole)) => claimed.has(whole)
+    some(:part_of_excluded(whole)) => claimed.has(whole)
       and verdicts.get(whole) is some(:excluded_by(_))
       and book.includes(whole, code)
   }

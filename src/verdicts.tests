@@ -27,7 +27,7 @@ test "a task is excluded by one that's payable, or by what that includes" {
 
 test "a part of an excluded task isn't paid, unless that task wasn't claimed" {
   expect verdict_on("tape", ["tape", "patch"]) == :included_in("patch")
-  expect verdict_on("tape", ["tape", "patch", "glass"]) == :part_of("patch")
+  expect verdict_on("tape", ["tape", "patch", "glass"]) == :part_of_excluded("patch")
   expect verdict_on("tape", ["tape", "glass"]) == :payable
 }
 
@@ -46,10 +46,11 @@ test "a part of excluded work excludes nothing, and paid work's reason for it co
 
   claimed: List<Code> = ["board", "glass", "frame", "seals", "tape"]
   expect verdict_on("tape", claimed, book) == :payable
-  expect verdict_on(each("frame", "seals"), claimed, book) == :part_of("glass")
+  expect verdict_on(each("frame", "seals"), claimed, book) == :part_of_excluded("glass")
   expect verdict_on("seals", claimed + ["door"], book) == :included_in("door")
   expect verdict_on("frame", claimed + ["weld"], book) == :excluded_by("weld")
-  expect verdict_on("seals", ["board", "glass", "weld", "seals"], book) == :part_of("glass")
+  expect verdict_on("seals", ["board", "glass", "weld", "seals"], book)
+    == :part_of_excluded("glass")
 }
 
 test "a task that one includes and another excludes is included, with its own parts" {

@@ -21,11 +21,11 @@ spec fn is_respected_at(at: Int, rulings: [Ruling], links: [Links]) -> Bool {
 }
 
 // The cause is among the book's first `done` tasks.
-spec fn has_cause(at: Size, rulings: [Ruling], book: Book, claimed: Set<Code>, done: Size) -> Bool {
+spec fn has_cause(at: Size, rulings: [Ruling], book: Book, wholes: Set<Code>, done: Size) -> Bool {
   if at >= rulings.size or rulings.size != book.tasks.size or done > rulings.size { return false }
   match rulings[at] {
     :untouched => true
-    :payable => at < done and claimed.has(book.tasks[at].code)
+    :payable => at < done and wholes.has(book.tasks[at].code)
     :included_in(payer) => payer < done and rulings[payer] == :payable and any cause in 0..done {
       book.links[cause].includes.has(at) and payer_at(cause, rulings) == payer
     }
@@ -79,13 +79,13 @@ proof fn justified_by_code(
   book: Book,
   rulings: [Ruling],
   verdicts: Verdicts,
-  claimed: Set<Code>,
+  wholes: Set<Code>,
   code: Code,
 ) {
   require says_the_same(verdicts, rulings, book.tasks, book.tasks.size)
-  require every at in 0..rulings.size { has_cause(at, rulings, book, claimed, rulings.size) }
+  require every at in 0..rulings.size { has_cause(at, rulings, book, wholes, rulings.size) }
 
-  claim is_justified(code, verdicts, book, claimed.keys())
+  claim is_justified(code, verdicts, book, wholes.keys())
 
   if book.tasks.find_where(task => task.code == code) is some(at) {
     prove every cause in 0..rulings.size {
@@ -114,6 +114,74 @@ proof fn parts_are_paid_for(tasks: [Task], verdicts: Verdicts, whole: Code, part
     parts_are_paid_for(tasks[..tasks.size - 1], verdicts, whole, part)
     parts_are_paid_for(tasks[..tasks.size - 1], verdicts, whole, last.code)
   }
+}
+
+// What pay_unless_excluded claims of its verdicts.
+spec fn are_by_paid_work(verdicts: Verdicts, book: Book, wholes: [Code]) -> Bool {
+  (every task in book.tasks { is_respected(task, verdicts) })
+    and (every task in book.tasks {
+      if wholes.has(task.code) { verdicts.has(task.code) }
+    })
+    and every code: Code {
+      is_justified(code, verdicts, book, wholes)
+        and verdicts.get(code) is not some(:part_of_excluded(_))
+    }
+}
+
+// A part only lacks a verdict if its whole is excluded.
+proof fn paid_or_excluded(book: Book, wholes: [Code], verdicts: Verdicts) {
+  require are_by_paid_work(verdicts, book, wholes)
+
+  claim every whole in wholes {
+    every at in 0..book.tasks.size {
+      if book.includes(whole, book.tasks[at].code) {
+        verdicts.has(book.tasks[at].code) or verdicts.get(whole) is some(:excluded_by(_))
+      }
+    }
+  } by {
+    price_book.outer_comes_first(book, whole, at)
+    parts_are_paid_for(book.tasks, verdicts, whole, book.tasks[at].code)
+  }
+}
+
+spec fn only_adds_parts(before: Verdicts, after: Verdicts, book: Book, excluded: [Code]) -> Bool {
+  every code: Code {
+    after.get(code) == before.get(code)
+      or not before.has(code)
+        and after.get(code) is some(:part_of_excluded(whole))
+        and excluded.has(whole)
+        and book.includes(whole, code)
+  }
+}
+
+proof fn parts_complete_the_verdicts(
+  book: Book,
+  wholes: [Code],
+  excluded: [Code],
+  before: Verdicts,
+  after: Verdicts,
+) {
+  require are_by_paid_work(before, book, wholes) and only_adds_parts(before, after, book, excluded)
+  require every code: Code {
+    excluded.has(code) == (wholes.has(code) and before.get(code) is some(:excluded_by(_)))
+  }
+
+  require every whole in excluded {
+    every code: Code {
+      if book.includes(whole, code) { after.has(code) }
+    }
+  }
+
+  claim every task in book.tasks { is_respected(task, after) }
+  claim every task in book.tasks {
+    if wholes.has(task.code) or any whole in wholes { book.includes(whole, task.code) } {
+      after.has(task.code)
+    }
+  }
+
+  claim every code: Code { is_justified(code, after, book, wholes) }
+
+  paid_or_excluded(book, wholes, before)
 }
 
 spec fn is_in_outermost(code: Code, book: Book, claimed: [Code]) -> Bool {
