@@ -3,7 +3,7 @@
 import json { Json }
 import ./price_book { Book, Money }
 import ./pricing
-import ./statement { Reduction, Statement, Tally }
+import ./statement { Reduction, Statement, Tally, at_own_prices, is_sound, reductions_for }
 
 // One crew's own part in an incident.
 pub data Share { standing: List<Tally>, rejected: List<Tally>, paid: Money }
@@ -19,23 +19,26 @@ pub data Slip is Json {
 pub fn Slip.new(book: Book, share: Share) -> Slip {
   claim result.claimed == share.standing.sum(tally => book.full_price([tally.task]) * tally.times)
   claim result.rejected == share.rejected.sum(tally => book.full_price([tally.task]) * tally.times)
-  claim result.reductions == Statement(book, [], share.standing).reductions
+  claim if Statement(book, [], share.standing) returns alone {
+    result.reductions == alone.reductions
+  }
+
   claim result.paid == share.paid
   claim result.claimed - result.reductions.sum(reduction => reduction.amount) + result.adjustment
     == result.paid
 
   // The adjustment never hides a reduction that the crew's own claims explain.
-  claim if book.has_fair_rates()
-      and share.standing.all_distinct(tally => tally.task)
-      and every tally in share.standing { tally.times >= 1 } {
+  claim if is_sound(book, share.standing) {
     result.adjustment
       == share.paid - pricing.price(book, share.standing.map(tally => tally.task)).total()
   }
 
-  Statement { claimed, reductions, .. } = Statement(book, [], share.standing)
+  claimed = at_own_prices(book, share.standing)
+  bill = pricing.price(book, share.standing.map(tally => tally.task))
+  reductions = reductions_for(book, share.standing, bill)
   Slip {
     claimed,
-    rejected: statement.at_own_prices(book, share.rejected),
+    rejected: at_own_prices(book, share.rejected),
     adjustment: share.paid - (claimed - reductions.sum(reduction => reduction.amount)),
     reductions,
     paid: share.paid,

@@ -32,15 +32,13 @@ pub fn Statement.new(book: Book, ordered: [Code], tallies: [Tally]) -> Statement
   claim result.payable == pricing.price(book, tallies.map(tally => tally.task)).total()
   claim result.payable == result.charges.sum(charge => charge.amount)
 
-  // The reductions explain every cent, given a published book and a tally for each claimed task.
-  spec is_sound = book.has_fair_rates()
-    and tallies.all_distinct(tally => tally.task)
-    and every tally in tallies { tally.times >= 1 }
-  claim if is_sound {
+  // The reductions explain every cent.
+  claim if is_sound(book, tallies) {
     result.payable == result.claimed - result.reductions.sum(reduction => reduction.amount)
   }
 
-  claim if is_sound and pricing.price(book, tallies.map(tally => tally.task)) returns priced {
+  claim if is_sound(book, tallies)
+      and pricing.price(book, tallies.map(tally => tally.task)) returns priced {
     every reduction in result.reductions { reduction.is_borne_out(book, tallies, priced) }
   }
 
@@ -57,76 +55,140 @@ pub fn Statement.new(book: Book, ordered: [Code], tallies: [Tally]) -> Statement
     }
   }
 
-  tasks = Map.of(book.tasks, task => (task.code, task))
   codes = tallies.map(tally => tally.task)
   bill = pricing.price(book, codes)
+  Statement {
+    ordered: pricing.price(book, ordered).total(),
+    claimed: at_own_prices(book, tallies),
+    payable: bill.total(),
+    charges: charges_in(bill),
+    reductions: reductions_for(book, tallies, bill),
+    undone: undone(book, ordered, codes),
+  }
+}
 
-  var claimed: Money = 0, reductions = List<Reduction>()
-  prove is_index_of(book, tasks)
+// Counts each task as many times as it was claimed.
+pub fn at_own_prices(book: Book, tallies: [Tally]) -> Money {
+  claim result == tallies.sum(tally => book.full_price([tally.task]) * tally.times)
+
+  tasks = Map.of(book.tasks, task => (task.code, task.price))
+  tallies.sum(tally => tasks[tally.task] * tally.times)
+}
+
+fn charges_in(bill: Bill) -> List<Charge> {
+  claim result.sum(charge => charge.amount) == bill.total()
+
+  bill.separate.map(task => Charge { code: task.code, name: task.name, amount: task.price })
+    + bill.combinations.map(used => Charge { code: used.code, name: used.name, amount: used.price })
+}
+
+// Ordering or claiming a task also orders or claims all that it includes.
+fn undone(book: Book, ordered: [Code], claimed: [Code]) -> List<Code> {
+  book.work_in(ordered).difference(book.work_in(claimed)).keys().sorted()
+}
+
+// ## Reductions
+
+// Each task's come first, in the order of the tallies, and then each combination's.
+pub fn reductions_for(book: Book, tallies: [Tally], bill: Bill) -> List<Reduction> {
+  proved require is_bill_for(tallies.map(tally => tally.task), book, bill)
+  claim if is_sound(book, tallies) {
+    tallies.sum(tally => book.full_price([tally.task]) * tally.times) - amount_of(result)
+        == pricing.full_price_of_payable(book, bill.verdicts) - bill.savings(book)
+      and every reduction in result { reduction.is_borne_out(book, tallies, bill) }
+  }
+
+  claim every tally in tallies { is_explained(tally, bill, result) }
+  claim every used in bill.combinations { lists(result, :combined, used.tasks) }
+
+  tasks: Map<Code, read Task> = Map.of(book.tasks, task => (task.code, task))
+  proof payable_adds_up(book, tallies.map(tally => tally.task), bill.verdicts)
+  for_tasks(book, tallies, bill, tasks) + for_combinations(book, bill, tasks)
+}
+
+fn for_tasks(
+  book: Book,
+  tallies: [Tally],
+  bill: Bill,
+  tasks: Map<Code, read Task>,
+) -> List<Reduction> {
+  proved require is_index_of(book, tasks)
+  claim accounts_for(tallies.size, result, book, tallies, bill)
+
+  var reductions = List<Reduction>()
   for at, tally in tallies {
-    invariant if is_sound {
-      every reduction in reductions { reduction.is_borne_out(book, tallies, bill) }
-    }
-
-    invariant every done in tallies[..at] { is_explained(done, bill, reductions) }
-    invariant claimed == tallies[..at].sum(done => book.full_price([done.task]) * done.times)
-    invariant if is_sound {
-      claimed - reductions.sum(reduction => reduction.amount)
-        == codes[..at].sum(code => price_if_payable(book, code, bill.verdicts))
-    }
+    invariant accounts_for(at, reductions, book, tallies, bill)
 
     task = tasks[tally.task]
-    claimed += task.price * tally.times
     if tally.times > 1 { reductions.push(for_duplicates(task, tally.times)) }
     if for_verdict(task, bill.verdicts[task.code], tasks) is some(reduction) {
       reductions.push(reduction)
     }
   }
 
-  var charges =
-    bill.separate.map(task => Charge { code: task.code, name: task.name, amount: task.price })
-  proof payable_adds_up(book, codes, bill.verdicts)
-  for at, used in bill.combinations {
-    invariant if is_sound {
-      every reduction in reductions { reduction.is_borne_out(book, tallies, bill) }
-    }
+  reductions
+}
 
-    invariant every tally in tallies { is_explained(tally, bill, reductions) }
-    invariant every done in bill.combinations[..at] { lists(reductions, :combined, done.tasks) }
-    invariant charges.sum(charge => charge.amount)
-      == bill.separate.sum(task => task.price) + bill.combinations[..at].sum(done => done.price)
-    invariant if is_sound {
-      claimed - reductions.sum(reduction => reduction.amount)
-        == pricing.full_price_of_payable(book, bill.verdicts)
-          - bill.combinations[..at].sum(done => book.full_price(done.tasks) - done.price)
-    }
-
-    proof prices_add_up(book, used.tasks)
-    charges.push(Charge { code: used.code, name: used.name, amount: used.price })
-    reductions.push(for_combination(used, tasks))
-    prove used.tasks.sum(code => price_in(tasks, code))
-      == used.tasks.sum(code => book.full_price([code]))
-    prove if is_sound {
-      reductions[reductions.size - 1].amount == book.full_price(used.tasks) - used.price
-    }
-  }
-
-  Statement {
-    ordered: pricing.price(book, ordered).total(),
-    claimed,
-    payable: bill.total(),
-    charges,
-    reductions,
-    undone: undone(book, ordered, codes),
+fn for_duplicates(task: Task, times: Int) -> Reduction {
+  Reduction {
+    tasks: [task.code],
+    amount: task.price * (times - 1),
+    reason: :duplicate,
+    by: task.code,
+    explanation: "'{task.name}' was claimed {times} times, and counts once.",
   }
 }
 
-// Counts tasks as a statement's `claimed` does.
-pub fn at_own_prices(book: Book, tallies: [Tally]) -> Money {
-  claim result == tallies.sum(tally => book.full_price([tally.task]) * tally.times)
+fn for_verdict(task: Task, verdict: Verdict, tasks: Map<Code, read Task>) -> Reduction? {
+  (reason, by, relation) = match verdict {
+    :payable => return none
+    :included_in(whole) | :part_of_excluded(whole) => (Reason.included, whole, "is included in")
+    :excluded_by(payer) => (Reason.excluded, payer, "isn't paid together with")
+  }
 
-  tasks = Map.of(book.tasks, task => (task.code, task.price))
-  tallies.sum(tally => tasks[tally.task] * tally.times)
+  explanation = "'{task.name}' {relation} '{tasks[by].name}'."
+  Reduction { tasks: [task.code], amount: task.price, reason, by, explanation }
+}
+
+fn for_combinations(book: Book, bill: Bill, tasks: Map<Code, read Task>) -> List<Reduction> {
+  proved require is_index_of(book, tasks)
+  proved require every used in bill.combinations { book.combinations.has(used) }
+  claim are_for_combinations(result, book, bill.combinations)
+
+  var reductions = List<Reduction>()
+  for at, used in bill.combinations {
+    invariant are_for_combinations(reductions, book, bill.combinations[..at])
+
+    proof prices_add_up(book, used.tasks)
+    reductions.push(for_combination(used, tasks))
+    prove used.tasks.sum(code => price_in(tasks, code))
+      == used.tasks.sum(code => book.full_price([code]))
+  }
+
+  reductions
+}
+
+fn for_combination(combination: Combination, tasks: Map<Code, read Task>) -> Reduction {
+  claim result.amount == combination.tasks.sum(code => price_in(tasks, code)) - combination.price
+  claim every code in combination.tasks { tasks.has(code) }
+
+  separately = combination.tasks.sum(code => tasks[code].price)
+  Reduction {
+    tasks: combination.tasks,
+    amount: separately - combination.price,
+    reason: :combined,
+    by: combination.code,
+    explanation: "'{combination.name}' pays {combination.price} for these, in place of {separately}.",
+  }
+}
+
+// ## Terms for the claims
+
+// The book was published, and each claimed task has one tally.
+pub spec fn is_sound(book: Book, tallies: [Tally]) -> Bool {
+  book.has_fair_rates()
+    and tallies.all_distinct(tally => tally.task)
+    and every tally in tallies { tally.times >= 1 }
 }
 
 // Its reason and its cause are true of its tasks, and its amount is what they account for.
@@ -165,44 +227,4 @@ pub spec fn is_explained(tally: Tally, bill: Bill, reductions: [Reduction]) -> B
 
 pub spec fn lists(reductions: [Reduction], reason: Reason, tasks: [Code]) -> Bool {
   any reduction in reductions { reduction.reason == reason and reduction.tasks == tasks }
-}
-
-fn for_duplicates(task: Task, times: Int) -> Reduction {
-  Reduction {
-    tasks: [task.code],
-    amount: task.price * (times - 1),
-    reason: :duplicate,
-    by: task.code,
-    explanation: "'{task.name}' was claimed {times} times, and counts once.",
-  }
-}
-
-fn for_verdict(task: Task, verdict: Verdict, tasks: Map<Code, Task>) -> Reduction? {
-  (reason, by, relation) = match verdict {
-    :payable => return none
-    :included_in(whole) | :part_of_excluded(whole) => (Reason.included, whole, "is included in")
-    :excluded_by(payer) => (Reason.excluded, payer, "isn't paid together with")
-  }
-
-  explanation = "'{task.name}' {relation} '{tasks[by].name}'."
-  Reduction { tasks: [task.code], amount: task.price, reason, by, explanation }
-}
-
-fn for_combination(combination: Combination, tasks: Map<Code, Task>) -> Reduction {
-  claim result.amount == combination.tasks.sum(code => price_in(tasks, code)) - combination.price
-  claim every code in combination.tasks { tasks.has(code) }
-
-  separately = combination.tasks.sum(code => tasks[code].price)
-  Reduction {
-    tasks: combination.tasks,
-    amount: separately - combination.price,
-    reason: :combined,
-    by: combination.code,
-    explanation: "'{combination.name}' pays {combination.price} for these, in place of {separately}.",
-  }
-}
-
-// Ordering or claiming a task also orders or claims all that it includes.
-fn undone(book: Book, ordered: [Code], claimed: [Code]) -> List<Code> {
-  book.work_in(ordered).difference(book.work_in(claimed)).keys().sorted()
 }
