@@ -10,5 +10,5 @@ limits src/main.stet
   only src/ledger may use src/access.claims_on, src/access.payments_on, src/access.rejections_on
   nobody may use db.unchecked
 
-  // Every list gets its page from api.page_for, which refuses unknown parameters.
-  only src/api may use owned.Wanted.page
+  // Every list gets its page from lists.page_for, which refuses unknown parameters.
+  only src/lists may use owned.Wanted.page

@@ -8,7 +8,8 @@ import server/http { Created, Staff }
 import server/row
 import server/verbs { Verbs }
 import ./access { Login, Owner, Role }
-import ./api { Added, Paging }
+import ./api { Added }
+import ./lists { NoFilters, Paging }
 
 pub fn add_routes(edit router: http.Router<Login>) {
   router.change("POST /accounts", add_account)
@@ -32,7 +33,7 @@ fn add_account(owner: Owner, edit tx: Tx, new: NewAccount) -> Created<Added> {
 data Account is Json, Row { id: Int, name: Text, role: Role }
 
 fn list_accounts(staff: Staff<Login>, paging: Paging, request: http.Request) -> Page<Account> {
-  db.page<Account>(access.all_accounts(staff), "id", api.page_for(request, paging, filters: []))
+  db.page<Account>(access.all_accounts(staff), "id", lists.page_for<NoFilters>(request, paging))
 }
 
 // The account's last token stops working. `must_change` fails with 404 if no row matches.

@@ -7,16 +7,16 @@ import server/http { Created, MaybeStaff }
 import server/row
 import server/verbs { Verbs }
 import ./access { Claimant, Login }
-import ./api { Filter, Paging, Tasks }
+import ./api { Tasks }
 import ./editions
 import ./ledger { Receipt }
+import ./lists { Filter, Paging }
 import ./price_book { Money }
 import ./work_orders
 
 pub fn add_routes(edit router: http.Router<Login>) {
   router.change("POST /claims", add)
   router.read("GET /claims", list)
-  router.read("GET /payments", list_payments)
 }
 
 const max_claims_per_order = 1000
@@ -45,7 +45,7 @@ fn add(crew: Claimant, edit tx: Tx, new: NewClaim) -> Created<Receipt> {
   Created(ledger.record_claim(edit tx, crew, book, order, new.tasks))
 }
 
-data Claim is Json, Row {
+data ListedClaim is Json, Row {
   id: Int,
   incident_id: Int,
   work_order_id: Int,
@@ -61,35 +61,13 @@ fn list(
   filter: Filter,
   paging: Paging,
   request: http.Request,
-) -> Page<Claim> {
-  page = api.page_for(request, paging, api.filter_names)
-  claims: sql.Rows<Claim> = """
+) -> Page<ListedClaim> {
+  rows: sql.Rows<ListedClaim> = """
     select claim.*, array(
       select distinct task collate "C"
       from {access.visible_rejections(user)}, unnest(rejection.tasks) as task
       where claim_id = claim.id order by 1) as rejected
     from {access.visible_claims(user)}
     """
-  db.page<Claim>(filter.apply(claims), "id", page)
-}
-
-data Payment is Row {
-  id: Int,
-  incident_id: Int,
-  claim_id: Int,
-  rejection_id: Int?,
-  crew_id: Int,
-  amount: Money,
-}
-
-Payment is Json { writes_null = true }
-
-fn list_payments(
-  user: MaybeStaff<Login>,
-  filter: Filter,
-  paging: Paging,
-  request: http.Request,
-) -> Page<Payment> {
-  page = api.page_for(request, paging, api.filter_names)
-  db.page<Payment>(filter.apply(access.visible_payments(user)), "id", page)
+  lists.filtered(rows, filter, paging, request)
 }

@@ -1,6 +1,7 @@
 import keys
 import tasks
 import server/scenarios { TestClient, kill, start, wait }
+import ./payments { ListedPayment }
 import ./price_book { Draft }
 import ./sample
 import ./scene {
@@ -10,12 +11,12 @@ import ./scene {
 with scenarios
 with Keys, keys.KeyChecks = scene.test_keys()
 
-fn payments_shown_to(client: TestClient) -> List<Payment> {
-  json.decode<List<Payment>>(client.get("/payments").json_at("items"))
+fn payments_shown_to(client: TestClient) -> List<ListedPayment> {
+  json.decode<List<ListedPayment>>(client.get("/payments").json_at("items"))
 }
 
 // Every payment so far, as its crew's id and its amount.
-fn payments() -> List<(Int, Money)> {
+fn all_payments() -> List<(Int, Money)> {
   payments_shown_to(owner()).map(payment => (payment.crew_id, payment.amount))
 }
 
@@ -27,7 +28,7 @@ fn payments_of(claim_id: Int) -> List<(Int, Money)> {
 
 fn payable() -> Text { owner().get("/incidents/1").json_at("payable") }
 
-fn total_paid() -> Money { payments().sum(payment => payment.1) }
+fn total_paid() -> Money { all_payments().sum(payment => payment.1) }
 
 test "sweeping, seals and glass on three days cost what the glass does" {
   with_book(() => {
@@ -57,7 +58,7 @@ test "an excess is owed back by the crew whose part came last, and each sees onl
     (ann, bo, cy) = (new_job("ann", ["glass"]), new_job("bo", ["roof"]), new_job("cy", ["refit"]))
     expect [ann.due_for(["glass"]), bo.due_for(["roof"]), cy.due_for(["refit"])]
       == ["180.00", "300.00", "0.00"]
-    expect payments() == [(ann.crew.id, 180), (bo.crew.id, 300), (bo.crew.id, -80)]
+    expect all_payments() == [(ann.crew.id, 180), (bo.crew.id, 300), (bo.crew.id, -80)]
     expect [ann, bo, cy].map(job => job.crew.client.get("/payments").int_at("items.size"))
       == [1, 2, 0]
     expect bo.crew.client.get("/claims").int_at("items.size") == 1
@@ -80,7 +81,7 @@ test "a cheaper whole lowers the pay for its own part, and for no other work" {
     expect [ann.due_for(["glass"]), bo.due_for(["roof"]), ann.due_for(["reglaze"])]
       == ["100.00", "100.00", "-10.00"]
     expect cy.due_for(["reroof"]) == "0.00"
-    expect payments().last() == (bo.crew.id, -20)
+    expect all_payments().last() == (bo.crew.id, -20)
   })
 }
 
@@ -191,7 +192,7 @@ fn payments_by_crew(claims: [(Size, Text)]) -> List<(Int, Money)> {
     expect receipt.due == own.sum(payment => payment.1)
   }
 
-  payments().map(((crew_id, amount)) => (crew_id - jobs[0].crew.id, amount))
+  all_payments().map(((crew_id, amount)) => (crew_id - jobs[0].crew.id, amount))
 }
 
 test "parts and combinations are shared in the order that their tasks were claimed" {
@@ -306,7 +307,7 @@ test "a crew can't use one idempotency key for two claims, but another crew can 
     refusal = ann.submit(["glass"])
     expect (refusal.status(), refusal.text_at("code")) == (409, "key_reused")
     expect owner().get("/claims").int_at("items.size") == 1
-    expect payments() == [(ann.crew.id, 100)]
+    expect all_payments() == [(ann.crew.id, 100)]
     expect bo.due_for(["bin"]) == "20.00"
   })
 }

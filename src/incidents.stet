@@ -9,9 +9,9 @@ import server/http { MaybeStaff, Staff }
 import server/row
 import server/verbs { Verbs }
 import ./access { Login }
-import ./api { Paging }
 import ./editions
 import ./ledger
+import ./lists { Filters, Paging }
 import ./price_book { Code, Money }
 import ./settlement { Balance }
 import ./slip { Slip }
@@ -26,14 +26,15 @@ pub fn add_routes(edit router: http.Router<Login>) {
 data Incident is Json { id: Int, shelter: Text, incident: Text, price_book_id: Int }
 Incident is Row { incident as "reference" }
 
-data Search { shelter: Code? = none, incident: Code? = none }
+data Search is Filters { shelter: Code? = none, incident: Code? = none }
 Search is http.Query { null_is_none = false }
 
 fn list(_: Staff<Login>, search: Search, paging: Paging, request: http.Request) -> Page<Incident> {
-  page = api.page_for(request, paging, filters: ["shelter", "incident"])
+  page = lists.page_for<Search>(request, paging)
+  Search { shelter, incident } = search  // With no `..`, so that a new filter can't be left out.
   var rows = access.incidents()
-  if search.shelter is some(code) { rows = rows.where("shelter = {code.upper_ascii()}") }
-  if search.incident is some(code) { rows = rows.where("reference = {code.upper_ascii()}") }
+  if shelter is some(code) { rows = rows.where("shelter = {code.upper_ascii()}") }
+  if incident is some(code) { rows = rows.where("reference = {code.upper_ascii()}") }
   db.page<Incident>(rows, "id", page)
 }
 

@@ -8,9 +8,9 @@ import server/db { Tx }
 import server/http { MaybeStaff }
 import server/row
 import ./access { Claimant, Claims, Login, Rejections, Supervisor }
-import ./api { Filter }
 import ./earnings { Work, first_to_claim, work_by }
 import ./editions
+import ./lists { Filter }
 import ./price_book { Book, Code, Money }
 import ./settlement { Balance, Settlement, settle }
 import ./slip { Share }

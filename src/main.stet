@@ -18,7 +18,7 @@
 //   from access.stet, and main.tests tries each route.
 // - A slip doesn't add up, or gives away another crew's work. It's made from one crew's rows alone.
 //   See the claims in slip.stet and incidents.stet.
-// - A list ignores a filter, and shows more than was asked for. See api.page_for, and main.tests
+// - A list ignores a filter, and shows more than was asked for. See lists.page_for, and main.tests
 //   tries each list.
 // - An account that was shut out saves something. A write takes an Owner, a Supervisor or a
 //   Claimant, which checks the token again as it saves, and main.tests tries each route.
@@ -38,6 +38,7 @@ import ./earnings
 import ./editions
 import ./incidents
 import ./ledger
+import ./payments
 import ./rejections
 import ./settlement
 import ./work_orders
@@ -88,6 +89,7 @@ fn add_routes(edit router: http.Router<Login>) {
   editions.add_routes(edit router)
   work_orders.add_routes(edit router)
   claims.add_routes(edit router)
+  payments.add_routes(edit router)
   rejections.add_routes(edit router)
   incidents.add_routes(edit router)
   router.health("/healthz", () => true)

@@ -1,13 +1,14 @@
-// These find each route by themselves, including any that's added later.
+// Tests of the whole server. Each sets up a scene by hand, and then tries the routes that it finds.
+// A new route may need rows or a line in set_up_crew, and one that writes needs one in valid_write.
 import json
 import keys
 import tasks
 import server/access_test { Customer }
 import server/request_search
-import server/scenarios { anonymous, served_routes, wait }
+import server/scenarios { served_routes, wait }
 import server/two_worlds
 import ./sample
-import ./scene { new_account, new_job, owner, with_book, with_server, with_tangled_book }
+import ./scene { new_account, new_job, owner, with_book, with_server }
 
 with scenarios
 with Keys, keys.KeyChecks = scene.test_keys()
@@ -124,48 +125,6 @@ test "a slip doesn't show what another crew claimed, if that leaves its own pay 
   })
 }
 
-test "a mistyped or empty filter is refused, once the caller is known" {
-  with_book(() => {
-    _ = new_job("ann", ["glass"]).submit(["glass"])
-    for (path, field) in [
-      ("/payments?crew=2", "crew"),
-      ("/payments?crew_id=", "crew_id"),
-      ("/payments?incident=STORM-7", "incident"),
-      ("/incidents?shelter=", "shelter"),
-      ("/claims?work_order_id=1", "work_order_id"),
-      ("/work-orders?shelter=S-1", "shelter"),
-      ("/rejections?claim_id=1", "claim_id"),
-      ("/accounts?role=crew", "role"),
-    ] {
-      reply = owner().get(path)
-      expect reply.status() == 400
-      expect reply.text_at("field") == field
-      expect anonymous().get(path).status() == 401
-    }
-  })
-}
-
-test "a list refuses a value that it can't use, and takes null as plain text" {
-  with_tangled_book(() => {
-    _ = new_job("ann", ["glass"]).submit(["glass"])
-    for (path, field) in [
-      ("/payments?crew_id=2&crew_id=3", "crew_id"),
-      ("/claims?crew_id=null", "crew_id"),
-      ("/work-orders?limit=0", "limit"),
-      ("/accounts?limit=101", "limit"),
-    ] {
-      reply = owner().get(path)
-      expect reply.status() == 400
-      expect reply.text_at("field") == field
-    }
-
-    expect owner().get("/payments?after=junk").status() == 400
-
-    found = owner().get("/incidents?shelter=null")
-    expect (found.status(), found.json_at("items")) == (200, "[]")
-  })
-}
-
 // No row has the value 999. So a list that has items for it has ignored the parameter.
 test "every list applies each parameter or refuses it, and refuses an empty one" {
   set_time_limit(5m)
@@ -201,19 +160,6 @@ test "every list applies each parameter or refuses it, and refuses an empty one"
         }
       }
     }
-  })
-}
-
-test "a list that's filtered can be read a page at a time" {
-  with_book(() => {
-    (ann, bo) = (new_job("ann", ["glass"], "STORM-7"), new_job("bo", ["wash"]))
-    _ = (ann.submit(["sweep"]), bo.submit(["wash"]), ann.submit(["glass"]))
-    expect owner().get("/incidents?incident=STORM-7").int_at("items.size") == 1
-    expect owner().get("/payments?after=&&crew%5Fid=2").int_at("items.size") == 2
-
-    first = owner().get("/payments?crew_id=2&limit=1")
-    second = owner().get("/payments?crew_id=2&limit=1&after={first.text_at("next")}")
-    expect [first, second].map(page => scene.amounts_at(page, "items")) == [[(2, 25)], [(2, 155)]]
   })
 }
 

@@ -6,9 +6,9 @@ import server/db { Page, Tx }
 import server/http { Created, MaybeStaff }
 import server/verbs { Verbs }
 import ./access { Login, Supervisor }
-import ./api { Filter, Paging, Tasks }
-import ./editions
+import ./api { Tasks }
 import ./ledger { ClaimToReject, Outcome }
+import ./lists { Filter, Paging }
 import ./price_book { Code }
 
 pub fn add_routes(edit router: http.Router<Login>) {
@@ -52,7 +52,7 @@ fn tasks_to_reject(named: Tasks?, listed: [Code], standing: [Code]) -> List<Code
   Set.of(tasks).keys().sorted()
 }
 
-data Rejection is Json, Row {
+data ListedRejection is Json, Row {
   id: Int,
   incident_id: Int,
   claim_id: Int,
@@ -68,7 +68,6 @@ fn list(
   filter: Filter,
   paging: Paging,
   request: http.Request,
-) -> Page<Rejection> {
-  page = api.page_for(request, paging, api.filter_names)
-  db.page<Rejection>(filter.apply(access.visible_rejections(user)), "id", page)
+) -> Page<ListedRejection> {
+  lists.filtered(access.visible_rejections(user), filter, paging, request)
 }

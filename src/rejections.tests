@@ -261,7 +261,7 @@ test "rejections are paged and filtered like claims, with their tasks sorted and
       (bo.crew.client, "incident_id=1", ""),
       (bo.crew.client, "crew_id={ann.crew.id}", ""),
     ] {
-      items = json.decode<List<Rejection>>(client.get("/rejections?{query}").json_at("items"))
+      items = json.decode<List<ListedRejection>>(client.get("/rejections?{query}").json_at("items"))
       expect items.map(item => "{item.id}").join(" ") == ids
       expect items.all(item => item.incident_id == 2 or item.tasks == ["bin", "seat"])
     }

@@ -7,9 +7,10 @@ import server/http { Created, MaybeStaff }
 import server/row
 import server/verbs { Verbs }
 import ./access { Login, Owner, WorkOrders }
-import ./api { Added, Paging, Tasks }
+import ./api { Added, Tasks }
 import ./editions
 import ./ledger
+import ./lists { Filter, Paging }
 import ./price_book { Code }
 
 pub fn add_routes(edit router: http.Router<Login>) {
@@ -105,12 +106,11 @@ fn with_incidents(orders: sql.Rows<WorkOrders>) -> sql.Rows<WorkOrder> {
 
 fn list(
   user: MaybeStaff<Login>,
-  filter: api.Filter,
+  filter: Filter,
   paging: Paging,
   request: http.Request,
 ) -> Page<WorkOrder> {
-  page = api.page_for(request, paging, api.filter_names)
-  db.page<WorkOrder>(filter.apply(with_incidents(access.visible_work_orders(user))), "id", page)
+  lists.filtered(with_incidents(access.visible_work_orders(user)), filter, paging, request)
 }
 
 fn show(user: MaybeStaff<Login>, edit tx: Tx, id: Int) -> WorkOrder {
