@@ -27,7 +27,7 @@ fn add(crew: Claimant, edit tx: Tx, new: NewClaim) -> Created<Receipt> {
   order = work_orders.find(edit tx, access.own_work_orders(crew), new.work_order_id)
   book = editions.load(edit tx, order.price_book_id)
 
-  ordered = book.work_in(order.tasks)
+  ordered = book.with_parts(order.tasks)
   if new.tasks.find_where(code => not ordered.has(code)) is some(at) {
     fail api.refuse("tasks[{at}]", "isn't part of this work order", code: "not_ordered")
   }

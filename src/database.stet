@@ -1,4 +1,21 @@
 // The tables. `stet test` checks every statement in the program against them.
+//
+// The steps below are a history, and some undo earlier ones. Besides the tables' keys, these are
+// the rules that hold today, whichever program writes. Keep this list up to date when you add a
+// step.
+// - price_book_is_final, incident_is_final, claim_is_final, rejection_is_final, payment_is_final:
+//   a row of these tables is never changed.
+// - price_book_is_kept, claim_is_kept, rejection_is_kept, payment_is_kept: nor is it deleted.
+// - claim_has_payable: a new claim records its incident's payable amount, as a rejection does. Only
+//   the first release's claims have none.
+// - claim_follows_rejections: a new claim names its incident's latest rejection, if there is one.
+// - incident_adds_up_to_latest: an incident's payments add up to the payable amount of its latest
+//   claim or rejection, if that has one.
+// - payment_is_checked_by_latest: if it has none, the incident takes no new payment.
+// - crew_stays_in_credit: a crew's payments for an incident never add up to less than zero.
+// - admin_has_no_stored_token: the first account signs in with ADMIN_TOKEN alone.
+//
+// One column is left over. Nothing reads or writes rejection.paid_crews, which is null in new rows.
 import server/db
 import server/db_rules
 import server/idempotency_sql
@@ -99,6 +116,7 @@ pub Migrations is db.Schema {
     ).ignorable(),
     // The incident's payable amount once this claim was made. The first release left it null.
     db.step("add_claim_payable", "alter table claim add column payable numeric(15, 2)").ignorable(),
+    // This is dropped below, for incident_adds_up_to_latest.
     db_rules.always(
       "incident_adds_up",
       "incident",
@@ -117,12 +135,13 @@ pub Migrations is db.Schema {
           add constraint admin_has_no_stored_token check (id <> 1 or token_hash is null)
         """,
     ).ignorable(),
-    // incident_adds_up passes if the latest claim has no payable amount. So a new claim has to have
+    // Totals go unchecked if the latest claim has no payable amount. So a new claim has to have
     // one, and nothing is paid until one does. `not valid` keeps the first release's claims.
     db.step(
       "claim_has_payable",
       "alter table claim add constraint claim_has_payable check (payable is not null) not valid",
     ),
+    // This is dropped below, for payment_is_checked_by_latest.
     db_rules.on_insert(
       "payment_is_checked",
       "payment",
@@ -131,9 +150,8 @@ pub Migrations is db.Schema {
           is not null
         """,
     ),
-    // `payable` and `paid_crews` are as the standing claims would have left them, with the crew
-    // that was paid last first. An older build would pay for rejected work again, so it must not
-    // start.
+    // `payable` is the price of the work that still stands. `paid_crews` has been unused since
+    // pay_by_earnings. An older build would pay for rejected work again, so it must not start.
     db.step(
       "create_rejection",
       """

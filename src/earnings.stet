@@ -31,8 +31,8 @@ pub data Division {
   earnings: List<Earning>,  // For the tasks that are paid, or included in paid ones.
 }
 
-pub spec fn Division.earned_by(self, crew_id: Int) -> Money {
-  @earnings.sum(earning => if earning.crew_id == crew_id { earning.amount } else { 0 })
+pub spec fn earned_by(crew_id: Int, earnings: [Earning]) -> Money {
+  earnings.sum(earning => if earning.crew_id == crew_id { earning.amount } else { 0 })
 }
 
 // `claimed` is in the order that it was claimed in, and may have repeats.
@@ -176,7 +176,7 @@ fn share_with_parts(book: Book, edit earnings: List<Earning>) {
     }
   }
 
-  claim only_moves(book, old earnings, earnings)
+  claim keeps_each_charge(book, old earnings, earnings)
 
   firsts = book.first_to_include(earnings.map(earning => earning.task))
   sources = earnings.map(earning => firsts.get(earning.task))
@@ -188,7 +188,7 @@ fn share_with_parts(book: Book, edit earnings: List<Earning>) {
 
   for whole in reverse 0..earnings.size {
     for part in 0..whole {
-      invariant only_moves(book, old earnings, earnings)
+      invariant keeps_each_charge(book, old earnings, earnings)
       invariant every at in 0..earnings.size {
         if sources[at] is some(source) and (source < whole or source == whole and at >= part) {
           earnings[at].amount == 0

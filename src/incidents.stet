@@ -71,8 +71,8 @@ fn show_slip(user: MaybeStaff<Login>, edit tx: Tx, id: Int, crew_id: Int) -> Cre
   claim access.rejections_on never called
   claim access.payments_on never called
 
-  share = error.found(ledger.share_of(edit tx, user, id, crew_id))
+  record = error.found(ledger.crew_record(edit tx, user, id, crew_id))
   incident = row.required(tx.find<Incident>(access.incidents(), id))
   book = editions.load(edit tx, incident.price_book_id)
-  CrewSlip { incident_id: id, crew_id, slip: Flat(Slip(book, share)) }
+  CrewSlip { incident_id: id, crew_id, slip: Flat(Slip(book, record)) }
 }

@@ -13,7 +13,7 @@ import ./editions
 import ./lists { Filter }
 import ./price_book { Book, Code, Money }
 import ./settlement { Balance, Settlement, settle }
-import ./slip { Share }
+import ./slip { CrewRecord }
 import ./statement { Tally }
 import ./work_orders { WorkOrder }
 

@@ -18,9 +18,9 @@ with Keys, keys.KeyChecks = scene.test_keys()
 // Each is a shelter and a reference. The first is drawn most often, so that its story is long.
 const places: List<(Text, Text)> = [("S-1", "STORM"), ("S-1", "CRASH"), ("S-2", "STORM")]
 
-data Order { job: Job, incident_id: Int, edition: Draft, tasks: List<Code> }
+data SavedOrder { job: Job, incident_id: Int, edition: Draft, tasks: List<Code> }
 
-data Claim is Json {
+data SavedClaim is Json {
   id: Int,
   incident_id: Int,
   work_order_id: Int,
@@ -30,11 +30,17 @@ data Claim is Json {
   due: Money,
 }
 
-fn Claim.standing(self) -> List<Code> { @tasks.filter(code => not @rejected.has(code)) }
+fn SavedClaim.standing(self) -> List<Code> { @tasks.filter(code => not @rejected.has(code)) }
 
-data Rejected is Json { id: Int, incident_id: Int, claim_id: Int, crew_id: Int, tasks: List<Code> }
+data SavedRejection is Json {
+  id: Int,
+  incident_id: Int,
+  claim_id: Int,
+  crew_id: Int,
+  tasks: List<Code>,
+}
 
-data Payment is Json {
+data SavedPayment is Json {
   incident_id: Int,
   claim_id: Int,
   rejection_id: Int? = none,
@@ -42,17 +48,17 @@ data Payment is Json {
   amount: Money,
 }
 
-data Incident { id: Int, place: Size, edition: Draft }
+data SavedIncident { id: Int, place: Size, edition: Draft }
 
 // What the server should hold. Only the ids come from its replies.
 data World {
   crews: List<Account>,
   edition: Draft,
-  incidents: List<Incident> = [],
-  orders: List<Order> = [],
-  claims: List<Claim> = [],
-  rejections: List<Rejected> = [],
-  payments: List<Payment> = [],
+  incidents: List<SavedIncident> = [],
+  orders: List<SavedOrder> = [],
+  claims: List<SavedClaim> = [],
+  rejections: List<SavedRejection> = [],
+  payments: List<SavedPayment> = [],
 }
 
 fn World.new(edit rng: Rng) -> World {
@@ -87,11 +93,11 @@ fn World.order(edit self, crew: Account, place: Size, codes: [Code]) {
   expect @incidents.all(other => (other.id == incident_id) == (other.place == place))
 
   edition = @incidents.first_where(other => other.place == place)?.edition else @edition
-  @incidents.push_unique(Incident { id: incident_id, place, edition })
-  @orders.push(Order { job: Job { crew, order_id }, incident_id, edition, tasks: codes })
+  @incidents.push_unique(SavedIncident { id: incident_id, place, edition })
+  @orders.push(SavedOrder { job: Job { crew, order_id }, incident_id, edition, tasks: codes })
 }
 
-fn World.cancel(edit self, order: Order) {
+fn World.cancel(edit self, order: SavedOrder) {
   id = order.job.order_id
   is_claimed = @claims.any(saved => saved.work_order_id == id and not saved.standing().is_empty())
   expect owner().delete("/work-orders/{id}").status() == if is_claimed { 409 } else { 204 }
@@ -101,25 +107,25 @@ fn World.cancel(edit self, order: Order) {
   @incidents.retain(incident => in_use.has(incident.id))
 }
 
-fn World.submit(edit self, order: Order, codes: [Code]) {
+fn World.submit(edit self, order: SavedOrder, codes: [Code]) {
   reply = order.job.submit(codes)
-  is_ordered = codes.all(code => model.work_in(order.edition, order.tasks).has(code))
+  is_ordered = codes.all(code => model.with_parts(order.edition, order.tasks).has(code))
   expect reply.status() == if is_ordered { 201 } else { 422 }
   if is_ordered { @settle(order, codes, json.decode<Receipt>(reply.body)) }
 }
 
-fn World.settle(edit self, order: Order, codes: [Code], receipt: Receipt) {
+fn World.settle(edit self, order: SavedOrder, codes: [Code], receipt: Receipt) {
   (incident_id, claimant) = (order.incident_id, order.job.crew.id)
   claims = @standing_on(incident_id) + [model.Claim { crew_id: claimant, tasks: codes }]
 
   var due: Money = 0
   for (crew_id, amount) in model.payments(order.edition, claims, @paid_on(incident_id)) {
-    @payments.push(Payment { incident_id, claim_id: receipt.id, crew_id, amount })
+    @payments.push(SavedPayment { incident_id, claim_id: receipt.id, crew_id, amount })
     if crew_id == claimant { due = amount }
   }
 
   expect receipt.due == due
-  @claims.push(Claim {
+  @claims.push(SavedClaim {
     id: receipt.id,
     incident_id,
     work_order_id: order.job.order_id,
@@ -140,7 +146,7 @@ fn World.reject(edit self, at: Size, codes: [Code]) {
   if not stands { return }
 
   @claims[at].rejected = (made.rejected + chosen).sorted()
-  Claim { id: claim_id, incident_id, crew_id, .. } = made
+  SavedClaim { id: claim_id, incident_id, crew_id, .. } = made
   incident = @incidents.first_where(other => other.id == incident_id) else panic("it has a claim")
   standing = @standing_on(incident_id)
   corrections = model.payments(incident.edition, standing, @paid_on(incident_id))
@@ -149,9 +155,15 @@ fn World.reject(edit self, at: Size, codes: [Code]) {
     == model.total(incident.edition, standing.flat_map(left => left.tasks)).text()
 
   id = reply.int_at("id")
-  @rejections.push(Rejected { id, incident_id, claim_id, crew_id, tasks: chosen })
+  @rejections.push(SavedRejection { id, incident_id, claim_id, crew_id, tasks: chosen })
   for (paid_crew, amount) in corrections {
-    @payments.push(Payment { incident_id, claim_id, rejection_id: id, crew_id: paid_crew, amount })
+    @payments.push(SavedPayment {
+      incident_id,
+      claim_id,
+      rejection_id: id,
+      crew_id: paid_crew,
+      amount,
+    })
   }
 }
 
@@ -175,7 +187,7 @@ fn World.act(edit self, edit rng: Rng) {
   }
 
   order = @orders[rng.below(@orders.size)]
-  allowed = model.work_in(order.edition, order.tasks)
+  allowed = model.with_parts(order.edition, order.tasks)
   match rng.below(16) {
     0 => @edition = publish(edit rng)
     1 => @cancel(order)
@@ -193,7 +205,7 @@ fn World.act(edit self, edit rng: Rng) {
 
 fn World.expect_statements(self) {
   expect owner().get("/incidents").int_at("items.size") == @incidents.size
-  for Incident { id, edition, .. } in @incidents {
+  for SavedIncident { id, edition, .. } in @incidents {
     reply = owner().get("/incidents/{id}")
     shown = json.decode<Statement>(reply.body)
     ordered = @orders.filter(order => order.incident_id == id).flat_map(order => order.tasks)
@@ -209,7 +221,7 @@ fn World.expect_statements(self) {
   }
 }
 
-fn World.expect_slip(self, incident: Incident, crew: Account) {
+fn World.expect_slip(self, incident: SavedIncident, crew: Account) {
   path = "/incidents/{incident.id}/slips/{crew.id}"
   (reply, for_owner) = (crew.client.get(path), owner().get(path))
   expect (reply.status(), reply.body) == (for_owner.status(), for_owner.body)
@@ -232,11 +244,11 @@ fn World.expect_slip(self, incident: Incident, crew: Account) {
 }
 
 fn World.expect_lists(self, client: TestClient, sees_crew: fn(Int) -> Bool) {
-  expect json.decode<List<Claim>>(client.get("/claims").json_at("items"))
+  expect json.decode<List<SavedClaim>>(client.get("/claims").json_at("items"))
     == @claims.filter(saved => sees_crew(saved.crew_id))
-  expect json.decode<List<Rejected>>(client.get("/rejections").json_at("items"))
+  expect json.decode<List<SavedRejection>>(client.get("/rejections").json_at("items"))
     == @rejections.filter(saved => sees_crew(saved.crew_id))
-  expect json.decode<List<Payment>>(client.get("/payments").json_at("items"))
+  expect json.decode<List<SavedPayment>>(client.get("/payments").json_at("items"))
     == @payments.filter(saved => sees_crew(saved.crew_id))
 }
 

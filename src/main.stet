@@ -48,7 +48,7 @@ import ./work_orders
 claim before ledger.save_claim(_, _, order, tasks, settled) inside db.change {
   any editions.load(_, edition_id) returned book {
     edition_id == order.price_book_id
-      and (every code in tasks { book.work_in(order.tasks).has(code) })
+      and (every code in tasks { book.with_parts(order.tasks).has(code) })
       and last ledger.standing_work(_, work_on) returned earlier
       and last ledger.balances(_, balances_on) returned held
       and work_on == order.incident_id

@@ -1,5 +1,5 @@
-// A slow, plain version of the rules in NOTES.md, for tests to compare the service with. It reads a
-// book as the owner wrote it, and mustn't call any of the code that it checks.
+// A slow, plain version of the rules in README.md and NOTES.md, for tests to compare the service
+// with. It reads a book as the owner wrote it, and mustn't call any of the code that it checks.
 import ./price_book { Code, Combination, Draft, Money, Task }
 import ./slip { Slip }
 import ./statement { Reason, Reduction, Statement }
@@ -143,7 +143,7 @@ fn cuts(draft: Draft, claimed: [Code]) -> List<Cut> {
 }
 
 // These tasks and all that they include, in order of code.
-pub fn work_in(draft: Draft, codes: [Code]) -> List<Code> {
+pub fn with_parts(draft: Draft, codes: [Code]) -> List<Code> {
   all = draft.tasks.map(task => task.code).sorted()
   all.filter(inner => codes.any(outer => is_part_of(draft, inner, outer)))
 }
@@ -158,8 +158,8 @@ pub fn expect_statement(statement: Statement, draft: Draft, ordered: [Code], cla
     == charges(draft, claimed)
   expect_reductions(statement.reductions, draft, claimed)
 
-  done = work_in(draft, claimed)
-  expect statement.undone == work_in(draft, ordered).filter(code => not done.has(code))
+  done = with_parts(draft, claimed)
+  expect statement.undone == with_parts(draft, ordered).filter(code => not done.has(code))
 }
 
 fn expect_reductions(reductions: [Reduction], draft: Draft, claimed: [Code]) {
@@ -216,7 +216,7 @@ fn takers(draft: Draft, claimed: [Code], whole: Code) -> List<Code> {
 
 // The task that this one takes from, if any.
 fn source_of(draft: Draft, claimed: [Code], code: Code) -> Code? {
-  paid_work = work_in(draft, payable_tasks(draft, claimed))
+  paid_work = with_parts(draft, payable_tasks(draft, claimed))
   counted = claimed.filter(other => paid_work.has(other))
   at = try counted.find(code)
   if counted[..at].any(outer => includes(draft, outer, code)) { return none }
@@ -259,7 +259,7 @@ pub fn payments(draft: Draft, claims: [Claim], earlier: [(Int, Money)]) -> List<
 pub fn most_for(crews: [Int], draft: Draft, claims: [Claim]) -> Money {
   charges(draft, claims.flat_map(made => made.tasks)).sum(((code, _, amount)) => {
     tasks = draft.combinations.first_where(entry => entry.code == code)?.tasks else [code]
-    own = work_in(draft, tasks)
+    own = with_parts(draft, tasks)
       .filter(task => crews.any(crew_id => first_crew(claims, task) == crew_id))
     min(amount, full_price(draft, own))
   })

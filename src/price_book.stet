@@ -171,7 +171,7 @@ pub fn Book.checked(draft: Draft) -> Book {
 }
 
 // Returns these tasks and all that they include, however indirectly.
-pub fn Book.work_in(self, codes: [Code]) -> Set<Code> {
+pub fn Book.with_parts(self, codes: [Code]) -> Set<Code> {
   // Only one set fits this, since a book has no circles.
   claim every code: Code {
     result.has(code)
@@ -281,7 +281,7 @@ fn by_precedence(tasks: [Task]) -> List<Task> {
   spec all = waiting
   prove if tasks.all_distinct(task => task.code) { all.values() == tasks }
   for at, task in reverse tasks {
-    invariant only_moves(all, [], waiting, last_first)
+    invariant keeps_each_task(all, [], waiting, last_first)
     invariant every done in tasks[at..] { not waiting.has(done.code) }
 
     place(task.code, edit waiting, edit last_first)
@@ -293,13 +293,13 @@ fn by_precedence(tasks: [Task]) -> List<Task> {
 }
 
 fn place(code: Code, edit waiting: Map<Code, Task>, edit last_first: List<Task>) {
-  claim not waiting.has(code) and only_moves(old waiting, old last_first, waiting, last_first)
+  claim not waiting.has(code) and keeps_each_task(old waiting, old last_first, waiting, last_first)
 
   task = waiting.swap_remove(code) else return
 
   for other in reverse task.includes + task.excludes {
     // This task is in neither place until the loop ends.
-    invariant only_moves(old waiting, old last_first, waiting, last_first + [task])
+    invariant keeps_each_task(old waiting, old last_first, waiting, last_first + [task])
 
     // allow(may-not-terminate): each level takes one of a book's tasks out of `waiting`.
     place(other, edit waiting, edit last_first)
@@ -342,7 +342,7 @@ fn Book.check_combination(self, combination: Combination) {
     fail Refusal { code: combination.code, flaw: :too_few_tasks }
   }
 
-  (parts, work) = (Set.of(combination.tasks), @work_in(combination.tasks))
+  (parts, work) = (Set.of(combination.tasks), @with_parts(combination.tasks))
   if combination.price > @tasks.filter(task => parts.has(task.code)).sum(task => task.price) {
     fail Refusal { code: combination.code, flaw: :overpriced }
   }

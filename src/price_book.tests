@@ -13,7 +13,7 @@ test "the larger combination comes first" {
 }
 
 test "a task's work has all that it includes, and nothing that it excludes" {
-  work = sample.book().work_in(["refit"])
+  work = sample.book().with_parts(["refit"])
   expect work.keys().sorted() == ["glass", "refit", "roof", "seals", "sweep"]
 }
 

@@ -55,7 +55,7 @@ test "on a drawn book, claiming any of a task's parts beside it leaves the total
   draft = draw.draft(edit rng)
   book = Book.checked(draft)
   for claimed in draw.subsets(draw.codes) {
-    for part in model.work_in(draft, claimed) {
+    for part in model.with_parts(draft, claimed) {
       expect price(book, claimed + [part]).total() == price(book, claimed).total()
     }
   }

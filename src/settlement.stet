@@ -3,7 +3,8 @@
 import json { Json }
 import sql { Row }
 import ./earnings {
-  Division, Earning, Work, are_for_paid_work, own_prices_add_up, divide, first_to_claim, work_by,
+  Division, Earning, Work, are_for_paid_work, divide, earned_by, first_to_claim, own_prices_add_up,
+  work_by,
 }
 import ./price_book { Book, Code, Money }
 import ./pricing { price }
@@ -34,7 +35,7 @@ pub fn settle(book: Book, claimed: [Work], held: [Balance]) -> Settlement {
 
   claim if divide(book, claimed) returns division {
     every crew_id: Int {
-      held_after(crew_id, held, result.payments) == division.earned_by(crew_id)
+      held_after(crew_id, held, result.payments) == earned_by(crew_id, division.earnings)
     }
   }
 
@@ -59,37 +60,36 @@ pub fn settle(book: Book, claimed: [Work], held: [Balance]) -> Settlement {
     panic("a published book never pays more than the claimed tasks' own prices")
   }
 
-  wanted = earnings.map(earning => Balance { crew_id: earning.crew_id, amount: earning.amount })
-  Settlement { payable, payments: differences(held, wanted) }
+  Settlement { payable, payments: differences(held, earnings) }
 }
 
-fn differences(held: [Balance], wanted: [Balance]) -> List<Payment> {
+fn differences(held: [Balance], earnings: [Earning]) -> List<Payment> {
   claim every crew_id: Int {
-    held_after(crew_id, held, result) == holding(crew_id, wanted)
+    held_after(crew_id, held, result) == earned_by(crew_id, earnings)
   }
 
   claim held.sum(balance => balance.amount) + result.sum(payment => payment.amount)
-    == wanted.sum(balance => balance.amount)
+    == earnings.sum(earning => earning.amount)
   claim are_in_order(result)
 
   var changes = Map<Int, Money>()
-  for at, balance in wanted {
+  for at, earning in earnings {
     invariant every crew_id: Int {
-      (changes.get(crew_id) else 0) == holding(crew_id, wanted[..at])
+      (changes.get(crew_id) else 0) == earned_by(crew_id, earnings[..at])
     }
 
-    invariant changes.values().sum() == wanted[..at].sum(done => done.amount)
+    invariant changes.values().sum() == earnings[..at].sum(done => done.amount)
 
-    changes.get_or_insert(balance.crew_id, 0) += balance.amount
+    changes.get_or_insert(earning.crew_id, 0) += earning.amount
   }
 
   for at, balance in held {
     invariant every crew_id: Int {
-      (changes.get(crew_id) else 0) == holding(crew_id, wanted) - holding(crew_id, held[..at])
+      (changes.get(crew_id) else 0) == earned_by(crew_id, earnings) - holding(crew_id, held[..at])
     }
 
     invariant changes.values().sum()
-      == wanted.sum(done => done.amount) - held[..at].sum(done => done.amount)
+      == earnings.sum(done => done.amount) - held[..at].sum(done => done.amount)
 
     changes.get_or_insert(balance.crew_id, 0) -= balance.amount
   }

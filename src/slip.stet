@@ -6,7 +6,7 @@ import ./pricing
 import ./statement { Reduction, Statement, Tally, at_own_prices, is_sound, reductions_for }
 
 // One crew's own part in an incident.
-pub data Share { standing: List<Tally>, rejected: List<Tally>, paid: Money }
+pub data CrewRecord { standing: List<Tally>, rejected: List<Tally>, paid: Money }
 
 pub data Slip is Json {
   claimed: Money,               // The tasks that stand, at their own prices.
@@ -16,31 +16,31 @@ pub data Slip is Json {
   paid: Money,
 }
 
-pub fn Slip.new(book: Book, share: Share) -> Slip {
-  claim result.claimed == share.standing.sum(tally => book.full_price([tally.task]) * tally.times)
-  claim result.rejected == share.rejected.sum(tally => book.full_price([tally.task]) * tally.times)
-  claim if Statement(book, [], share.standing) returns alone {
+pub fn Slip.new(book: Book, record: CrewRecord) -> Slip {
+  claim result.claimed == record.standing.sum(tally => book.full_price([tally.task]) * tally.times)
+  claim result.rejected == record.rejected.sum(tally => book.full_price([tally.task]) * tally.times)
+  claim if Statement(book, [], record.standing) returns alone {
     result.reductions == alone.reductions
   }
 
-  claim result.paid == share.paid
+  claim result.paid == record.paid
   claim result.claimed - result.reductions.sum(reduction => reduction.amount) + result.adjustment
     == result.paid
 
   // The adjustment never hides a reduction that the crew's own claims explain.
-  claim if is_sound(book, share.standing) {
+  claim if is_sound(book, record.standing) {
     result.adjustment
-      == share.paid - pricing.price(book, share.standing.map(tally => tally.task)).total()
+      == record.paid - pricing.price(book, record.standing.map(tally => tally.task)).total()
   }
 
-  claimed = at_own_prices(book, share.standing)
-  bill = pricing.price(book, share.standing.map(tally => tally.task))
-  reductions = reductions_for(book, share.standing, bill)
+  claimed = at_own_prices(book, record.standing)
+  bill = pricing.price(book, record.standing.map(tally => tally.task))
+  reductions = reductions_for(book, record.standing, bill)
   Slip {
     claimed,
-    rejected: at_own_prices(book, share.rejected),
-    adjustment: share.paid - (claimed - reductions.sum(reduction => reduction.amount)),
+    rejected: at_own_prices(book, record.rejected),
+    adjustment: record.paid - (claimed - reductions.sum(reduction => reduction.amount)),
     reductions,
-    paid: share.paid,
+    paid: record.paid,
   }
 }

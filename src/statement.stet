@@ -48,8 +48,8 @@ pub fn Statement.new(book: Book, ordered: [Code], tallies: [Tally]) -> Statement
       and every used in priced.combinations { lists(result.reductions, :combined, used.tasks) }
   }
 
-  claim if book.work_in(ordered) returns wanted
-      and book.work_in(tallies.map(tally => tally.task)) returns finished {
+  claim if book.with_parts(ordered) returns wanted
+      and book.with_parts(tallies.map(tally => tally.task)) returns finished {
     every code: Code {
       result.undone.has(code) == (wanted.has(code) and not finished.has(code))
     }
@@ -84,7 +84,7 @@ fn charges_in(bill: Bill) -> List<Charge> {
 
 // Ordering or claiming a task also orders or claims all that it includes.
 fn undone(book: Book, ordered: [Code], claimed: [Code]) -> List<Code> {
-  book.work_in(ordered).difference(book.work_in(claimed)).keys().sorted()
+  book.with_parts(ordered).difference(book.with_parts(claimed)).keys().sorted()
 }
 
 // ## Reductions

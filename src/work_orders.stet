@@ -43,14 +43,14 @@ fn add(owner: Owner, edit tx: Tx, new: NewWorkOrder) -> Created<Added> {
     """)))
 }
 
-data Incident is Row { id: Int, price_book_id: Int }
+data IncidentEdition is Row { id: Int, price_book_id: Int }
 
 // An incident keeps the edition that it was opened with. Otherwise its total would depend on which
 // of its claims came after a change of prices.
-fn find_or_open_incident(owner: Owner, edit tx: Tx, order: NewWorkOrder) -> Incident {
+fn find_or_open_incident(owner: Owner, edit tx: Tx, order: NewWorkOrder) -> IncidentEdition {
   (shelter, reference) = (order.shelter.upper_ascii(), order.incident.upper_ascii())
   incidents = access.incidents_to_change(owner)
-  existing = tx.one<Incident>(
+  existing = tx.one<IncidentEdition>(
     "select * from {incidents} where shelter = {shelter} and reference = {reference}"
   )
   if existing is some(incident) { return incident }
@@ -60,7 +60,7 @@ fn find_or_open_incident(owner: Owner, edit tx: Tx, order: NewWorkOrder) -> Inci
 
   // If another order has just opened it, `on conflict` has Postgres run this transaction again.
   // A plain insert can be refused as a duplicate, depending on which index the lookup used.
-  row.required(tx.execute_one<Incident>("""
+  row.required(tx.execute_one<IncidentEdition>("""
     insert into {incidents} (shelter, reference, price_book_id)
     values ({shelter}, {reference}, {edition}) on conflict do nothing returning *
     """))

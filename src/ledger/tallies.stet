@@ -15,7 +15,12 @@ pub fn rejected_tallies(edit tx: Tx, incident_id: Int) -> List<Tally> {
 
 // It's none unless the crew has a current order there or has claimed there, and the user may see
 // it.
-pub fn share_of(edit tx: Tx, user: MaybeStaff<Login>, incident_id: Int, crew_id: Int) -> Share? {
+pub fn crew_record(
+  edit tx: Tx,
+  user: MaybeStaff<Login>,
+  incident_id: Int,
+  crew_id: Int,
+) -> CrewRecord? {
   only = Filter { incident_id, crew_id }
   orders = only.apply(access.visible_work_orders(user))
   claims = only.apply(access.visible_claims(user))
@@ -23,7 +28,7 @@ pub fn share_of(edit tx: Tx, user: MaybeStaff<Login>, incident_id: Int, crew_id:
   payments = only.apply(access.visible_payments(user))
 
   _ = try tx.one<Int>("select id from {orders} union all select id from {claims} limit 1")
-  Share {
+  CrewRecord {
     standing: count_standing(edit tx, standing_of(claims, rejections)),
     rejected: count_rejected(edit tx, claims, rejections),
     paid: row.required(tx.one<Money>("select coalesce(sum(amount), 0) from {payments}")),

@@ -174,7 +174,7 @@ proof fn rates_leave_the_rest(book: Book, bill: Bill, start: [Earning], earnings
 // ## Parts
 
 // Money has only moved from tasks to their parts, so each charge pays out what it did.
-spec fn only_moves(book: Book, before: [Earning], after: [Earning]) -> Bool {
+spec fn keeps_each_charge(book: Book, before: [Earning], after: [Earning]) -> Bool {
   are_for_the_same_work(before, after)
     and (every earning in after { earning.is_within_its_work(book) })
     and after.sum(earning => earning.amount) == before.sum(earning => earning.amount)

@@ -1,7 +1,7 @@
 part of price_book
 
 // Tasks have moved from the map to the list, and none has been lost or copied.
-spec fn only_moves(
+spec fn keeps_each_task(
   waited: Map<Code, Task>,
   had: [Task],
   waiting: Map<Code, Task>,

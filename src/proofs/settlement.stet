@@ -13,8 +13,7 @@ proof fn within_paid_work(book: Book, claimed: [Work], earnings: [Earning]) {
   claim every judged: Verdicts {
     every crew_id: Int {
       if are_for_paid_work(earnings, book, judged, claimed) {
-        earnings.sum(earning => if earning.crew_id == crew_id { earning.amount } else { 0 })
-          <= paid_work_of(crew_id, book, claimed, judged)
+        earned_by(crew_id, earnings) <= paid_work_of(crew_id, book, claimed, judged)
       }
     }
   } by {
