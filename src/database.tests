@@ -192,8 +192,7 @@ test "pay that went to the wrong crew stands until its incident's next claim" {
   with_pay_by_turns(() => {
     expect (scene.paid(), owner().get("/payments").int_at("items.size")) == ([(2, 130)], 5)
     expect job_of("cy", 4, order_id: 3).due_for(["seat"]) == "100.00"
-    expect scene.amounts_at(owner().get("/payments"), "items")[5..]
-      == [(2, -130), (3, 30), (4, 100)]
+    expect scene.payments()[5..] == [(2, -130), (3, 30), (4, 100)]
   })
 }
 

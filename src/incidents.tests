@@ -2,7 +2,7 @@ import keys
 import tasks
 import server/scenarios { anonymous }
 import ./sample
-import ./scene { Job, new_account, new_job, order, owner, with_book, with_tangled_book }
+import ./scene { Job, new_account, new_job, order, owner, shown, with_book, with_tangled_book }
 
 with scenarios
 with Keys, keys.KeyChecks = scene.test_keys()
@@ -26,22 +26,17 @@ test "a supervisor sees what's payable, why it was reduced and what's undone" {
   })
 }
 
-fn ordered_and_payable() -> (Text, Text) {
-  reply = owner().get("/incidents/1")
-  (reply.json_at("ordered"), reply.json_at("payable"))
-}
-
 test "a statement shows when the parts of a task cost more than was ordered" {
   with_tangled_book(() => {
     job = new_job("ann", ["refit"])
-    expect ordered_and_payable() == ("400.00", "0.00")
+    expect (shown("ordered"), shown("payable")) == ("400.00", "0.00")
 
     expect job.due_for(["glass", "roof"]) == "480.00"
-    expect ordered_and_payable() == ("400.00", "480.00")
-    expect owner().get("/incidents/1").json_at("undone") == `["refit"]`
+    expect (shown("ordered"), shown("payable")) == ("400.00", "480.00")
+    expect shown("undone") == `["refit"]`
 
     expect job.due_for(["refit"]) == "-80.00"
-    expect ordered_and_payable() == ("400.00", "400.00")
+    expect (shown("ordered"), shown("payable")) == ("400.00", "400.00")
   })
 }
 
@@ -49,12 +44,12 @@ test "an incident's current orders are priced together" {
   with_tangled_book(() => {
     _ = (new_job("ann", ["seat", "bin", "glass"]), new_job("bo", ["bin", "sweep"]))
     _ = new_job("di", ["roof"], incident: "LATER")
-    expect ordered_and_payable() == ("300.00", "0.00")
+    expect (shown("ordered"), shown("payable")) == ("300.00", "0.00")
 
     cy = new_job("cy", ["bolts"])
-    expect ordered_and_payable() == ("380.00", "0.00")
+    expect (shown("ordered"), shown("payable")) == ("380.00", "0.00")
     expect owner().delete("/work-orders/{cy.order_id}").status() == 204
-    expect ordered_and_payable() == ("300.00", "0.00")
+    expect (shown("ordered"), shown("payable")) == ("300.00", "0.00")
   })
 }
 
@@ -98,12 +93,10 @@ test "work that's split between claims and crews is paid what one claim for it i
 
 // Each of the slip's amounts and reductions, in the order that they add up in.
 fn slip_lines(job: Job) -> List<Text> {
-  shown = json.decode<Slip>(job.slip().body)
-  ["claimed {shown.claimed}, rejected {shown.rejected}"]
-    + shown.reductions.map(
-      cut => "{cut.amount} for {cut.tasks.join(" ")}, {cut.reason} by {cut.by}"
-    )
-    + ["adjustment {shown.adjustment}, paid {shown.paid}"]
+  slip = json.decode<Slip>(job.slip().body)
+  ["claimed {slip.claimed}, rejected {slip.rejected}"]
+    + slip.reductions.map(cut => "{cut.amount} for {cut.tasks.join(" ")}, {cut.reason} by {cut.by}")
+    + ["adjustment {slip.adjustment}, paid {slip.paid}"]
 }
 
 test "a crew, a supervisor and the owner read the same slip, at the incident's prices" {
@@ -130,7 +123,7 @@ test "a crew, a supervisor and the owner read the same slip, at the incident's p
 test "itemizing excluded work pays nothing more, on the statement or the slip" {
   with_tangled_book(() => {
     ann = new_job("ann", ["sweep", "glass", "board"])
-    expect ordered_and_payable() == ("30.00", "0.00")
+    expect (shown("ordered"), shown("payable")) == ("30.00", "0.00")
     expect ann.due_for(["sweep", "glass", "board"]) == "30.00"
     expect slip_lines(ann) == [
       "claimed 235.00, rejected 0.00",
@@ -265,7 +258,7 @@ test "a lone crew's slip has its statement's reductions, in the same order" {
     ann = new_job("ann", codes)
     _ = (ann.submit(codes), ann.submit(["wash", "sweep"]))
     expect ann.slip().int_at("reductions.size") == 6
-    expect ann.slip().json_at("reductions") == owner().get("/incidents/1").json_at("reductions")
+    expect ann.slip().json_at("reductions") == shown("reductions")
   })
 }
 

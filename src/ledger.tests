@@ -347,6 +347,6 @@ test "rejections that race claims and each other leave what the standing claims 
     standing = world.standing_on(1)[2..]
       + claimed.sorted().map(((_, crew_id, codes)) => model.Claim { crew_id, tasks: codes })
     expect scene.paid() == model.holdings(world.edition, standing)
-    expect scene.paid() == model.totals(scene.amounts_at(owner().get("/payments"), "items"))
+    expect scene.paid() == model.totals(scene.payments())
   })
 }

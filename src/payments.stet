@@ -10,7 +10,7 @@ import ./price_book { Money }
 
 pub fn add_routes(edit router: http.Router<Login>) { router.read("GET /payments", list) }
 
-pub data ListedPayment is Row {
+data ListedPayment is Row {
   id: Int,
   incident_id: Int,
   claim_id: Int,
@@ -19,7 +19,7 @@ pub data ListedPayment is Row {
   amount: Money,
 }
 
-pub ListedPayment is Json { writes_null = true }
+ListedPayment is Json { writes_null = true }
 
 fn list(
   user: MaybeStaff<Login>,

@@ -4,14 +4,12 @@ import server/test_db
 import ./price_book { Draft }
 import ./sample { task }
 import ./scene {
-  amounts_at, new_account, new_job, owner, paid, reject, rejection_body, with_server,
+  amounts_at, new_account, new_job, owner, paid, reject, rejection_body, shown, with_server,
   with_tangled_book,
 }
 
 with scenarios
 with Keys, keys.KeyChecks = scene.test_keys()
-
-fn shown(field: Str) -> Text { owner().get("/incidents/1").json_at(field) }
 
 fn refusal(reply: Reply) -> (Int, Text) { (reply.status(), reply.text_at("code")) }
 
@@ -112,8 +110,7 @@ test "excluded work is paid while a paid task includes it, and not once that's r
     (ann, bo, cy) = (new_job("ann", ["glass"]), new_job("bo", ["board"]), new_job("cy", ["refit"]))
     expect [ann.due_for(["glass"]), bo.due_for(["board"]), cy.due_for(["refit"])]
       == ["180.00", "30.00", "220.00"]
-    expect amounts_at(owner().get("/payments"), "items")[3..]
-      == [(ann.crew.id, 180), (cy.crew.id, 220)]
+    expect scene.payments()[3..] == [(ann.crew.id, 180), (cy.crew.id, 220)]
     expect (shown("payable"), owner().get("/incidents/1").int_at("reductions.size"))
       == ("430.00", 1)
     expect ["amount", "tasks", "reason", "by"].map(field => shown("reductions.0.{field}"))

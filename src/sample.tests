@@ -1,5 +1,6 @@
 // The price book that most tests use, and short ways to write others.
 import ./price_book { Book, Code, Codes, Combination, Draft, Price, Task }
+import ./statement { Tally }
 
 pub fn task(code: Code, price: Price, includes: Codes = [], excludes: Codes = []) -> Task {
   Task { code, name: "The {code} job", price, includes, excludes }
@@ -51,4 +52,9 @@ pub fn tangled_draft() -> Draft {
       combination("set", 200, ["seat", "bin", "bolts"]),
     ],
   }
+}
+
+// Counts the tasks as the ledger does, but keeps them in the order given.
+pub fn tallies(codes: [Code]) -> List<Tally> {
+  Set.of(codes).map(task => Tally { task, times: codes.count(code => code == task) })
 }

@@ -129,6 +129,14 @@ pub fn amounts_at(reply: Reply, field: Str) -> List<(Int, Money)> {
   json.decode<List<Amount>>(reply.json_at(field)).map(entry => (entry.crew_id, entry.amount))
 }
 
+// Every payment that the client can see, oldest first.
+pub fn payments(client: TestClient = owner()) -> List<(Int, Money)> {
+  amounts_at(client.get("/payments"), "items")
+}
+
+// A field of the first incident's statement, as JSON.
+pub fn shown(field: Str) -> Text { owner().get("/incidents/1").json_at(field) }
+
 pub fn paid() -> List<(Int, Money)> { amounts_at(owner().get("/incidents/1"), "paid") }
 
 // The crew's slip for the first incident, as the crew reads it.

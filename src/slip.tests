@@ -1,12 +1,7 @@
 import random
 import ./draw
 import ./model
-import ./price_book { Code }
-import ./sample
-
-fn tallies(codes: [Code]) -> List<Tally> {
-  Set.of(codes).map(task => Tally { task, times: codes.count(code => code == task) })
-}
+import ./sample { tallies }
 
 test "what the reductions don't account for is the adjustment, up or down" {
   for (paid, adjustment) in [(180, 0), (155, -25), (205, 25)] {

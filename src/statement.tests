@@ -1,11 +1,10 @@
 import random
 import ./draw
 import ./model
-import ./sample
+import ./sample { tallies }
 
 fn statement_of(claimed: [Code], ordered: [Code] = [], book: Book = sample.book()) -> Statement {
-  tallies = Set.of(claimed).map(task => Tally { task, times: claimed.count(code => code == task) })
-  Statement(book, ordered, tallies)
+  Statement(book, ordered, tallies(claimed))
 }
 
 test "each reduction has its amount and its reason" {

@@ -114,9 +114,8 @@ test "an order can be canceled once nothing stands on it, and its incident stays
     expect replies.all(reply => reply.status() == 404)
     expect ["/work-orders", "/incidents"].map(list => owner().get(list).int_at("items.size"))
       == [0, 1]
-    expect ["ordered", "undone", "rejected"].map(
-      field => owner().get("/incidents/1").json_at(field)
-    ) == ["0.00", "[]", "200.00"]
+    expect ["ordered", "undone", "rejected"].map(field => scene.shown(field))
+      == ["0.00", "[]", "200.00"]
     expect ["/work-orders", "/claims", "/rejections", "/payments"].map(
       list => job.crew.client.get(list).int_at("items.size")
     ) == [0, 2, 2, 2]
