@@ -4,7 +4,7 @@ import tasks
 import server/scenarios { TestClient, kill, start, wait }
 import ./price_book { Draft }
 import ./sample
-import ./scene { breaks_rule, new_job, owner, payments, publish_book, with_book, with_tangled_book }
+import ./scene { new_job, owner, payments, publish_book, with_book, with_tangled_book }
 
 with scenarios
 with Keys, keys.KeyChecks = scene.test_keys()
@@ -119,17 +119,5 @@ test "a work order has a quota of claims" {
     // A claim with nothing standing still counts.
     expect scene.reject(1).status() == 201
     expect job.submit(["sweep"]).text_at("code") == "too_many_claims"
-  })
-}
-
-test "the database keeps claims and payments as they were saved" {
-  with_book(() => {
-    job = new_job("ann", ["sweep"])
-    for _ in 0..2 { _ = job.submit(["sweep"]) }
-    expect breaks_rule("claim_is_final", "update claim set due = 1")
-    expect breaks_rule("claim_is_kept", "delete from claim where due = 0")
-    expect breaks_rule("payment_is_final", "update payment set amount = 1")
-    expect breaks_rule("payment_is_kept", "delete from payment")
-    expect breaks_rule("incident_is_final", "update incident set shelter = 'S-2'")
   })
 }

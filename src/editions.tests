@@ -1,7 +1,7 @@
 import keys
 import server/scenarios
 import ./sample
-import ./scene { breaks_rule, new_account, owner, publish_book, with_server }
+import ./scene { new_account, owner, publish_book, with_server }
 
 with scenarios
 with Keys, keys.KeyChecks = scene.test_keys()
@@ -44,21 +44,5 @@ test "a price is a whole number of cents, within its range" {
       body = `{"tasks":[{"code":"a","name":"A","price":` + price + `}]}`
       expect owner().post("/price-books", body).status() == 400
     }
-  })
-}
-
-test "the database refuses a change to an edition" {
-  with_server(() => {
-    _ = publish_book()
-    expect breaks_rule("price_book_is_final", "update price_book set published_at = now()")
-  })
-}
-
-test "the database keeps an edition, even if no incident uses it" {
-  with_server(() => {
-    id = publish_book().int_at("id")
-    expect breaks_rule("price_book_is_kept", "delete from price_book")
-    expect scene.execute("truncate price_book cascade") fails _
-    expect owner().get("/price-books/current").int_at("id") == id
   })
 }

@@ -46,8 +46,14 @@ pub fn execute(statement: sql.Statement) {
   }
 }
 
+const between_names = ascii_set_where(c => c is not 'a'..='z' | '0'..='9' | '_')
+
+// `rule` has to be the whole name of the rule or constraint that refuses the statement.
 pub fn breaks_rule(rule: Str, statement: sql.Statement) -> Bool {
-  execute(statement) catch e { return e.operator_message().contains(rule) }
+  execute(statement) catch e {
+    return e.operator_message().split_in(between_names).has(rule)
+  }
+
   false
 }
 
