@@ -1,31 +1,28 @@
 # Shelter Repair Price Book
 
-An HTTP service on Postgres that checks crews' claims for bus shelter repairs against a price book.
+This is an HTTP service for the owner of bus shelters, which checks crews' claims for repairs against
+a price book. Replacing a glass panel includes sweeping up and fitting seals, yet those can arrive as
+three charges on different days. The service makes sure that such work is paid for once.
+
 The owner publishes the book and enters work orders, and crews claim finished work in parts. At each
 claim, the service prices all that has been claimed for that shelter and incident, and records each
 crew's difference from earlier payments. Supervisors see the payable amount, the reason for each
 reduction and the tasks still undone, and can reject work that was wrongly claimed. Each crew can read
-its own pay slip. The service records what's owed, and doesn't move money.
+its own pay slip. The service records what's owed in Postgres, and doesn't move money.
 
 ## Running it
 
-Postgres 14 or later has to be installed, but needn't be running.
+You need Postgres 14 or later installed, though it needn't be running, and curl 7.82 or later. This
+makes a token for the owner, starts the service on a development database, and waits until it's up.
 
-    export ADMIN_TOKEN=$(openssl rand -hex 16)    # the owner's token
-    stet run                                      # serves 127.0.0.1:8080, on a development database
+```sh
+export ADMIN_TOKEN=$(openssl rand -hex 16)
+stet run &
+until curl -s -o /dev/null 127.0.0.1:8080/healthz; do sleep 1; done
+```
 
-`stet release` builds it for the database that `DATABASE_URL` names. `HOST` and `PORT` say where it
-listens, and `HOSTS` which names it answers to. Several copies can share a database.
-
-**Older builds have to be stopped before this one starts,** as they'd pay by old rules. None will start
-on a database that this one has opened, but one that's already running isn't stopped for you.
-
-Upgrading changes no payment. Saved payments stand until their incident's next claim or rejection,
-which brings every crew there to today's rules. Until then, its statement and slips use today's
-pricing and show what was really paid, and **these can differ**: `paid` may not add up to `payable`, or
-be with the crews that earned it, and even a lone crew's slip may have an `adjustment`.
-
-On a new database, in another shell that has the same `ADMIN_TOKEN`:
+Run this example in the same shell, while the database is still new. The owner publishes a book, adds
+a crew and orders work from it. The crew then claims the sweeping, the seals and the glass one by one.
 
 ```sh
 call() { token=$1 route=$2; shift 2; curl -s -w '\n' -H "Authorization: Bearer $token" "127.0.0.1:8080$route" "$@"; }
@@ -49,6 +46,9 @@ call $CREW /claims --json '{"work_order_id": 1, "tasks": ["glass"]}'    # {"id":
 call $ADMIN_TOKEN /incidents/1
 ```
 
+The glass includes the other two, so the last claim is due only the rest of its 180.00. The last call
+shows the incident's *statement*:
+
 ```json
 {"id": 1, "shelter": "S-12", "incident": "STORM-7", "price_book_id": 1,
  "ordered": 210.00, "claimed": 245.00, "payable": 180.00,
@@ -63,7 +63,7 @@ call $ADMIN_TOKEN /incidents/1
 ```
 
 `ordered` is what would be payable if exactly the tasks on the incident's current work orders were
-claimed.
+claimed. The examples below go on from here. When you've finished, `kill %1` stops the service.
 
 ## How work is priced
 
@@ -89,6 +89,10 @@ claims. Tasks are in the order first claimed, and within a claim, as listed.
   own price out of what the first to include it earns, with earlier tasks taking first. Only tasks
   that are paid, or included in paid ones, count here.
 - Any other task earns nothing.
+
+So the order of tasks within one crew's claim can change another crew's pay. Say that one crew has
+claimed `sweep`, and another then claims `glass` and a 10.00 task that also includes sweeping. The
+first crew keeps 25.00 if `glass` is listed first, and 10.00 if it isn't.
 
 A claim or a rejection has one payment for each crew whose holding changes, so it may pay one crew
 while taking from another. Paybacks are negative and come first, and each group is by rising crew id.
@@ -120,7 +124,7 @@ If you're the crew, read it as a sum. Here that's 245.00 - 40.00 - 25.00 + 0.00 
    counted. `rejected` work is already left out, so don't take it off again. `GET /rejections` says
    why it was rejected.
 2. Take off each of the `reductions`. They're worked out from your own claims, as if no other crew
-   had claimed anything, and each has an `explanation`.
+   had claimed anything, so a duplicate counts only your repeats. Each has an `explanation`.
 3. Add the `adjustment`, which may be negative. It's 0.00 if only you have claimed there, unless an
    earlier release paid you by its own rules.
 4. That gives `paid`, which is what your payments for the incident add up to.
@@ -142,6 +146,10 @@ rejected there, or a claim with nothing standing, is 409 `already_rejected`.
 
 From then on, the incident is as if those tasks had never been on that claim. The rejection's payments
 bring each crew to what its standing tasks earn, and it may raise the total.
+
+A rejection is final, so work that was rejected by mistake has to be claimed again, which needs no
+supervisor's approval. The new claim pays nothing while another crew's claim for that task stands,
+since that crew is now first.
 
 Saved claims and payments don't change. A listed claim has the codes that have been `rejected`. A
 rejection's payments have its `rejection_id`, which is null for a claim's, and the rejected claim's
@@ -173,8 +181,9 @@ An account's role is `crew`, `supervisor` or `owner`. The owner can do all that 
 A list has up to 100 `items`, or its `?limit=`, and a `next` to pass as `?after=`. A parameter that it
 doesn't take, or an empty filter, is 400 with that `field`.
 
-To retry a write safely, send it with an `Idempotency-Key` header. A refusal has an `error`, and often
-a `code` and the `field` at fault.
+To retry a write safely, send it with an `Idempotency-Key` header. A key lasts only a day, and after
+that the same request counts as a new one. A refusal has an `error`, and often a `code` and the `field`
+at fault.
 
 ## Limits
 
@@ -184,130 +193,77 @@ a `code` and the `field` at fault.
   the difference.
 - There are no quantities. An order that lists a task twice has it once, and a second claim for it is
   a duplicate. For two broken panels, give each its own code in the book.
+- An incident keeps the edition of the book that was current at its first work order, and later orders
+  can only name that edition's tasks. So once an incident has its edition, a newly published code for
+  a second panel has to be ordered under a new incident reference.
 - An incident never closes. If a shelter's old reference is used again, the new work joins the old
   incident, at its prices, and a task that was done both times is paid once.
 - A crew can't withdraw a claim, so a supervisor has to reject it. Claims, rejections and payments
-  are final, and work that was rejected by mistake has to be claimed again, as a new claim.
+  are final.
 - A claim or a rejection settles its whole incident again. With 1,000 claims on the largest book, that
-  takes about a tenth of a second, or longer while crews claim as fast as they can.
+  takes about a tenth of a second, or longer while crews claim as fast as they can. A rejection
+  reads every claim, so it can run out of memory and get 500 on an incident with 30,000 full ones.
 - A book can have 1,000 tasks and 200 combinations in 2 MB, with up to 50 codes in each of their
   lists, and prices from 0 to 10,000,000.00. An order, a claim or a rejection lists up to 100 tasks,
   and a reason has up to 500 characters. An order takes up to 1,000 claims, counting rejected ones.
 
-## What's proved, and what isn't
+## Deploying and upgrading
+
+`stet release` builds the service for the database that `DATABASE_URL` names. `HOST` and `PORT` say
+where it listens, and `HOSTS` which names it answers to. Several copies can share a database.
+
+**Older builds have to be stopped before this one starts,** as they'd pay by old rules. None will start
+on a database that this one has opened, but one that's already running isn't stopped for you.
+
+Upgrading changes no payment. Saved payments stand until their incident's next claim or rejection,
+which brings every crew there to today's rules. Until then, its statement and slips use today's
+pricing and show what was really paid, and **these can differ**: `paid` may not add up to `payable`, or
+be with the crews that earned it, and even a lone crew's slip may have an `adjustment`.
+
+## What's proved, and what's only tested
+
+`stet prove` checks the proofs, and `stet test --scripts` runs the tests.
 
 ### Proved
 
-The proofs cover the working out, given a book, claims and earlier payments. Finding the right ones
-in the database, saving the result and sending the reply are only tested. So is that a valid request
-is accepted.
+The proofs cover the working out, given a published book, the claims and the earlier payments. They
+say what's true of an answer when there is one.
 
-Of pricing, for every price book and every set of claims:
-- The book that's used has exactly the tasks, prices, links and combinations that were written.
-- If a task is paid, nothing that it includes or excludes is charged as well, however deeply
-  it's nested.
-- Nothing that a claimed task includes is charged, even if that task is excluded.
-- Every other claimed task is paid exactly once, at its own price or in one of the book's
-  combinations.
-- A combination is used once all of its tasks are payable, unless it shares a task with another
-  that's used. That other is larger, or as large and written first, and needn't be cheaper.
-- The total is the payable tasks' own prices, less what the combinations that are used take off.
-- The same tasks have the same total, however they're split between claims, ordered or repeated.
-- Claiming a task's parts beside it never changes the total.
-- With a published book, the total is never more than the claimed tasks' own prices.
-
-Of settling a claim or a rejection, whatever each crew held before:
-- Its payable amount is the total for the tasks that stand.
-- Its payments come to that total less what was paid before. That's checked on every call, and the
-  check is proved to pass for a published book.
-- With a published book, each charge is paid in full. It goes only to crews that were first to claim
-  work in it, and no task earns more than its own price.
-- No crew is left below zero, or above the own prices of the tasks that it was first to claim and that
-  are paid or included in paid ones. So a crew with nothing standing holds nothing.
-- What a crew then holds depends only on the book and on who claimed which tasks in what order. So
-  splitting a claim into several in a row never changes it.
-- There's one payment at most for a crew, and none for 0.00. Paybacks come first, and each group is by
-  rising crew id.
-
-How a charge is divided among the tasks in it, such as which of them bears a reduction, is only tested.
-
-Of a claim:
-- On every route, it's saved only if its tasks are part of its work order. It's settled from the
-  edition, the standing work and the holdings that the same request read for that order's incident.
-
-Of a rejection:
-- Given what stands on the claim, the tasks picked for rejection are just those that were named, or
-  all of them if none were. A task that doesn't stand is never picked.
-- On every route, it's settled from the standing claims and the holdings that the same request read
-  for its incident, less the tasks that it rejects. The other tasks keep their order.
-
-That a rejection saves the tasks that were picked, and uses its incident's edition, is only tested.
-
-Of a statement, with a published book:
-- Its payable amount is the total for the claimed tasks. It's also the sum of the charges, and what
-  was claimed less the reductions, to the cent.
-- Its `ordered` is the total for the ordered tasks, and its `rejected` is the rejected ones' own
-  prices.
-- Each reduction has the right amount, and a reason and a cause that the book bears out.
-- Every claimed task that's repeated, included or excluded has its reduction, and so does every
-  combination that's used.
-- The undone tasks are the ordered work less the claimed work, each with all that it includes.
-
-Of a slip:
-- Its `claimed`, less its reductions, plus its `adjustment`, is its `paid`, to the cent.
-- Its `claimed` is the own prices of its crew's standing tasks, and `rejected` of its rejected ones.
-- Its reductions are the ones that a statement would have for those standing tasks alone, in the same
-  order. On a shared incident, they may not be the ones that were applied.
-- With a published book, its `adjustment` is what the crew was paid less the total for those tasks.
-  That's whatever is left over, so a slip that adds up doesn't show that the pay was right.
-- Reading one writes nothing to the database.
-
-That a slip is made from its own crew's tasks and payments, and no other's, is only tested.
+- **Pricing** uses the book as it was written. Nothing is charged that a claimed task includes or that
+  paid work excludes. Every other claimed task is paid once, at its own price or in a combination. A
+  complete combination is used unless it shares a task with a preferred one that is. Splitting,
+  reordering, repeating or itemizing work never changes its total.
+- **Payments** for a claim or a rejection come to the new total less what was paid before. That's
+  checked on every call, and the check is proved to pass. Each charge goes in full to crews that were
+  first to claim work in it, no task earns more than its own price, and no crew is left below zero.
+  Splitting a claim into several in a row doesn't change what any crew holds.
+- **A claim** is saved only if its tasks are part of its work order. **A rejection** picks just the
+  standing tasks that it names, or all of them if it names none. Each is settled from the standing work
+  and the holdings that its own request read for the incident.
+- **A statement's** payable amount is the sum of its charges, and also what was claimed less its
+  reductions. No reduction is left out, and each has an amount, a reason and a cause that the book
+  bears out. The undone tasks are the ordered work less the claimed work.
+- **A slip** adds up to the cent, and has the reductions that a statement would have for its tasks
+  alone. Reading one saves nothing. Its `adjustment` is whatever is left over, so a slip that adds up
+  doesn't show that the pay was right.
 
 ### Checked as it runs
 
-The database refuses a commit, from this server or any other program, that would:
-- leave an incident's payments adding up to anything but the payable amount that its latest claim or
-  rejection recorded.
-- save a claim with no payable amount. The first release's claims have none, so one of its incidents
-  is first checked at its next claim or rejection, and no payment can be added to it before then.
-- save a claim that doesn't name its incident's latest rejection in `last_rejection_id`, if it has one.
-- take a crew's balance for an incident below zero.
-- change or delete a saved edition, claim, rejection or payment, or change an incident.
-- store a token for the first account.
-
-The database doesn't price work or know what a crew has earned, so it takes another program's word for the
-payable amount and for who gets it.
-
-Arithmetic is checked for overflow.
+Whichever program writes to it, the database refuses to change or delete an edition, a claim, a
+rejection or a payment, or to take a crew below zero on an incident. It also requires an incident's
+payments to add up to the payable amount of its latest claim or rejection. The first release's claims
+recorded none, so their incidents take no payment until their next claim or rejection. The top of
+src/database.stet lists every rule. The database doesn't price work, so it takes another program's
+word for the payable amount and for who gets it. The service's arithmetic is checked for overflow.
 
 ### Only tested
 
-These are compared with a slow model of the rules (src/model.tests), on randomly drawn books, orders,
-claims and rejections:
-- That valid books, orders, claims and rejections are accepted, and that a flawed book is refused.
-- Grouping claims by incident, keeping its edition, and reading its book and its history back,
-  including who claimed what first, in what order, and what each crew holds.
-- Finding the tasks on an incident's current work orders, and those that stand or are rejected.
-- Which orders can be canceled, and which incidents stay.
-- That after a rejection, each crew holds what the standing claims alone would have given it, and
-  later claims go on from there, including when rejections and claims race.
-- Saving each claim and its payments, and telling the crew what it's `due`, including when claims
-  race or the server restarts.
-- What each task earns of its charge, and the order in which a claim's payments are saved.
-- The statement as it's sent, including each charge's code, name and amount.
-- Which crews have a slip, and each slip as it's sent, including on incidents that they share.
+Everything around the working out is only tested. That includes accepting valid requests and refusing
+flawed books, finding the right edition, claims and payments in the right order, saving the result and
+sending the reply. How a charge is divided among its tasks, such as which one bears a reduction, is
+only tested too. Tests compare these with a slow model of the rules (src/model.tests), on randomly
+drawn books, orders, claims and rejections.
 
-These have tests of their own:
-- Claims and rejections that are retried, or meet a crash partway.
-- Claims and rejections on an incident that an earlier release paid, on one with 1,000 claims on the
-  largest book, and on one with 999 nested tasks.
-- That each list refuses a parameter that it doesn't take, and an empty filter.
-- Orders, claims and cancellations that race, a busy incident on the largest book, and a rise that
-  978 crews share.
-- That a token which has been replaced saves nothing, even by a request that was on its way.
-- Slips that are read while claims and rejections are saved.
-- The wording of a reduction's `explanation`.
-- Who may see and do what, and that no reply to a crew depends on which tasks another was ordered to
-  do, has claimed or has had rejected. What it's paid on an incident that they share is an
-  exception, with the `adjustment` that follows from that, and so are gaps in ids (see NOTES.md).
+Other tests cover who may see and do what, including that a slip is made from its own crew's rows
+alone, and that a crew learns nothing of another's work beyond its own pay and gaps in ids. There are
+also tests of races, retries, crashes, replaced tokens, filters, upgrades and the largest inputs.
